@@ -1,0 +1,151 @@
+// A word list as text, which is what a researcher writes and reads. README.md describes it.
+import unicode
+import ./alignment { Alignment }
+import ./lines { Line, Mistake }
+import ./word { Cell, Letter, Word }
+import ./word_list { WordList }
+
+// A set whose words are still being read.
+data Draft { line_number: Int, name: Text, words: List<Word> = [] }
+
+type Reader {
+  researcher: Text? = none,
+  inventory: Set<Text> = Set(),
+  drafts: List<Draft> = [],
+  line_of_set: Map<Text, Int> = Map(),
+}
+
+pub fn parse(text: Str) -> WordList {
+  var reader = Reader {}
+  for line in lines.meaningful(text) { reader.read(line) }
+  WordList.new(reader.inventory.keys(), reader.drafts.map(draft => draft.finish()))
+}
+
+fn Reader.read(edit self, line: Line) {
+  (head, some(rest)) = line.text.cut(':')
+    else fail line.mistake("expected a colon, as in \"set: rain\" or \"Swahili: m v u a\"")
+
+  value = unicode.trim(rest)
+  match unicode.trim(head) {
+    "researcher" => @researcher = parse_name(line, value)
+    "sounds" => @declare_sounds(line, value)
+    "set" => @start_set(line, value)
+    else => @add_word(line, head, value)
+  }
+}
+
+fn Reader.declare_sounds(edit self, line: Line, sounds: Str) {
+  if not @drafts.is_empty() {
+    fail line.mistake("the sounds must come before the first set")
+  }
+
+  for sound in unicode.words(sounds) { @inventory.add(line.sound(sound)) }
+}
+
+fn Reader.start_set(edit self, line: Line, name: Str) {
+  if not word.is_label(name) { fail line.mistake("\"{name}\" can't be the name of a set") }
+  if @line_of_set.get(name) is some(earlier) {
+    fail line.mistake("the set \"{name}\" is already on line {earlier}")
+  }
+
+  @line_of_set[name] = line.number
+  @drafts.push(Draft { line_number: line.number, name })
+}
+
+fn Reader.current_draft(self, line: Line) -> edit Draft fails Mistake {
+  if @drafts.is_empty() { fail line.mistake("a \"set:\" line must come first") }
+  @drafts[@drafts.size - 1]
+}
+
+fn Reader.add_word(edit self, line: Line, head: Str, sounds: Str) {
+  (language, credits) = head.cut('[')
+  row = Word {
+    language: parse_name(line, language),
+    researchers: @researchers(line, credits),
+    cells: unicode.words(sounds).map(token => @cell(line, token)),
+  }
+
+  if row.cells.all(cell => cell.is_empty()) { fail line.mistake("the word has no sounds") }
+
+  edit draft = @current_draft(line)
+  if draft.words.first() is some(first) and first.cells.size != row.cells.size {
+    columns = row.cells.size.with_noun("column", "columns")
+    fail line.mistake("{row.language} has {columns}, but {first.language} has {first.cells.size}")
+  }
+
+  draft.words.push(row)
+}
+
+// `credits` is what follows the opening bracket in "Zulu [Ada, Ben]", if there is one.
+fn Reader.researchers(self, line: Line, credits: Str?) -> List<Text> {
+  listed = credits
+    else return [@researcher else fail line.mistake("a \"researcher:\" line must come first")]
+
+  names = unicode.trim(listed).strip_suffix("]")
+    else fail line.mistake("expected ] after the researchers' names")
+
+  Set.of(names.split(',').map(name => parse_name(line, name))).keys()
+}
+
+fn Reader.cell(self, line: Line, token: Str) -> Cell {
+  if token == word.gap_mark { return [] }
+
+  letters = parse_letters(token) else fail line.mistake(
+    "can't read \"{token}\": a letter may have one tone after it, as in a[H]"
+  )
+
+  sound = line.sound(word.spelling(letters))
+  if not @inventory.is_empty() and not @inventory.has(sound) {
+    fail line.mistake("\"{sound}\" isn't among the declared sounds")
+  }
+
+  letters
+}
+
+fn parse_letters(token: Str) -> Cell? {
+  var letters = Cell(), rest = token
+  while not rest.is_empty() {
+    (plain, bracketed) = rest.cut('[')
+    if plain.is_empty() { return none }
+    for char in plain.chars { letters.push(Letter { char }) }
+
+    (tone, after) = (bracketed else break).cut(']')
+    if not word.is_tone(tone) { return none }
+    letters[letters.size - 1].tone = tone
+    rest = try after
+  }
+
+  letters
+}
+
+fn parse_name(line: Line, text: Str) -> Text {
+  name = unicode.trim(text)
+  if not word.is_name(name) { fail line.mistake("\"{name}\" can't be a name") }
+  name
+}
+
+// Each word's width was checked on its own line.
+fn Draft.finish(self) -> Alignment {
+  if @words.is_empty() {
+    fail Mistake { line_number: @line_number, message: "the set \"{@name}\" has no words" }
+  }
+
+  Alignment.of(@name, @words) else panic("the words of a draft are equally wide")
+}
+
+// Returns text that `parse` reads as the same list.
+pub fn print(list: WordList) -> Text {
+  var text = ""
+  if not list.inventory.is_empty() { text.add("sounds: {list.inventory.join(" ")}\n") }
+  for aligned in list.alignments {
+    text.add("\nset: {aligned.name}\n")
+    text.add(unicode.format_table(aligned.words.map(printed_row), []))
+  }
+
+  text
+}
+
+fn printed_row(row: Word) -> List<Text> {
+  label = "  {row.language} [{row.researchers.join(", ")}]:"
+  [label] + row.cells.map(cell => word.written(cell))
+}

@@ -1,0 +1,74 @@
+import ./lines { Mistake }
+
+const sample = """
+  # Field notes
+  researcher: Ada
+  sounds: a i l m mb u
+  sounds: v ŋ
+
+  set: rain, a shower
+    Swahili: - m[H]b u[HL] - a
+    Southern Zulu [Ben, Cy]: i m u l a[L]
+  """
+
+test "a list is printed with its columns lined up" {
+  expect print(parse(sample)) == """
+    sounds: a i l m mb u v ŋ
+
+    set: rain, a shower
+      Swahili [Ada]:            -  m[H]b  u[HL]  -  a
+      Southern Zulu [Ben, Cy]:  i  m      u      l  a[L]
+
+    """
+}
+
+test "what is printed reads back the same" {
+  list = parse(each(sample, "", "sounds: a", "set: a: b\nset [Ada]: a:"))
+  expect parse(print(list)) == list
+}
+
+test "a tone goes on the letter before it" {
+  expect parse_letters("m[H]b") == [Letter { char: 'm', tone: "H" }, Letter { char: 'b' }]
+  expect parse_letters(each("[H]a", "a[H][L]", "a[H", "a[]", "a[[H]")) is none
+}
+
+test "without declared sounds, the inventory is the sounds that are used" {
+  expect parse("set: x\nA [Ada]: mb[H] - a mb").inventory == ["a", "mb"]
+}
+
+test "a byte-order mark and Windows line endings are accepted" {
+  expect parse("\u{feff}set: x\r\nA [Ada]: a\r\n") == parse("set: x\nA [Ada]: a")
+}
+
+test "letters are kept as they were typed, whether or not they're composed" {
+  expect parse("set: x\nA [Ada]: \u{e3} a\u{303}").inventory == ["a\u{303}", "\u{e3}"]
+}
+
+fn mistake_in(text: Str) -> Text {
+  _ = parse(text) catch Mistake(mistake) { return "{mistake.line_number}: {mistake.message}" }
+  "no mistake"
+}
+
+test "a mistake in the list's outline is reported with its line" {
+  expect mistake_in("\nrain") == `2: expected a colon, as in "set: rain" or "Swahili: m v u a"`
+  expect mistake_in("A [Ada]: a") == `1: a "set:" line must come first`
+  expect mistake_in("set: x\nA: a") == `2: a "researcher:" line must come first`
+  expect mistake_in("set:") == `1: "" can't be the name of a set`
+  expect mistake_in("set: x\nset: y") == `1: the set "x" has no words`
+  expect mistake_in("set: x\nA [Ada]: a\nset: x") == `3: the set "x" is already on line 1`
+  expect mistake_in("set: x\nsounds: a") == "2: the sounds must come before the first set"
+  expect mistake_in("sounds: a[H]") == `1: "a[H]" can't be a sound`
+  expect mistake_in("researcher: Ada, Ben") == `1: "Ada, Ben" can't be a name`
+}
+
+test "a mistake in a word is reported with its line" {
+  expect mistake_in("set: x\nA [Ada]: a b\nB [Ada]: a") == "3: B has 1 column, but A has 2"
+  expect mistake_in("set: x\nA [Ada]: - -") == "2: the word has no sounds"
+  expect mistake_in("set: x\nA [Ada: a") == "2: expected ] after the researchers' names"
+  expect mistake_in("sounds: a\nset: x\nA [Ada]: e") == `3: "e" isn't among the declared sounds`
+  expect mistake_in("set: x\nA [Ada]: -[H]") == `2: "-" can't be a sound`
+  expect mistake_in("set: x\nA [Ada]: a \u{303}") == "2: \"\u{303}\" can't be a sound"
+  expect mistake_in("set: x\nA [Ada]: a\u{1b}") == "2: \"a\u{1b}\" can't be a sound"
+  expect mistake_in("set: x\nA [Ada]: a[H")
+    == `2: can't read "a[H": a letter may have one tone after it, as in a[H]`
+}

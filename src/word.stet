@@ -1,0 +1,60 @@
+// One row of an alignment: a word, divided into sounds, with gaps between them.
+import unicode
+
+// A tone belongs to a letter and not to a position, so dividing a word differently can't move it.
+pub data Letter { char: Char, tone: Text? = none }
+
+// The letters of one sound, or no letters for a gap.
+pub type Cell = List<Letter>
+
+pub data Word { language: Text, researchers: List<Text>, cells: List<Cell> }
+
+pub const gap_mark = "-"
+
+// Returns the letters without their tones, which is how an inventory lists a sound.
+pub fn spelling(letters: [Letter]) -> Text {
+  var text = ""
+  for letter in letters { text.push_char(letter.char) }
+  text
+}
+
+// Returns the letters with each tone in brackets, as in m[H]b, or a dash for a gap.
+pub fn written(letters: [Letter]) -> Text {
+  if letters.is_empty() { return gap_mark }
+
+  var text = ""
+  for letter in letters {
+    text.push_char(letter.char)
+    if letter.tone is some(tone) { text.add("[{tone}]") }
+  }
+
+  text
+}
+
+// A combining mark is part of the letter before it, so no sound starts with one.
+pub fn is_sound(text: Str) -> Bool {
+  first = text.chars.first() else return false
+  is_tone(text) and text != gap_mark and not is_combining(first)
+}
+
+pub fn is_tone(text: Str) -> Bool {
+  is_label(text) and not text.chars.any(char => char.is_space() or char is '[' | ']')
+}
+
+// The name of a language or a researcher.
+pub fn is_name(text: Str) -> Bool {
+  is_label(text)
+    and not text.starts_with("#")
+    and not text.chars.any(char => char is '[' | ']' | ':' | ',')
+}
+
+// Text that can be printed on one line, and read back the same.
+pub fn is_label(text: Str) -> Bool {
+  not text.is_empty()
+    and unicode.trim(text) == text
+    and not text.chars.any(char => char.is_unsafe_to_print())
+}
+
+fn is_combining(char: Char) -> Bool {
+  unicode.category(char) is :nonspacing_mark | :spacing_mark | :enclosing_mark
+}
