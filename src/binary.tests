@@ -1,0 +1,92 @@
+import ./notation
+import ./samples { DrawnSet }
+
+fn sample() -> WordList {
+  notation.parse("sounds: a b m mb ŋ\nset: x\nA [Ada]: - m[H]b a[L]\nB [Ada, Ben]: m b a")
+}
+
+test "words are stored as inventory numbers, with tones at their positions" {
+  stored = pack(sample())
+  expect stored.names.sounds == ["a", "b", "m", "mb", "ŋ"]
+  expect stored.names.tones == ["H", "L"]
+  expect stored.alignments[0].words[0] == StoredWord {
+    language: 0,
+    researchers: [0],
+    sounds: [none, 3, 0],
+    tones: [
+      StoredTone { column: 1, letter: 0, tone: 0 },
+      StoredTone { column: 2, letter: 0, tone: 1 },
+    ],
+  }
+
+  expect decode(encode(sample())) == sample()
+}
+
+test "any list reads back, as bytes and as text" (sets: List<DrawnSet>) {
+  list = samples.list_of(sets)
+  expect decode(encode(list)) == list
+  expect notation.parse(notation.print(list)) == list
+}
+
+test "a file that's cut short or has a changed byte is refused" {
+  file = encode(sample())
+  for at in 0..file.size {
+    expected: Unreadable = if at < signature.size { :foreign } else { :damaged }
+    var changed = copy file
+    changed[at] ^= 0x10
+    expect refusal(changed) == expected
+    expect refusal(file[..at]) == expected
+  }
+}
+
+fn refusal(file: [u8]) -> Unreadable? {
+  _ = decode(file) catch reason { return reason }
+  none
+}
+
+type Forgery =
+  | unknown_sound
+  | unknown_language
+  | unknown_researcher
+  | unknown_tone
+  | no_researcher
+  | tone_on_gap
+  | tone_past_the_end
+  | two_tones_on_a_letter
+  | short_row
+  | only_gaps
+  | no_words
+  | repeated_set
+  | empty_sound
+  | escape_in_name
+
+test "a file with a correct checksum and impossible contents is refused" {
+  var stored = pack(sample())
+  edit words = stored.alignments[0].words
+  match each(Forgery.all) {
+    :unknown_sound => words[0].sounds[0] = 5
+    :unknown_language => words[0].language = 2
+    :unknown_researcher => words[0].researchers = [2]
+    :unknown_tone => words[0].tones[0].tone = 2
+    :no_researcher => words[0].researchers = []
+    :tone_on_gap => words[0].tones[0].column = 0
+    :tone_past_the_end => words[0].tones[0].column = 3
+    :two_tones_on_a_letter => words[0].tones[1].column = 1
+    :short_row => words[1].sounds.truncate(2)
+    :only_gaps => words[1].sounds = [none, none, none]
+    :no_words => words.clear()
+    :repeated_set => stored.alignments.push(stored.alignments[0])
+    :empty_sound => stored.names.sounds[4] = ""
+    :escape_in_name => stored.names.languages[0] = "A\u{1b}"
+  }
+
+  expect refusal(seal(stored)) == :malformed
+}
+
+test "whatever is accepted can be shown and built again" (position: u16, new_byte: u8) {
+  var body = bytes.encode(pack(sample()))
+  body[Int(position) % body.size] = new_byte
+  stored = bytes.try_decode<Stored>(body) else return
+  list = unpack(stored) else return
+  expect notation.parse(notation.print(list)) == list
+}

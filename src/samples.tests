@@ -1,0 +1,56 @@
+// Word lists for tests, written by hand or generated.
+import ./alignment { Alignment }
+import ./notation
+import ./word { Cell, Letter, Word }
+import ./word_list { WordList }
+
+// Reads one set from rows such as "Zulu: m b a", which are Ada's unless they say otherwise.
+pub fn set_of(rows: [Str]) -> Alignment {
+  notation.parse("researcher: Ada\nset: x\n{rows.join("\n")}").alignments[0]
+}
+
+// There are few of each, so that generated words often have sounds and languages in common.
+pub type Language = kongo | swahili | zulu
+pub type Tone = high | low
+
+pub table Sound | spelling: Str {
+  gap           | ""
+  m             | "m"
+  b             | "b"
+  p             | "p"
+  w             | "w"
+  a             | "a"
+  mb            | "mb"
+  mbw           | "mbw"
+}
+
+pub type Position = Int where 0 <= it < 3
+pub type Width = Int where 1 <= it <= 5
+
+pub data DrawnCell { sound: Sound, tone: (Position, Tone)? }
+pub data DrawnWord { language: Language, cells: [DrawnCell; 5] }
+pub data DrawnSet { width: Width, first: DrawnWord, others: [DrawnWord?; 3] }
+
+fn DrawnCell.cell(self) -> Cell {
+  var letters = @sound.spelling.chars.map(char => Letter { char })
+  if @tone is some((position, tone)) and position < letters.size {
+    letters[position].tone = tone.name
+  }
+
+  letters
+}
+
+fn DrawnWord.word(self, width: Width, researcher: Str) -> Word {
+  var cells = @cells[..width].map(drawn => drawn.cell())
+  if cells.all(cell => cell.is_empty()) { cells[0] = [Letter { char: 'a' }] }
+  Word { language: @language.name, researchers: [researcher], cells }
+}
+
+pub fn DrawnSet.alignment(self, name: Str = "x", researcher: Str = "Ada") -> Alignment {
+  drawn = [@first] + @others.filter_map(other => other)
+  Alignment.of(name, drawn.map(row => row.word(@width, researcher))) else panic("equally wide")
+}
+
+pub fn list_of(sets: [DrawnSet], researcher: Str = "Ada") -> WordList {
+  WordList.new([], List.filled_by(sets.size, at => sets[at].alignment("set {at}", researcher)))
+}
