@@ -34,7 +34,13 @@ pub table Unreadable | message: Str {
   malformed          | "the file's contents aren't a valid word list"
 }
 
-pub fn encode(list: WordList) -> List<u8> { seal(pack(list)) }
+// Reads the file back before returning it, so that a bug here can't spoil a researcher's data.
+pub fn encode(list: WordList) -> List<u8> {
+  file = seal(pack(list))
+  read_back = decode(file) catch reason { panic("a new file can't be read: {reason.message}") }
+  if read_back != list { panic("a new file reads back differently") }
+  file
+}
 
 pub fn decode(file: [u8]) -> WordList { unpack(unseal(file)) else fail Unreadable.malformed }
 
