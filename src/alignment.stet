@@ -1,5 +1,5 @@
 // A set of related words, lined up so that corresponding sounds share a column.
-import ./word { Word }
+import ./word { Word, is_same_word }
 
 pub type Alignment {
   pub readonly name: Text,
@@ -14,4 +14,23 @@ pub fn Alignment.of(name: Str, take words: List<Word>) -> Alignment? {
   width = (try words.first()).cells.size
   if words.any(row => row.cells.size != width) { return none }
   Alignment { name, width, words }
+}
+
+// Whether each row still has the same word, with the same letters and tones.
+pub spec fn keeps_rows(before: Alignment, after: Alignment) -> Bool {
+  after.name == before.name
+    and after.words.size == before.words.size
+    and every at in 0..before.words.size { is_same_word(after.words[at], before.words[at]) }
+}
+
+// Replaces the columns `start..end` with `count` others. For each row, `sizes` says how many of its
+// letters go in each new column. Splits and joins change an alignment only in this way.
+pub fn Alignment.redivide(edit self, start: Size, end: Size, count: Size, sizes: [List<Size>]) {
+  require start <= end <= @width
+  require sizes.size == @words.size and sizes.all(row => row.size == count)
+
+  claim keeps_rows(old self, self)
+
+  for at, edit row in @words { row.redivide(start, end, sizes[at]) }
+  @width += count - (end - start)
 }

@@ -5,12 +5,14 @@ import system
 import ./binary
 import ./lines { Mistake }
 import ./notation
+import ./rules
 import ./word_list { WordList }
 
 // Builds and merges files of related words, lined up sound by sound.
 type Command =
-  | build(list: cli.File, Output)  // make a binary file from a text list
-  | show(file: cli.File)           // print a binary file as a text list
+  | build(list: cli.File, Output)                   // make a binary file from a text list
+  | show(file: cli.File)                            // print a binary file as a text list
+  | apply(rules: cli.File, file: cli.File, Output)  // make the declared splits
 
 data Output {
   out: cli.File,  // the binary file to write
@@ -43,6 +45,10 @@ fn run(command: Command) -> u8 {
       save(list, output.out, [source])
     }
     :show(file) => print(notation.print(load(file)))
+    :apply(rules_file, file, output) => {
+      declared = parse_file(rules_file, text => rules.parse(text))
+      save(declared.split_sounds(load(file)), output.out, [rules_file, file])
+    }
   }
 }
 

@@ -52,6 +52,25 @@ test "what show prints builds the same file again" with scenarios {
   })
 }
 
+test "apply makes the declared splits" with scenarios {
+  with_lists(() => {
+    write_file("rules", "split mb = m b\nsplit nj = n j")
+    expect run_command("apply rules ada.awl -o out") == CommandResult {}
+    expect run_command("show out").stdout == """
+      sounds: a b j l m mv n u w
+
+      set: rain
+        Kongo [Ada]:  mv  u[H]  l  a
+        Zulu [Ada]:   mv  u[H]  l  a
+
+      set: dog
+        Kongo [Ada]:  m  b  w  a
+        Zulu [Ada]:   n  j  -  a[H]
+
+      """
+  })
+}
+
 test "bad input is named, and nothing is written" with scenarios {
   with_lists(() => {
     write_file("bad.txt", "\nset: x")

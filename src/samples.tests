@@ -4,9 +4,14 @@ import ./notation
 import ./word { Cell, Letter, Word }
 import ./word_list { WordList }
 
-// Reads one set from rows such as "Zulu: m b a", which are Ada's unless they say otherwise.
-pub fn set_of(rows: [Str]) -> Alignment {
-  notation.parse("researcher: Ada\nset: x\n{rows.join("\n")}").alignments[0]
+// Reads one set from rows such as "Zulu: m b a". A row such as "m b a" gets a language of its own.
+pub fn set_of(rows: [Str], researcher: Str = "Ada") -> Alignment {
+  var text = "researcher: {researcher}\nset: x\n"
+  for at, row in rows {
+    text.add(if row.has(':') { "{row}\n" } else { "L{at + 1}: {row}\n" })
+  }
+
+  notation.parse(text).alignments[0]
 }
 
 // There are few of each, so that generated words often have sounds and languages in common.
@@ -53,4 +58,17 @@ pub fn DrawnSet.alignment(self, name: Str = "x", researcher: Str = "Ada") -> Ali
 
 pub fn list_of(sets: [DrawnSet], researcher: Str = "Ada") -> WordList {
   WordList.new([], List.filled_by(sets.size, at => sets[at].alignment("set {at}", researcher)))
+}
+
+// Returns each row's cells as text, such as "m[H] b - a".
+pub fn rows_of(aligned: Alignment) -> List<Text> {
+  aligned.words.map(row => row.cells.map(cell => word.written(cell)).join(" "))
+}
+
+// Returns each row as it would be written with no spaces or gaps, such as "Zulu m[H]ba".
+pub fn words_of(aligned: Alignment) -> List<Text> {
+  aligned.words.map(row => {
+    text = row.cells.map(cell => word.written(cell)).join("").replace("-", "")
+    "{row.language} {text}"
+  })
 }

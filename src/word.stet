@@ -11,6 +11,44 @@ pub data Word { language: Text, researchers: List<Text>, cells: List<Cell> }
 
 pub const gap_mark = "-"
 
+// A word's transcription: its letters in order, each with its tone, however they're divided.
+pub spec fn transcription(cells: [Cell]) -> [Letter] { cells.flat_map(cell => cell) }
+
+// Whether only the division and the gaps differ.
+pub spec fn is_same_word(a: Word, b: Word) -> Bool {
+  a.language == b.language and transcription(a.cells) == transcription(b.cells)
+}
+
+pub fn letters_in(cells: [Cell]) -> List<Letter> {
+  claim result == transcription(cells)
+
+  cells.flat_map(cell => cell)
+}
+
+// Cuts the letters in columns `start..end` into cells of the given sizes, where 0 makes a gap.
+pub fn Word.redivide(edit self, start: Size, end: Size, sizes: [Size]) {
+  claim is_same_word(self, old self) and @researchers == old @researchers
+  claim @cells.size == (old @cells).size - (end - start) + sizes.size
+
+  @cells.replace_range(start, end, cut(letters_in(@cells[start..end]), sizes))
+}
+
+fn cut(letters: [Letter], sizes: [Size]) -> List<Cell> {
+  require sizes.sum() == letters.size
+
+  claim transcription(result) == letters and result.size == sizes.size
+
+  var cells = List<Cell>(), used = 0
+  for at, size in sizes {
+    invariant used == sizes[..at].sum() and transcription(cells) == letters[..used]
+
+    cells.push(letters[used..used + size])
+    used += size
+  }
+
+  cells
+}
+
 // Returns the letters without their tones, which is how an inventory lists a sound.
 pub fn spelling(letters: [Letter]) -> Text {
   var text = ""

@@ -1,0 +1,80 @@
+// A file of declared splits, and what it does to a word list.
+import unicode
+import ./alignment { Alignment, keeps_rows }
+import ./lines { Line }
+import ./split { Split, Splits }
+import ./word_list { WordList }
+
+pub type Rules { splits: Splits = Map() }
+
+pub fn parse(text: Str) -> Rules {
+  var rules = Rules {}, line_of_sound = Map<Text, Int>()
+  for line in lines.meaningful(text) {
+    sound = rules.add(line)
+    if line_of_sound.get(sound) is some(earlier) {
+      fail line.mistake("line {earlier} already has a rule for \"{sound}\"")
+    }
+
+    line_of_sound[sound] = line.number
+  }
+
+  rules
+}
+
+// Returns the sound that the rule is about.
+fn Rules.add(edit self, line: Line) -> Text {
+  tokens = unicode.words(line.text)
+  match tokens {
+    ["split", sound, "=", _, _, ..] => {
+      @splits[sound] = parse_split(line, sound, tokens[3..])
+      sound
+    }
+    else => fail line.mistake("expected a rule such as \"split mb = m b\"")
+  }
+}
+
+fn parse_split(line: Line, sound: Str, tokens: [Str]) -> Split {
+  if tokens.count(token => in_brackets(token) is not none) > 1 {
+    fail line.mistake("only one part may be in brackets")
+  }
+
+  parts = tokens.map(token => line.sound(in_brackets(token) else token))
+  check_spelling(line, sound, parts)
+  Split { parts, head: tokens.find_where(token => in_brackets(token) is not none) else 0 }
+}
+
+fn in_brackets(token: Str) -> Str? { (try token.strip_prefix("[")).strip_suffix("]") }
+
+fn check_spelling(line: Line, sound: Str, parts: [Text]) {
+  if parts.join("") != sound {
+    fail line.mistake(
+      "\"{parts.join(" ")}\" doesn't spell \"{sound}\", and a rule can't change a transcription"
+    )
+  }
+}
+
+// Whether each set still has the same words in the same rows.
+pub spec fn keeps_sets(before: [Alignment], after: [Alignment]) -> Bool {
+  after.size == before.size and every at in 0..before.size { keeps_rows(before[at], after[at]) }
+}
+
+pub fn Rules.split_sounds(self, list: WordList) -> WordList {
+  claim keeps_sets(list.alignments, result.alignments)
+
+  var alignments = copy list.alignments
+  for edit aligned in alignments { split.apply(edit aligned, @splits) }
+  WordList.new(@split_inventory(list.inventory), alignments)
+}
+
+fn Rules.split_inventory(self, inventory: [Text]) -> List<Text> {
+  var pending = copy inventory, sounds = List<Text>()
+  while pending.pop() is some(sound) {
+    if @splits.get(sound) is some(declared) {
+      pending.extend(declared.parts)
+    } else {
+      sounds.push(sound)
+    }
+  }
+
+  sounds
+}

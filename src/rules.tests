@@ -1,0 +1,38 @@
+import ./lines { Mistake }
+import ./notation
+import ./samples
+
+fn mistake_in(text: Str) -> Text {
+  _ = parse(text) catch Mistake(mistake) { return "{mistake.line_number}: {mistake.message}" }
+  "no mistake"
+}
+
+test "a split's head is its first part, or the one in brackets" {
+  expect parse("# Nasals\nsplit mb = m [b]\n\nsplit kw = k w").splits.values()
+    == [Split { parts: ["m", "b"], head: 1 }, Split { parts: ["k", "w"], head: 0 }]
+}
+
+test "a mistake in a split is reported with its line" {
+  expect mistake_in(each("split mb = mb", "split mb m b", "cut mb = m b"))
+    .starts_with("1: expected")
+  expect mistake_in("split mb = m p")
+    == `1: "m p" doesn't spell "mb", and a rule can't change a transcription`
+  expect mistake_in("split mb = [m] [b]") == "1: only one part may be in brackets"
+  expect mistake_in("split m[H]b = m[H] b") == `1: "m[H]" can't be a sound`
+  expect mistake_in("split a- = a -") == `1: "-" can't be a sound`
+  expect mistake_in("split a\u{303} = a \u{303}") == "1: \"\u{303}\" can't be a sound"
+  expect mistake_in("split mbw = m bw\nsplit mbw = mb w")
+    == `2: line 1 already has a rule for "mbw"`
+}
+
+test "a part is split again, whichever rule comes first" {
+  rules = parse(each("split mb = m b\nsplit mbw = mb w", "split mbw = mb w\nsplit mb = m b"))
+  list = rules.split_sounds(notation.parse("set: dog\nKongo [Ada]: mbw a"))
+  expect samples.rows_of(list.alignments[0]) == ["m b w a"]
+}
+
+test "in the inventory, the parts take the sound's place" {
+  list = notation.parse("sounds: a mb nd z\nset: x\nKongo [Ada]: mb a")
+  rules = parse("split mb = m b\nsplit nd = n d\nsplit kw = k w")
+  expect rules.split_sounds(list).inventory == ["a", "b", "d", "m", "n", "z"]
+}

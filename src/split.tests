@@ -1,0 +1,87 @@
+import ./samples { DrawnSet, Position }
+
+fn split_of(parts: Str, head: Size = 0) -> Split {
+  Split { parts: parts.words().map(part => Text(part)), head }
+}
+
+fn after_all(splits: [Split], rows: [Str]) -> List<Text> {
+  var aligned = samples.set_of(rows)
+  apply(edit aligned, Map.of(splits, split => (split.sound(), split)))
+  samples.rows_of(aligned)
+}
+
+fn after(parts: Str, rows: [Str], head: Size = 0) -> List<Text> {
+  after_all([split_of(parts, head)], rows)
+}
+
+test "a split adds a column to every row" {
+  expect after("m b", ["mb a mb", "p a -"]) == ["m b a m b", "p - a - -"]
+  expect after("m b w", ["a mbw", "a -"]) == ["a m b w", "a - - -"]
+  expect after("m b", ["mbw a", "m b"]) == ["mbw a", "m b"]
+}
+
+test "each tone stays on its letter" {
+  expect after("m b", ["m[H]b a[L]", "mb[H] a"]) == ["m[H] b a[L]", "m b[H] a"]
+  expect after("ɛ ɛ", ["ɛ[H]ɛ[L] ŋ[H]"]) == ["ɛ[H] ɛ[L] ŋ[H]"]
+}
+
+test "another word's sound goes under the part that it looks like, or else under the head" {
+  expect after("m b", ["mb", "m", "b[H]", "p"], head: 1) == ["m b", "m -", "- b[H]", "- p"]
+  expect after("m b w", ["mbw", "bw", "mb"]) == ["m b w", "- bw -", "mb - -"]
+  expect after("a a", ["aa", "a"], head: 1) == ["a a", "- a"]
+}
+
+test "the parts use the columns where other words already have them" {
+  expect after("m b", ["mb - a", "m b a"]) == ["m b a", "m b a"]
+  expect after("m b", ["- mb", "m b", "- m", "a m"]) == ["m b", "m b", "m -", "a m"]
+  expect after("m b", ["mb - -", "m u b", "p - -"]) == ["m - b", "m u b", "p - -"]
+  expect after("m b", ["- - mb -", "m b m b"]) == ["- - m b", "m b m b"]
+  expect after("mb w", ["- mbw -", "m b w"]) == ["mb - w", "m b w"]
+}
+
+test "a gap that stands for some other sound isn't used" {
+  expect after("m b", ["mb -", "mb w"]) == ["m b -", "m b w"]
+  expect after("m b", ["mb - -", "a m b"]) == ["m b - -", "a - m b"]
+  expect after("m b", ["mb -", "mb a", "m b"]) == ["m b -", "m b a", "m - b"]
+}
+
+test "sounds that correspond are split into the same columns" {
+  splits = [
+    split_of("m b", head: 1),
+    split_of("n j", head: 1),
+    split_of("k w"),
+    split_of("m b w", head: 1),
+  ]
+  expect after_all(splits, ["mb a", "nj a", "p a"]) == ["m b a", "n j a", "- p a"]
+  expect after_all(splits, ["nj", "kw", "mb", "mbw"]) == ["n j -", "- k w", "m b -", "m b w"]
+  expect after_all(splits, ["mb -", "nj -", "m b"]) == ["m b", "n j", "m b"]
+}
+
+test "a part is split in its turn" {
+  splits = [split_of("m b"), split_of("mb w"), split_of("n j")]
+  expect after_all(splits, ["mbw", "mb", "nj"]) == ["m b w", "m b -", "n j -"]
+  expect after_all(splits, ["mbw -", "mb w"]) == ["m b w", "m b w"]
+  expect after_all(splits, ["mbw - -", "m b w"]) == ["m b w", "m b w"]
+}
+
+test "splits divide their sounds everywhere, and no others" (drawn: DrawnSet, head: Position) {
+  before = drawn.alignment()
+  long = each(split_of("m b w", head), split_of("mb w", head % 2), split_of("m b", head % 2))
+  splits = Map.of([split_of("m b", head % 2), long], split => (split.sound(), split))
+  var aligned = copy before
+  apply(edit aligned, splits)
+
+  expect samples.words_of(aligned) == samples.words_of(before)
+  for at, row in before.words {
+    var expected = List<Cell>()
+    for cell in row.cells {
+      if splits.has(word.spelling(cell)) {
+        for letter in cell { expected.push([letter]) }
+      } else if not cell.is_empty() {
+        expected.push(cell)
+      }
+    }
+
+    expect aligned.words[at].cells.filter(cell => not cell.is_empty()) == expected
+  }
+}
