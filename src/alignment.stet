@@ -5,6 +5,8 @@ pub type Alignment {
   pub readonly name: Text,
   pub readonly width: Size,
   pub readonly words: List<Word>,
+  // The sounds whose joins were declared, and left undone somewhere in this set.
+  pub undone_joins: List<Text> = [],
 }
   // All rows have the same number of columns.
   claim every row in @words { row.cells.size == @width }

@@ -1,0 +1,90 @@
+import ./samples { DrawnSet }
+import ./word { Cell }
+
+// Returns the rows, and then a line for each join that's flagged.
+fn after(sounds: [Text], rows: [Str]) -> List<Text> {
+  var aligned = samples.set_of(rows)
+  apply(edit aligned, Finder.new(sounds))
+  samples.rows_of(aligned) + aligned.undone_joins.map(sound => "undone {sound}")
+}
+
+test "a join takes a column from every row, and keeps the tones on their letters" {
+  expect after(["mb"], ["m[H] b a m b[L]", "m b a - p[H]"]) == ["m[H]b a mb[L]", "mb a p[H]"]
+  expect after(["aa"], ["a[H] a[L] a"]) == ["a[H]a[L] a"]
+  expect after(["mb"], ["m - b", "- mb -", "m b -"]) == ["mb", "mb", "mb"]
+}
+
+test "a join that would swallow another language's correspondence is flagged and left undone" {
+  expect after(["mb"], ["m b a", "m p a"]) == ["m b a", "m p a", "undone mb"]
+  expect after(["mb"], ["m - b", "- u -"]) == ["m - b", "- u -", "undone mb"]
+  expect after(["mb"], ["m b", "m -", "- b"]) == ["m b", "m -", "- b", "undone mb"]
+}
+
+test "a join that's blocked in one place is still made in another" {
+  expect after(["mb"], ["m b a m b", "m p a m b"]) == ["m b a mb", "m p a mb", "undone mb"]
+}
+
+test "joins that would block each other are made together" {
+  expect after(["mb", "mp"], ["m b", "m p"]) == ["mb", "mp"]
+  expect after(["mb", "mp"], ["m b", "m p", "n t"])
+    == ["m b", "m p", "n t", "undone mb", "undone mp"]
+}
+
+test "the leftmost join is made first, and the longest of those" {
+  expect after(["mb", "bw"], ["m b w"]) == ["mb w"]
+  expect after(["mb", "mbw"], ["m b w", "m bw -"]) == ["mbw", "mbw"]
+  expect after(["mb", "mbw"], ["m b w", "m b a"]) == ["mb w", "mb a", "undone mbw"]
+}
+
+test "a flag stays until its join is made" {
+  var aligned = samples.set_of(["m b", "m p"])
+  apply(edit aligned, Finder.new(["mb"]))
+  apply(edit aligned, Finder.new(["nd"]))
+  expect aligned.undone_joins == ["mb"]
+  apply(edit aligned, Finder.new(["mb", "mp"]))
+  expect aligned.undone_joins.is_empty()
+}
+
+fn sounds_of(row: Word) -> List<Cell> { row.cells.filter(cell => not cell.is_empty()) }
+
+// The columns in which either word has a sound.
+fn pairs(a: Word, b: Word) -> List<(Cell, Cell)> {
+  List
+    .filled_by(a.cells.size, column => (a.cells[column], b.cells[column]))
+    .filter(((x, y)) => x.size + y.size > 0)
+}
+
+test "words with nothing to join keep their sounds and their correspondences" (drawn: DrawnSet) {
+  before = drawn.alignment()
+  sound = each("mb", "mbw", "aa")
+  var aligned = copy before
+  apply(edit aligned, Finder.new([sound]))
+
+  expect samples.words_of(aligned) == samples.words_of(before)
+  bystanders = List
+    .filled_by(before.words.size, at => at)
+    .filter(at => not word.spelling(word.letters_in(before.words[at].cells)).contains(sound))
+  for a in bystanders {
+    for b in bystanders {
+      expect pairs(aligned.words[a], aligned.words[b]) == pairs(before.words[a], before.words[b])
+    }
+  }
+}
+
+test "a join is flagged exactly if it's left undone, and a second try changes nothing" (
+  drawn: DrawnSet,
+) {
+  var aligned = drawn.alignment()
+  apply(edit aligned, Finder.new(["mb", "bw"]))
+  for (sound, divided) in [("mb", " m b "), ("bw", " b w ")] {
+    is_left = aligned.words.any(row => {
+      " {sounds_of(row).map(cell => word.spelling(cell)).join(" ")} ".contains(divided)
+    })
+
+    expect aligned.undone_joins.has(sound) == is_left
+  }
+
+  var again = copy aligned
+  apply(edit again, Finder.new(["mb", "bw"]))
+  expect again == aligned
+}
