@@ -15,7 +15,7 @@ Stored is Bytes { is_saved = true }
 
 data Names { sounds: List<Text>, tones: List<Text>, languages: List<Text>, researchers: List<Text> }
 
-data StoredAlignment { name: Text, words: List<StoredWord> }
+data StoredAlignment { name: Text, words: List<StoredWord>, undone_joins: List<Text> }
 
 // A gap is a column with no sound.
 data StoredWord {
@@ -89,7 +89,11 @@ fn Packer.names(self) -> Names {
 }
 
 fn Packer.pack_alignment(edit self, aligned: Alignment) -> StoredAlignment {
-  StoredAlignment { name: aligned.name, words: aligned.words.map(row => @pack_word(row)) }
+  StoredAlignment {
+    name: aligned.name,
+    words: aligned.words.map(row => @pack_word(row)),
+    undone_joins: aligned.undone_joins,
+  }
 }
 
 fn Packer.pack_word(edit self, row: Word) -> StoredWord {
@@ -123,20 +127,27 @@ fn unpack(stored: Stored) -> WordList? {
 }
 
 fn Names.are_valid(self) -> Bool {
-  @sounds.all(sound => word.is_sound(sound))
+  are_sounds(@sounds)
     and @tones.all(tone => word.is_tone(tone))
     and @languages.all(name => word.is_name(name))
     and @researchers.all(name => word.is_name(name))
+}
+
+fn are_sounds(texts: [Text]) -> Bool {
+  are_distinct(texts) and texts.all(text => word.is_sound(text))
 }
 
 fn are_distinct(texts: [Text]) -> Bool { Set.of(texts).size == texts.size }
 
 fn unpack_alignment(stored: StoredAlignment, names: Names) -> Alignment? {
   if not word.is_label(stored.name) { return none }
+  if not are_sounds(stored.undone_joins) { return none }
 
   var words = List<Word>()
   for row in stored.words { words.push(try unpack_word(row, names)) }
-  Alignment.of(stored.name, words)
+  var aligned = try Alignment.of(stored.name, words)
+  aligned.undone_joins = stored.undone_joins
+  aligned
 }
 
 fn unpack_word(stored: StoredWord, names: Names) -> Word? {

@@ -2,7 +2,9 @@ import ./notation
 import ./samples { DrawnSet }
 
 fn sample() -> WordList {
-  notation.parse("sounds: a b m mb ŋ\nset: x\nA [Ada]: - m[H]b a[L]\nB [Ada, Ben]: m b a")
+  notation.parse(
+    "sounds: a b m mb ŋ\nset: x\nA [Ada]: - m[H]b a[L]\nB [Ada, Ben]: m b a\nundone: ba"
+  )
 }
 
 test "words are stored as inventory numbers, with tones at their positions" {

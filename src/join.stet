@@ -22,7 +22,8 @@ pub fn apply(edit aligned: Alignment, joins: Finder) {
     }
   }
 
-  aligned.undone_joins = still_divided(aligned, aligned.undone_joins + joins.sounds.keys())
+  declared = joins.sounds.keys() + aligned.undone_joins.take()
+  aligned.undone_joins = still_divided(aligned, declared)
 }
 
 // Returns the end of the longest join that can be made from `start`.
@@ -55,7 +56,7 @@ fn join_columns(edit aligned: Alignment, start: Size, end: Size) {
 }
 
 // Returns those of the sounds that some word has divided, sorted.
-pub fn still_divided(aligned: Alignment, sounds: [Text]) -> List<Text> {
+fn still_divided(aligned: Alignment, sounds: [Text]) -> List<Text> {
   finder = Finder.new(sounds)
   Set.of(aligned.words.flat_map(row => finder.runs_in(row.cells)).map(run => run.sound))
     .keys()

@@ -12,7 +12,7 @@ import ./word_list { WordList }
 type Command =
   | build(list: cli.File, Output)                   // make a binary file from a text list
   | show(file: cli.File)                            // print a binary file as a text list
-  | apply(rules: cli.File, file: cli.File, Output)  // make the declared splits
+  | apply(rules: cli.File, file: cli.File, Output)  // make the declared splits and joins
 
 data Output {
   out: cli.File,  // the binary file to write
@@ -47,7 +47,7 @@ fn run(command: Command) -> u8 {
     :show(file) => print(notation.print(load(file)))
     :apply(rules_file, file, output) => {
       declared = parse_file(rules_file, text => rules.parse(text))
-      save(declared.split_sounds(load(file)), output.out, [rules_file, file])
+      save(declared.apply(load(file)), output.out, [rules_file, file])
     }
   }
 }

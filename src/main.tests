@@ -71,6 +71,24 @@ test "apply makes the declared splits" with scenarios {
   })
 }
 
+test "apply makes a join, or flags it" with scenarios {
+  with_lists(() => {
+    write_file("rules", "join m b = mb\njoin w a = wa\njoin mb w = mbw\njoin a x = ax")
+    write_file("list", "researcher: Ben\nset: dog\nKongo: m b w a\nYao: m b u a")
+    expect run_command("build list -o in") == CommandResult {}
+    expect run_command("apply rules in -o out") == CommandResult {}
+    expect run_command("show out").stdout == """
+      sounds: a b m mb u w
+
+      set: dog
+        Kongo [Ben]:  mb  w  a
+        Yao [Ben]:    mb  u  a
+        undone: mbw wa
+
+      """
+  })
+}
+
 test "bad input is named, and nothing is written" with scenarios {
   with_lists(() => {
     write_file("bad.txt", "\nset: x")

@@ -6,7 +6,7 @@ import ./word { Cell, Letter, Word }
 import ./word_list { WordList }
 
 // A set whose words are still being read.
-data Draft { line_number: Int, name: Text, words: List<Word> = [] }
+data Draft { line_number: Int, name: Text, words: List<Word> = [], undone_joins: Set<Text> = Set() }
 
 type Reader {
   researcher: Text? = none,
@@ -30,6 +30,7 @@ fn Reader.read(edit self, line: Line) {
     "researcher" => @researcher = parse_name(line, value)
     "sounds" => @declare_sounds(line, value)
     "set" => @start_set(line, value)
+    "undone" => @current_draft(line).undone_joins.extend(parse_sounds(line, value))
     else => @add_word(line, head, value)
   }
 }
@@ -39,7 +40,7 @@ fn Reader.declare_sounds(edit self, line: Line, sounds: Str) {
     fail line.mistake("the sounds must come before the first set")
   }
 
-  for sound in unicode.words(sounds) { @inventory.add(line.sound(sound)) }
+  @inventory.extend(parse_sounds(line, sounds))
 }
 
 fn Reader.start_set(edit self, line: Line, name: Str) {
@@ -118,6 +119,10 @@ fn parse_letters(token: Str) -> Cell? {
   letters
 }
 
+fn parse_sounds(line: Line, text: Str) -> List<Text> {
+  unicode.words(text).map(sound => line.sound(sound))
+}
+
 fn parse_name(line: Line, text: Str) -> Text {
   name = unicode.trim(text)
   if not word.is_name(name) { fail line.mistake("\"{name}\" can't be a name") }
@@ -130,7 +135,9 @@ fn Draft.finish(self) -> Alignment {
     fail Mistake { line_number: @line_number, message: "the set \"{@name}\" has no words" }
   }
 
-  Alignment.of(@name, @words) else panic("the words of a draft are equally wide")
+  var aligned = Alignment.of(@name, @words) else panic("the words of a draft are equally wide")
+  aligned.undone_joins = @undone_joins.keys()
+  aligned
 }
 
 // Returns text that `parse` reads as the same list.
@@ -140,6 +147,9 @@ pub fn print(list: WordList) -> Text {
   for aligned in list.alignments {
     text.add("\nset: {aligned.name}\n")
     text.add(unicode.format_table(aligned.words.map(printed_row), []))
+    if not aligned.undone_joins.is_empty() {
+      text.add("  undone: {aligned.undone_joins.join(" ")}\n")
+    }
   }
 
   text

@@ -9,6 +9,7 @@ const sample = """
   set: rain, a shower
     Swahili: - m[H]b u[HL] - a
     Southern Zulu [Ben, Cy]: i m u l a[L]
+    undone: ul
   """
 
 test "a list is printed with its columns lined up" {
@@ -18,6 +19,7 @@ test "a list is printed with its columns lined up" {
     set: rain, a shower
       Swahili [Ada]:            -  m[H]b  u[HL]  -  a
       Southern Zulu [Ben, Cy]:  i  m      u      l  a[L]
+      undone: ul
 
     """
 }

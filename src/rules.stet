@@ -1,11 +1,13 @@
-// A file of declared splits, and what it does to a word list.
+// A file of declared splits and joins, and what it does to a word list.
 import unicode
 import ./alignment { Alignment, keeps_rows }
+import ./join
 import ./lines { Line }
+import ./runs { Finder }
 import ./split { Split, Splits }
 import ./word_list { WordList }
 
-pub type Rules { splits: Splits = Map() }
+pub type Rules { splits: Splits = Map(), joins: List<Text> = [] }
 
 pub fn parse(text: Str) -> Rules {
   var rules = Rules {}, line_of_sound = Map<Text, Int>()
@@ -29,7 +31,12 @@ fn Rules.add(edit self, line: Line) -> Text {
       @splits[sound] = parse_split(line, sound, tokens[3..])
       sound
     }
-    else => fail line.mistake("expected a rule such as \"split mb = m b\"")
+    ["join", _, _, .., "=", sound] => {
+      check_spelling(line, sound, tokens[1..tokens.size - 2].map(token => line.sound(token)))
+      @joins.push(sound)
+      sound
+    }
+    else => fail line.mistake("expected a rule such as \"split mb = m b\" or \"join m b = mb\"")
   }
 }
 
@@ -56,6 +63,21 @@ fn check_spelling(line: Line, sound: Str, parts: [Text]) {
 // Whether each set still has the same words in the same rows.
 pub spec fn keeps_sets(before: [Alignment], after: [Alignment]) -> Bool {
   after.size == before.size and every at in 0..before.size { keeps_rows(before[at], after[at]) }
+}
+
+pub fn Rules.apply(self, list: WordList) -> WordList {
+  claim keeps_sets(list.alignments, result.alignments)
+
+  @join_sounds(@split_sounds(list))
+}
+
+pub fn Rules.join_sounds(self, list: WordList) -> WordList {
+  claim keeps_sets(list.alignments, result.alignments)
+
+  finder = Finder.new(@joins)
+  var alignments = copy list.alignments
+  for edit aligned in alignments { join.apply(edit aligned, finder) }
+  WordList.new(list.inventory, alignments)
 }
 
 pub fn Rules.split_sounds(self, list: WordList) -> WordList {

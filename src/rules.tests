@@ -36,3 +36,30 @@ test "in the inventory, the parts take the sound's place" {
   rules = parse("split mb = m b\nsplit nd = n d\nsplit kw = k w")
   expect rules.split_sounds(list).inventory == ["a", "b", "d", "m", "n", "z"]
 }
+
+test "a mistake in a join is reported with its line" {
+  expect mistake_in(each("join mb = mb", "join m b", "join mb = m b")).starts_with("1: expected")
+  expect mistake_in("join m b = mp")
+    == `1: "m b" doesn't spell "mp", and a rule can't change a transcription`
+  expect mistake_in("join m - b = m-b") == `1: "-" can't be a sound`
+  expect mistake_in("split mb = m b\njoin m b = mb") == `2: line 1 already has a rule for "mb"`
+}
+
+test "splits come before joins, so a sound can be divided anew" {
+  list =
+    parse("join b w = bw\nsplit mb = m b").apply(notation.parse("set: dog\nKongo [Ada]: mb[H] w a"))
+  expect samples.rows_of(list.alignments[0]) == ["m b[H]w a"]
+  expect list.inventory == ["a", "b", "bw", "m", "w"]
+}
+
+test "a join undoes a split" {
+  list = notation.parse("set: dog\nKongo [Ada]: m[H]b w a\nZulu [Ada]: nj - a\nYao [Ada]: b w a")
+  divided = parse("split mb = m b\nsplit nj = n j").apply(list)
+  expect parse("join m b = mb\njoin n j = nj").apply(divided).alignments == list.alignments
+}
+
+test "a split withdraws the flag on a join of the same sound" {
+  flagged = parse("join m b = mb").apply(notation.parse("set: x\nA [Ada]: m b\nB [Ada]: m p"))
+  expect flagged.alignments[0].undone_joins == ["mb"]
+  expect parse("split mb = m b").apply(flagged).alignments[0].undone_joins.is_empty()
+}

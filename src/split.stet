@@ -29,6 +29,9 @@ pub fn apply(edit aligned: Alignment, splits: Splits) {
     aligned.redivide(layout.start, layout.end, layout.count, sizes)
     column = layout.start  // A part may have a split of its own.
   }
+
+  // Splitting a sound withdraws an earlier attempt to join it.
+  aligned.undone_joins.retain(sound => not splits.has(sound))
 }
 
 fn longest_split(aligned: Alignment, column: Size, splits: Splits) -> Split? {
