@@ -45,8 +45,6 @@ test "a flag stays until its join is made" {
   expect aligned.undone_joins.is_empty()
 }
 
-fn sounds_of(row: Word) -> List<Cell> { row.cells.filter(cell => not cell.is_empty()) }
-
 // The columns in which either word has a sound.
 fn pairs(a: Word, b: Word) -> List<(Cell, Cell)> {
   List
@@ -78,7 +76,7 @@ test "a join is flagged exactly if it's left undone, and a second try changes no
   apply(edit aligned, Finder.new(["mb", "bw"]))
   for (sound, divided) in [("mb", " m b "), ("bw", " b w ")] {
     is_left = aligned.words.any(row => {
-      " {sounds_of(row).map(cell => word.spelling(cell)).join(" ")} ".contains(divided)
+      " {row.sounds().map(cell => word.spelling(cell)).join(" ")} ".contains(divided)
     })
 
     expect aligned.undone_joins.has(sound) == is_left

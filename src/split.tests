@@ -82,6 +82,6 @@ test "splits divide their sounds everywhere, and no others" (drawn: DrawnSet, he
       }
     }
 
-    expect aligned.words[at].cells.filter(cell => not cell.is_empty()) == expected
+    expect aligned.words[at].sounds() == expected
   }
 }

@@ -25,6 +25,8 @@ pub fn letters_in(cells: [Cell]) -> List<Letter> {
   cells.flat_map(cell => cell)
 }
 
+pub fn Word.sounds(self) -> List<Cell> { @cells.filter(cell => not cell.is_empty()) }
+
 // Cuts the letters in columns `start..end` into cells of the given sizes, where 0 makes a gap.
 pub fn Word.redivide(edit self, start: Size, end: Size, sizes: [Size]) {
   claim is_same_word(self, old self) and @researchers == old @researchers

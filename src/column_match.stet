@@ -1,0 +1,182 @@
+// Works out which columns of two researchers' alignments correspond.
+//
+// A word that both have recorded is the evidence: columns correspond if they hold the same letters
+// of it, however each researcher divides it. Columns with no such evidence are paired by a guess.
+import unicode
+import ./alignment { Alignment }
+import ./word { Word }
+
+// Where a column of the merged alignment comes from.
+pub type Origin = both | left | right
+
+pub data Matching { columns: List<Origin>, is_guess: Bool }
+
+pub fn match_columns(left: Alignment, right: Alignment) -> Matching {
+  evidence = gather_evidence(left, right)
+  moves = best_moves(evidence)
+  var columns = List<Origin>(), is_guess = evidence.shared_letters.is_empty(), i = 0, j = 0
+  while i < left.width or j < right.width {
+    origin = moves[i][j]
+    if origin is :both and evidence.is_guess(i, j) { is_guess = true }
+    if origin is not :right { i += 1 }
+    if origin is not :left { j += 1 }
+    columns.push(origin)
+  }
+
+  Matching { columns, is_guess }
+}
+
+data Column {
+  sounds: Set<Text>,
+  letters: Set<Char>,
+  kinds: Set<Kind>,
+  has_shared_word: Bool = false,
+}
+
+type Kind = vowel | consonant
+
+// `shared_letters` counts the letters of shared words that a left and a right column both hold.
+data Evidence {
+  left: List<Column>,
+  right: List<Column>,
+  shared_letters: Map<(Int, Int), Int> = Map(),
+}
+
+fn gather_evidence(left: Alignment, right: Alignment) -> Evidence {
+  var evidence = Evidence { left: columns_of(left), right: columns_of(right) }
+  readings = left.words.group_by(row => identity(row))
+  for row in right.words {
+    candidates = readings.get(identity(row)) else continue
+    partner = candidates.max_by(candidate => closeness(candidate, row)) else continue
+    right_columns = column_of_each_letter(row)
+    for at, i in column_of_each_letter(partner) {
+      j = right_columns[at]
+      evidence.shared_letters.increment((i, j))
+      evidence.left[i].has_shared_word = true
+      evidence.right[j].has_shared_word = true
+    }
+  }
+
+  evidence
+}
+
+// Researchers who only disagree about a word's tones still share the word.
+fn identity(row: Word) -> (Text, Text) { (row.language, word.spelling(word.letters_in(row.cells))) }
+
+// An earlier merge may have kept several readings of a word, and the closest is the best evidence.
+fn closeness(a: Word, b: Word) -> (Bool, Bool, Bool) {
+  (a.sounds() == b.sounds(), a.researchers.any(name => b.researchers.has(name)), a.cells == b.cells)
+}
+
+fn column_of_each_letter(row: Word) -> List<Int> {
+  var columns = List<Int>()
+  for column, cell in row.cells { columns.grow_by(cell.size, column) }
+  columns
+}
+
+fn columns_of(aligned: Alignment) -> List<Column> {
+  List.filled_by(aligned.width, column => {
+    cells = aligned.words.map(row => word.spelling(row.cells[column]))
+    sounds = Set.of(cells.filter(sound => not sound.is_empty())).keys()
+    Column {
+      sounds: Set.of(sounds),
+      letters: Set.of(sounds.flat_map(sound => sound.char_list())),
+      kinds: Set.of(sounds.map(sound => kind_of(sound))),
+    }
+  })
+}
+
+// Bantu spellings use y for a consonant.
+const vowels = "aeiouɑɐɒæɔəɘɛɜɞɤɨɪɩɯɵøœɶʉʊɷʌʏ"
+
+fn kind_of(sound: Str) -> Kind {
+  plain = unicode.nfd(unicode.lower(sound))
+  if vowels.chars.any(vowel => plain.chars.first() == vowel) { :vowel } else { :consonant }
+}
+
+// Two columns that are all gaps claim nothing.
+fn Evidence.is_guess(self, i: Int, j: Int) -> Bool {
+  not @shared_letters.has((i, j)) and not @left[i].sounds.is_empty()
+}
+
+// A later field only breaks ties in the earlier ones. `neighbors` counts the unpaired columns that
+// stay beside the other half of their sound, as b does when mb is paired with the m of "m b".
+data Score { shared_letters: Int = 0, neighbors: Int = 0, likeness: Int = 0 }
+Score is Ordered
+
+fn Score.plus(self, other: Score) -> Score {
+  Score {
+    shared_letters: @shared_letters + other.shared_letters,
+    neighbors: @neighbors + other.neighbors,
+    likeness: @likeness + other.likeness,
+  }
+}
+
+table Likeness | points: Int {
+  unlike       | 0
+  same_kind    | 1
+  same_letter  | 2
+  same_sound   | 3
+}
+
+fn likeness(a: Column, b: Column) -> Likeness {
+  if a.sounds.has_any(b.sounds) or a.sounds == b.sounds { return :same_sound }
+  if a.letters.has_any(b.letters) { return :same_letter }
+  if a.kinds.has_any(b.kinds) { :same_kind } else { :unlike }
+}
+
+// Returns none if nothing suggests that the columns correspond. If a shared word speaks against it,
+// only a sound that they have in common will do.
+fn Evidence.pair_score(self, i: Int, j: Int) -> Score? {
+  alike = likeness(@left[i], @right[j])
+  if @shared_letters.get((i, j)) is some(shared_letters) {
+    return Score { shared_letters, likeness: alike.points }
+  }
+
+  is_doubtful = @left[i].has_shared_word or @right[j].has_shared_word
+  if alike is :unlike or (is_doubtful and alike is not :same_sound) { return none }
+  Score { likeness: alike.points }
+}
+
+fn Evidence.neighbor_score(self, before: (Int, Int), after: (Int, Int)) -> Score {
+  Score { neighbors: if @shared_letters.has(before) or @shared_letters.has(after) { 1 } else { 0 } }
+}
+
+// The Needleman-Wunsch table, filled from the end. Entry [i][j] is the best next column once i
+// columns of the left and j of the right are placed. A tie goes to a pair, and then to the left.
+fn best_moves(evidence: Evidence) -> List<List<Origin>> {
+  rows = evidence.left.size
+  columns = evidence.right.size
+  var moves = List.filled(rows + 1, List.filled(columns + 1, Origin.both))
+  var below = List.filled(columns + 1, Score {}), scores = List.filled(columns + 1, Score {})
+  for i in reverse 0..rows + 1 {
+    for j in reverse 0..columns + 1 {
+      var best: (Score, Origin)? = none
+      if i < rows and j < columns and evidence.pair_score(i, j) is some(pair) {
+        consider(edit best, pair.plus(below[j + 1]), :both)
+      }
+
+      if i < rows {
+        consider(edit best, evidence.neighbor_score((i, j - 1), (i, j)).plus(below[j]), :left)
+      }
+
+      if j < columns {
+        consider(edit best, evidence.neighbor_score((i - 1, j), (i, j)).plus(scores[j + 1]), :right)
+      }
+
+      if best is some((score, origin)) {
+        scores[j] = score
+        moves[i][j] = origin
+      }
+    }
+
+    swap(edit below, edit scores)
+  }
+
+  moves
+}
+
+fn consider(edit best: (Score, Origin)?, score: Score, origin: Origin) {
+  if best is some((highest, _)) and highest >= score { return }
+  best = (score, origin)
+}
