@@ -7,6 +7,8 @@ pub type Alignment {
   pub readonly words: List<Word>,
   // The sounds whose joins were declared, and left undone somewhere in this set.
   pub undone_joins: List<Text> = [],
+  // Whether a merge lined some columns up by their sounds alone.
+  pub is_guessed: Bool = false,
 }
   // All rows have the same number of columns.
   claim every row in @words { row.cells.size == @width }
@@ -35,4 +37,35 @@ pub fn Alignment.redivide(edit self, start: Size, end: Size, count: Size, sizes:
 
   for at, edit row in @words { row.redivide(start, end, sizes[at]) }
   @width += count - (end - start)
+}
+
+// Whether some row has this word, however it's divided.
+pub spec fn has_word(rows: [Word], wanted: Word) -> Bool {
+  any row in rows { is_same_word(row, wanted) }
+}
+
+pub fn Alignment.add_rows(edit self, other: Alignment) {
+  require other.width == @width
+
+  claim @words == old @words + other.words and @name == old @name
+
+  @words.extend(other.words)
+}
+
+// Rows that agree in every column become one, with the names of all their researchers.
+pub fn Alignment.drop_repeats(edit self) {
+  claim @name == old @name
+  claim every wanted: Word { has_word(@words, wanted) == has_word(old @words, wanted) }
+
+  var kept = List<Word>()
+  for row in @words {
+    if kept.find_where(other => other.language == row.language and other.cells == row.cells)
+        is some(at) {
+      for name in row.researchers { kept[at].researchers.push_unique(name) }
+    } else {
+      kept.push(row)
+    }
+  }
+
+  @words = kept
 }

@@ -15,7 +15,12 @@ Stored is Bytes { is_saved = true }
 
 data Names { sounds: List<Text>, tones: List<Text>, languages: List<Text>, researchers: List<Text> }
 
-data StoredAlignment { name: Text, words: List<StoredWord>, undone_joins: List<Text> }
+data StoredAlignment {
+  name: Text,
+  words: List<StoredWord>,
+  undone_joins: List<Text>,
+  is_guessed: Bool,
+}
 
 // A gap is a column with no sound.
 data StoredWord {
@@ -93,6 +98,7 @@ fn Packer.pack_alignment(edit self, aligned: Alignment) -> StoredAlignment {
     name: aligned.name,
     words: aligned.words.map(row => @pack_word(row)),
     undone_joins: aligned.undone_joins,
+    is_guessed: aligned.is_guessed,
   }
 }
 
@@ -147,6 +153,8 @@ fn unpack_alignment(stored: StoredAlignment, names: Names) -> Alignment? {
   for row in stored.words { words.push(try unpack_word(row, names)) }
   var aligned = try Alignment.of(stored.name, words)
   aligned.undone_joins = stored.undone_joins
+  aligned.is_guessed = stored.is_guessed
+  aligned.drop_repeats()
   aligned
 }
 

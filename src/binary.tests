@@ -3,7 +3,7 @@ import ./samples { DrawnSet }
 
 fn sample() -> WordList {
   notation.parse(
-    "sounds: a b m mb ŋ\nset: x\nA [Ada]: - m[H]b a[L]\nB [Ada, Ben]: m b a\nundone: ba"
+    "sounds: a b m mb ŋ\nset: x\nA [Ada]: - m[H]b a[L]\nB [Ada, Ben]: m b a\nundone: ba\ncolumns: guessed"
   )
 }
 

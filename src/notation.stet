@@ -6,7 +6,13 @@ import ./word { Cell, Letter, Word }
 import ./word_list { WordList }
 
 // A set whose words are still being read.
-data Draft { line_number: Int, name: Text, words: List<Word> = [], undone_joins: Set<Text> = Set() }
+data Draft {
+  line_number: Int,
+  name: Text,
+  words: List<Word> = [],
+  undone_joins: Set<Text> = Set(),
+  is_guessed: Bool = false,
+}
 
 type Reader {
   researcher: Text? = none,
@@ -31,6 +37,7 @@ fn Reader.read(edit self, line: Line) {
     "sounds" => @declare_sounds(line, value)
     "set" => @start_set(line, value)
     "undone" => @current_draft(line).undone_joins.extend(parse_sounds(line, value))
+    "columns" => @flag_guess(line, value)
     else => @add_word(line, head, value)
   }
 }
@@ -51,6 +58,11 @@ fn Reader.start_set(edit self, line: Line, name: Str) {
 
   @line_of_set[name] = line.number
   @drafts.push(Draft { line_number: line.number, name })
+}
+
+fn Reader.flag_guess(edit self, line: Line, value: Str) {
+  if value != "guessed" { fail line.mistake("expected \"columns: guessed\"") }
+  @current_draft(line).is_guessed = true
 }
 
 fn Reader.current_draft(self, line: Line) -> edit Draft fails Mistake {
@@ -137,6 +149,8 @@ fn Draft.finish(self) -> Alignment {
 
   var aligned = Alignment.of(@name, @words) else panic("the words of a draft are equally wide")
   aligned.undone_joins = @undone_joins.keys()
+  aligned.is_guessed = @is_guessed
+  aligned.drop_repeats()
   aligned
 }
 
@@ -147,6 +161,7 @@ pub fn print(list: WordList) -> Text {
   for aligned in list.alignments {
     text.add("\nset: {aligned.name}\n")
     text.add(unicode.format_table(aligned.words.map(printed_row), []))
+    if aligned.is_guessed { text.add("  columns: guessed\n") }
     if not aligned.undone_joins.is_empty() {
       text.add("  undone: {aligned.undone_joins.join(" ")}\n")
     }

@@ -10,6 +10,7 @@ const sample = """
     Swahili: - m[H]b u[HL] - a
     Southern Zulu [Ben, Cy]: i m u l a[L]
     undone: ul
+    columns: guessed
   """
 
 test "a list is printed with its columns lined up" {
@@ -19,6 +20,7 @@ test "a list is printed with its columns lined up" {
     set: rain, a shower
       Swahili [Ada]:            -  m[H]b  u[HL]  -  a
       Southern Zulu [Ben, Cy]:  i  m      u      l  a[L]
+      columns: guessed
       undone: ul
 
     """
@@ -36,6 +38,10 @@ test "a tone goes on the letter before it" {
 
 test "without declared sounds, the inventory is the sounds that are used" {
   expect parse("set: x\nA [Ada]: mb[H] - a mb").inventory == ["a", "mb"]
+}
+
+test "a row that's repeated is kept once" {
+  expect parse("set: x\nA [Ada]: a\nA [Ben, Ada]: a") == parse("set: x\nA [Ada, Ben]: a")
 }
 
 test "a byte-order mark and Windows line endings are accepted" {
@@ -59,6 +65,7 @@ test "a mistake in the list's outline is reported with its line" {
   expect mistake_in("set: x\nset: y") == `1: the set "x" has no words`
   expect mistake_in("set: x\nA [Ada]: a\nset: x") == `3: the set "x" is already on line 1`
   expect mistake_in("set: x\nsounds: a") == "2: the sounds must come before the first set"
+  expect mistake_in("set: x\ncolumns: 3") == `2: expected "columns: guessed"`
   expect mistake_in("sounds: a[H]") == `1: "a[H]" can't be a sound`
   expect mistake_in("researcher: Ada, Ben") == `1: "Ada, Ben" can't be a name`
 }

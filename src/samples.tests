@@ -53,7 +53,10 @@ fn DrawnWord.word(self, width: Width, researcher: Str) -> Word {
 
 pub fn DrawnSet.alignment(self, name: Str = "x", researcher: Str = "Ada") -> Alignment {
   drawn = [@first] + @others.filter_map(other => other)
-  Alignment.of(name, drawn.map(row => row.word(@width, researcher))) else panic("equally wide")
+  words = drawn.map(row => row.word(@width, researcher))
+  var aligned = Alignment.of(name, words) else panic("drawn words are equally wide")
+  aligned.drop_repeats()
+  aligned
 }
 
 pub fn list_of(sets: [DrawnSet], researcher: Str = "Ada") -> WordList {
