@@ -60,6 +60,11 @@ fn gather_evidence(left: Alignment, right: Alignment) -> Evidence {
   evidence
 }
 
+pub fn share_a_word(left: Alignment, right: Alignment) -> Bool {
+  known = Set.of(left.words.map(identity))
+  right.words.any(row => known.has(identity(row)))
+}
+
 // Researchers who only disagree about a word's tones still share the word.
 fn identity(row: Word) -> (Text, Text) { (row.language, word.spelling(word.letters_in(row.cells))) }
 

@@ -4,8 +4,9 @@ import io
 import system
 import ./binary
 import ./lines { Mistake }
+import ./merge
 import ./notation
-import ./rules
+import ./rules { Rules }
 import ./word_list { WordList }
 
 // Builds and merges files of related words, lined up sound by sound.
@@ -13,12 +14,21 @@ type Command =
   | build(list: cli.File, Output)                   // make a binary file from a text list
   | show(file: cli.File)                            // print a binary file as a text list
   | apply(rules: cli.File, file: cli.File, Output)  // make the declared splits and joins
+  | merge(files: Files, MergeOptions)               // merge binary files into one
 
 data Output {
   out: cli.File,  // the binary file to write
 }
 
+data MergeOptions {
+  out: cli.File,     // the binary file to write
+  rules: cli.File?,  // the splits and joins to make
+}
+
+type Files = List<cli.File> where it.size >= 2, "at least two files are needed"
+
 Command is cli.Cli
+MergeOptions is cli.Cli { out as "-o --out FILE", rules as "-r --rules FILE" }
 Output is cli.Cli { out as "-o --out FILE" }
 
 type Refusal { message: Text }
@@ -46,11 +56,23 @@ fn run(command: Command) -> u8 {
     }
     :show(file) => print(notation.print(load(file)))
     :apply(rules_file, file, output) => {
-      declared = parse_file(rules_file, text => rules.parse(text))
-      save(declared.apply(load(file)), output.out, [rules_file, file])
+      save(load_rules(rules_file).apply(load(file)), output.out, [rules_file, file])
     }
+    :merge(files, options) => merge_files(files, options)
   }
 }
+
+fn merge_files(files: [cli.File], options: MergeOptions) -> u8 {
+  var inputs = copy files, declared = Rules.empty()
+  if options.rules is some(rules_file) {
+    declared = load_rules(rules_file)
+    inputs.push(rules_file)
+  }
+
+  save(merge.merge_lists(files.map(file => load(file)), declared), options.out, inputs)
+}
+
+fn load_rules(file: cli.File) -> Rules { parse_file(file, text => rules.parse(text)) }
 
 fn parse_file<T: Owned>(file: cli.File, parse: fn(Str) -> T fails Mistake) -> T {
   text = io.read_text(file.path())

@@ -89,6 +89,26 @@ test "apply makes a join, or flags it" with scenarios {
   })
 }
 
+test "merge reconciles two researchers' divisions" with scenarios {
+  with_lists(() => {
+    write_file("rules", "join m b = mb")
+    expect run_command("merge ada.awl ben.awl --rules rules -o out") == CommandResult {}
+    expect run_command("show out").stdout == """
+      sounds: a b l m mb mv nj u w
+
+      set: rain
+        Kongo [Ada]:  mv  u[H]  l  a
+        Zulu [Ada]:   mv  u[H]  l  a
+
+      set: dog
+        Kongo [Ada, Ben]:  mb  w  a
+        Zulu [Ada]:        nj  -  a[H]
+        Swahili [Ben]:     mb  w  a
+
+      """
+  })
+}
+
 test "bad input is named, and nothing is written" with scenarios {
   with_lists(() => {
     write_file("bad.txt", "\nset: x")
@@ -99,6 +119,8 @@ test "bad input is named, and nothing is written" with scenarios {
     expect run_command("show cut.awl")
       == refused("cut.awl: the file is damaged: its checksum is wrong")
     expect run_command("build ada.txt").exit_code == 2
+    expect run_command("merge ada.awl -o out").exit_code == 2
+    expect run_command("merge ada.awl cut.awl -o out").exit_code == 2
     expect read_file("out") is none
   })
 }
@@ -108,6 +130,14 @@ test "an input is never overwritten" with scenarios {
     expect run_command("build ada.txt -o ./ada.txt")
       == refused("./ada.txt: the output would overwrite an input")
     expect read_file("ada.txt") == ada
+
+    write_file("rules", "")
+    for command in ["apply rules ben.awl", "merge ada.awl ben.awl -r rules"] {
+      for out in ["rules", "ben.awl"] {
+        expect run_command("{command} -o {out}")
+          == refused("{out}: the output would overwrite an input")
+      }
+    }
   })
 }
 

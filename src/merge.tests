@@ -1,4 +1,6 @@
-import ./samples { DrawnSet }
+import ./binary
+import ./notation
+import ./samples { DrawnSet, Position }
 
 // Returns rows such as "S Ada+Ben: m a".
 fn merged(ada: [Str], ben: [Str]) -> List<Text> {
@@ -62,4 +64,78 @@ test "each researcher's alignment survives whole" (first: DrawnSet, second: Draw
 test "merging an alignment with itself changes nothing" (drawn: DrawnSet) {
   aligned = drawn.alignment()
   expect merge_alignments(aligned, aligned) == aligned
+}
+
+// Each text is the rows of one researcher's set x.
+fn rows_after(rules_text: Str, texts: [Str]) -> List<Text> {
+  lists = texts.map(text => notation.parse("set: x\n{text}"))
+  aligned = merge_lists(lists, rules.parse(rules_text)).alignments[0]
+  samples.rows_of(aligned) + aligned.undone_joins.map(sound => "undone {sound}")
+}
+
+test "a declared split or join reconciles two divisions" {
+  texts = ["S [Ada]: m[H]b a\nZ [Ada]: b a", "S [Ben]: m[H] b a\nK [Ben]: m b e"]
+  expect rows_after("split mb = m b", texts) == ["m[H] b a", "- b a", "m b e"]
+  expect rows_after("join m b = mb", texts) == ["m[H]b a", "b a", "mb e"]
+}
+
+test "a rule reconciles them after the merge too" {
+  lists =
+    ["S [Ada]: mb a\nZ [Ada]: b a", "S [Ben]: m b a"].map(text => notation.parse("set: x\n{text}"))
+  declared = rules.parse(each("split mb = m b", "join m b = mb"))
+  expect declared.apply(merge_lists(lists, Rules.empty())) == merge_lists(lists, declared)
+}
+
+test "a join can't swallow a correspondence from another file" {
+  texts = ["S [Ada]: m b a", "S [Ben]: m b a\nK [Ben]: m p a"]
+  expect rows_after("join m b = mb", texts) == ["m b a", "m p a", "undone mb"]
+}
+
+test "a third file links two that share no word" {
+  lists = ["S [Ada]: t a", "Z [Ben]: t a", "S [Cy]: t a - -\nZ [Cy]: - - t a"].map(
+    text => notation.parse("set: x\n{text}")
+  )
+  aligned = merge_lists(lists, Rules.empty()).alignments[0]
+  expect samples.rows_of(aligned) == ["t a - -", "- - t a"]
+  expect not aligned.is_guessed
+}
+
+test "sets and sounds that only one file has are kept" {
+  ada = notation.parse("sounds: a z\nset: y\nS [Ada]: a\nset: x\nS [Ada]: a")
+  ben = notation.parse("set: w\nS [Ben]: e\nset: y\nS [Ben]: a")
+  list = merge_lists([ada, ben], Rules.empty())
+  expect list.inventory == ["a", "e", "z"]
+  expect list.alignments.map(aligned => aligned.name) == ["y", "x", "w"]
+}
+
+// Lines such as "set 0, Ada: zulu m[high]ba".
+fn credited_words(list: WordList) -> Set<Text> {
+  var found = Set<Text>()
+  for aligned in list.alignments {
+    for at, text in samples.words_of(aligned) {
+      for name in aligned.words[at].researchers { found.add("{aligned.name}, {name}: {text}") }
+    }
+  }
+
+  found
+}
+
+test "whatever the rules, everyone has exactly the words that they had" (
+  drawn: [DrawnSet; 4],
+  rule: Position,
+) {
+  texts = [
+    "split mbw = mb w\nsplit mb = m [b]",
+    "join m b = mb\njoin mb w = mbw",
+    "split mb = m b\njoin b w = bw",
+  ]
+  ada = samples.list_of(drawn[..1], "Ada")
+  ben = samples.list_of(drawn[1..3], "Ben")
+  cy = samples.list_of(drawn[3..], "Cy")
+  list = merge_lists([ada, ben, cy], rules.parse(texts[rule]))
+
+  expect credited_words(list)
+    == credited_words(ada).union(credited_words(ben)).union(credited_words(cy))
+  expect binary.decode(binary.encode(list)) == list
+  expect notation.parse(notation.print(list)) == list
 }

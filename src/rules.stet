@@ -1,13 +1,14 @@
 // A file of declared splits and joins, and what it does to a word list.
 import unicode
-import ./alignment { Alignment, keeps_rows }
 import ./join
 import ./lines { Line }
 import ./runs { Finder }
 import ./split { Split, Splits }
-import ./word_list { WordList }
+import ./word_list { WordList, same_words }
 
 pub type Rules { splits: Splits = Map(), joins: List<Text> = [] }
+
+pub fn Rules.empty() -> Rules { Rules {} }
 
 pub fn parse(text: Str) -> Rules {
   var rules = Rules {}, line_of_sound = Map<Text, Int>()
@@ -60,31 +61,34 @@ fn check_spelling(line: Line, sound: Str, parts: [Text]) {
   }
 }
 
-// Whether each set still has the same words in the same rows.
-pub spec fn keeps_sets(before: [Alignment], after: [Alignment]) -> Bool {
-  after.size == before.size and every at in 0..before.size { keeps_rows(before[at], after[at]) }
-}
-
 pub fn Rules.apply(self, list: WordList) -> WordList {
-  claim keeps_sets(list.alignments, result.alignments)
+  claim same_words(list.alignments, result.alignments)
 
   @join_sounds(@split_sounds(list))
 }
 
 pub fn Rules.join_sounds(self, list: WordList) -> WordList {
-  claim keeps_sets(list.alignments, result.alignments)
+  claim same_words(list.alignments, result.alignments)
 
   finder = Finder.new(@joins)
   var alignments = copy list.alignments
-  for edit aligned in alignments { join.apply(edit aligned, finder) }
+  for edit aligned in alignments {
+    join.apply(edit aligned, finder)
+    aligned.drop_repeats()
+  }
+
   WordList.new(list.inventory, alignments)
 }
 
 pub fn Rules.split_sounds(self, list: WordList) -> WordList {
-  claim keeps_sets(list.alignments, result.alignments)
+  claim same_words(list.alignments, result.alignments)
 
   var alignments = copy list.alignments
-  for edit aligned in alignments { split.apply(edit aligned, @splits) }
+  for edit aligned in alignments {
+    split.apply(edit aligned, @splits)
+    aligned.drop_repeats()
+  }
+
   WordList.new(@split_inventory(list.inventory), alignments)
 }
 
