@@ -66,7 +66,7 @@ pub fn share_a_word(left: Alignment, right: Alignment) -> Bool {
 }
 
 // Researchers who only disagree about a word's tones still share the word.
-fn identity(row: Word) -> (Text, Text) { (row.language, word.spelling(word.letters_in(row.cells))) }
+fn identity(row: Word) -> (Text, Text) { (row.language, row.spelling()) }
 
 // An earlier merge may have kept several readings of a word, and the closest is the best evidence.
 fn closeness(a: Word, b: Word) -> (Bool, Bool, Bool) {

@@ -61,7 +61,7 @@ test "words with nothing to join keep their sounds and their correspondences" (d
   expect samples.words_of(aligned) == samples.words_of(before)
   bystanders = List
     .filled_by(before.words.size, at => at)
-    .filter(at => not word.spelling(word.letters_in(before.words[at].cells)).contains(sound))
+    .filter(at => not before.words[at].spelling().contains(sound))
   for a in bystanders {
     for b in bystanders {
       expect pairs(aligned.words[a], aligned.words[b]) == pairs(before.words[a], before.words[b])

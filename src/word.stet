@@ -27,6 +27,8 @@ pub fn letters_in(cells: [Cell]) -> List<Letter> {
 
 pub fn Word.sounds(self) -> List<Cell> { @cells.filter(cell => not cell.is_empty()) }
 
+pub fn Word.spelling(self) -> Text { spelling(letters_in(@cells)) }
+
 // Cuts the letters in columns `start..end` into cells of the given sizes, where 0 makes a gap.
 pub fn Word.redivide(edit self, start: Size, end: Size, sizes: [Size]) {
   claim is_same_word(self, old self) and @researchers == old @researchers
@@ -56,6 +58,10 @@ pub fn spelling(letters: [Letter]) -> Text {
   var text = ""
   for letter in letters { text.push_char(letter.char) }
   text
+}
+
+pub fn sound_or_gap(cell: Cell) -> Text {
+  if cell.is_empty() { gap_mark } else { spelling(cell) }
 }
 
 // Returns the letters with each tone in brackets, as in m[H]b, or a dash for a gap.
