@@ -3,6 +3,8 @@
 import bytes { Bytes }
 import crc
 import ./alignment { Alignment }
+import ./conflicts { Conflict }
+import ./contents { Contents }
 import ./word { Cell, Letter, Word }
 import ./word_list { WordList }
 
@@ -10,7 +12,7 @@ import ./word_list { WordList }
 const signature = "AWL\u{1}"
 const checksum_size = 4
 
-data Stored { names: Names, alignments: List<StoredAlignment> }
+data Stored { names: Names, alignments: List<StoredAlignment>, conflicts: List<Conflict> }
 Stored is Bytes { is_saved = true }
 
 data Names { sounds: List<Text>, tones: List<Text>, languages: List<Text>, researchers: List<Text> }
@@ -40,14 +42,14 @@ pub table Unreadable | message: Str {
 }
 
 // Reads the file back before returning it, so that a bug here can't spoil a researcher's data.
-pub fn encode(list: WordList) -> List<u8> {
-  file = seal(pack(list))
+pub fn encode(saved: Contents) -> List<u8> {
+  file = seal(pack(saved))
   read_back = decode(file) catch reason { panic("a new file can't be read: {reason.message}") }
-  if read_back != list { panic("a new file reads back differently") }
+  if read_back != saved { panic("a new file reads back differently") }
   file
 }
 
-pub fn decode(file: [u8]) -> WordList { unpack(unseal(file)) else fail Unreadable.malformed }
+pub fn decode(file: [u8]) -> Contents { unpack(unseal(file)) else fail Unreadable.malformed }
 
 fn seal(stored: Stored) -> List<u8> {
   var file = copy signature.bytes
@@ -77,11 +79,11 @@ type Packer {
   researchers: Numbering = Numbering {},
 }
 
-fn pack(list: WordList) -> Stored {
+fn pack(saved: Contents) -> Stored {
   var packer = Packer {}
-  for sound in list.inventory { _ = packer.sounds.number(sound) }
-  alignments = list.alignments.map(aligned => packer.pack_alignment(aligned))
-  Stored { names: packer.names(), alignments }
+  for sound in saved.list.inventory { _ = packer.sounds.number(sound) }
+  alignments = saved.list.alignments.map(aligned => packer.pack_alignment(aligned))
+  Stored { names: packer.names(), alignments, conflicts: saved.conflicts }
 }
 
 fn Packer.names(self) -> Names {
@@ -122,14 +124,15 @@ fn Packer.pack_word(edit self, row: Word) -> StoredWord {
 }
 
 // Anyone can write a file with a correct checksum, so this accepts only what a text list could say.
-fn unpack(stored: Stored) -> WordList? {
+fn unpack(stored: Stored) -> Contents? {
   names = stored.names
   if not names.are_valid() { return none }
   if not are_distinct(stored.alignments.map(aligned => aligned.name)) { return none }
+  if not stored.conflicts.all(conflict => word.is_label(conflict.line())) { return none }
 
   var alignments = List<Alignment>()
   for aligned in stored.alignments { alignments.push(try unpack_alignment(aligned, names)) }
-  WordList.new(names.sounds, alignments)
+  Contents { list: WordList.new(names.sounds, alignments), conflicts: stored.conflicts }
 }
 
 fn Names.are_valid(self) -> Bool {

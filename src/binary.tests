@@ -1,11 +1,16 @@
 import ./notation
 import ./samples { DrawnSet }
 
-fn sample() -> WordList {
-  notation.parse(
-    "sounds: a b m mb ŋ\nset: x\nA [Ada]: - m[H]b a[L]\nB [Ada, Ben]: m b a\nundone: ba\ncolumns: guessed"
-  )
-}
+const sample_text = """
+  sounds: a b m mb ŋ
+  set: x
+    A [Ada]: - m[H]b a[L]
+    B [Ada, Ben]: m b a
+    columns: guessed
+    undone: ba
+  """
+
+fn sample() -> Contents { Contents.of(notation.parse(sample_text)) }
 
 test "words are stored as inventory numbers, with tones at their positions" {
   stored = pack(sample())
@@ -26,7 +31,7 @@ test "words are stored as inventory numbers, with tones at their positions" {
 
 test "any list reads back, as bytes and as text" (sets: List<DrawnSet>) {
   list = samples.list_of(sets)
-  expect decode(encode(list)) == list
+  expect decode(encode(Contents.of(list))) == Contents.of(list)
   expect notation.parse(notation.print(list)) == list
 }
 
@@ -61,6 +66,7 @@ type Forgery =
   | repeated_set
   | empty_sound
   | escape_in_name
+  | escape_in_conflict
 
 test "a file with a correct checksum and impossible contents is refused" {
   var stored = pack(sample())
@@ -80,6 +86,7 @@ test "a file with a correct checksum and impossible contents is refused" {
     :repeated_set => stored.alignments.push(stored.alignments[0])
     :empty_sound => stored.names.sounds[4] = ""
     :escape_in_name => stored.names.languages[0] = "A\u{1b}"
+    :escape_in_conflict => stored.conflicts[0].detail = "A\u{1b}"
   }
 
   expect refusal(seal(stored)) == :malformed
@@ -89,6 +96,6 @@ test "whatever is accepted can be shown and built again" (position: u16, new_byt
   var body = bytes.encode(pack(sample()))
   body[Int(position) % body.size] = new_byte
   stored = bytes.try_decode<Stored>(body) else return
-  list = unpack(stored) else return
+  list = (unpack(stored) else return).list
   expect notation.parse(notation.print(list)) == list
 }

@@ -3,6 +3,7 @@ import cli
 import io
 import system
 import ./binary
+import ./contents { Contents }
 import ./lines { Mistake }
 import ./merge
 import ./notation
@@ -15,6 +16,7 @@ type Command =
   | show(file: cli.File)                            // print a binary file as a text list
   | apply(rules: cli.File, file: cli.File, Output)  // make the declared splits and joins
   | merge(files: Files, MergeOptions)               // merge binary files into one
+  | conflicts(file: cli.File)                       // list what's still to be settled
 
 data Output {
   out: cli.File,  // the binary file to write
@@ -34,6 +36,7 @@ Output is cli.Cli { out as "-o --out FILE" }
 type Refusal { message: Text }
 
 const exit_done: u8 = 0
+const exit_conflicts: u8 = 1
 const exit_failed: u8 = 2
 
 fn main() -> u8 {
@@ -44,7 +47,7 @@ fn main() -> u8 {
       io.Error(e) => "{e.unquoted()}"
     }
 
-    io.report(exit_failed, "awl: {system.unquoted_line(message)}")
+    report(exit_failed, message)
   }
 }
 
@@ -54,11 +57,19 @@ fn run(command: Command) -> u8 {
       list = parse_file(source, text => notation.parse(text))
       save(list, output.out, [source])
     }
-    :show(file) => print(notation.print(load(file)))
+    :show(file) => {
+      print(notation.print(load(file).list))
+      exit_done
+    }
     :apply(rules_file, file, output) => {
-      save(load_rules(rules_file).apply(load(file)), output.out, [rules_file, file])
+      save(load_rules(rules_file).apply(load(file).list), output.out, [rules_file, file])
     }
     :merge(files, options) => merge_files(files, options)
+    :conflicts(file) => {
+      found = load(file).conflicts
+      print(found.map(conflict => "{conflict.line()}\n").join(""))
+      if found.is_empty() { exit_done } else { exit_conflicts }
+    }
   }
 }
 
@@ -69,7 +80,7 @@ fn merge_files(files: [cli.File], options: MergeOptions) -> u8 {
     inputs.push(rules_file)
   }
 
-  save(merge.merge_lists(files.map(file => load(file)), declared), options.out, inputs)
+  save(merge.merge_lists(files.map(file => load(file).list), declared), options.out, inputs)
 }
 
 fn load_rules(file: cli.File) -> Rules { parse_file(file, text => rules.parse(text)) }
@@ -81,25 +92,28 @@ fn parse_file<T: Owned>(file: cli.File, parse: fn(Str) -> T fails Mistake) -> T 
   }
 }
 
-fn load(file: cli.File) -> WordList {
-  contents = io.read(file.path())
-  binary.decode(contents) catch reason {
-    fail Refusal { message: "{file.text()}: {reason.message}" }
-  }
+fn load(file: cli.File) -> Contents {
+  bytes = io.read(file.path())
+  binary.decode(bytes) catch reason { fail Refusal { message: "{file.text()}: {reason.message}" } }
 }
 
-fn save(list: WordList, out: cli.File, inputs: [cli.File]) -> u8 {
+fn save(take list: WordList, out: cli.File, inputs: [cli.File]) -> u8 {
   for input in inputs {
     if io.is_same_file(input.path(), out.path()) {
       fail Refusal { message: "{out.text()}: the output would overwrite an input" }
     }
   }
 
-  io.save(out.path(), binary.encode(list))
-  exit_done
+  saved = Contents.of(list)
+  io.save(out.path(), binary.encode(saved))
+  if saved.conflicts.is_empty() { return exit_done }
+
+  count = saved.conflicts.size.with_noun("conflict", "conflicts")
+  report(exit_conflicts, "wrote {out.text()} with {count}; see \"awl conflicts {out.text()}\"")
 }
 
-fn print(text: Str) -> u8 {
-  io.with_stdout(add => add(text))
-  exit_done
+fn print(text: Str) { io.with_stdout(add => add(text)) }
+
+fn report(exit_code: u8, message: Str) -> u8 {
+  io.report(exit_code, "awl: {system.unquoted_line(message)}")
 }

@@ -34,6 +34,10 @@ fn refused(message: Str) -> CommandResult {
   CommandResult { exit_code: 2, stderr: "awl: {message}\n" }
 }
 
+fn flagged(count: Str) -> CommandResult {
+  CommandResult { exit_code: 1, stderr: "awl: wrote out with {count}; see \"awl conflicts out\"\n" }
+}
+
 test "what show prints builds the same file again" with scenarios {
   with_lists(() => {
     shown = """
@@ -76,7 +80,7 @@ test "apply makes a join, or flags it" with scenarios {
     write_file("rules", "join m b = mb\njoin w a = wa\njoin mb w = mbw\njoin a x = ax")
     write_file("list", "researcher: Ben\nset: dog\nKongo: m b w a\nYao: m b u a")
     expect run_command("build list -o in") == CommandResult {}
-    expect run_command("apply rules in -o out") == CommandResult {}
+    expect run_command("apply rules in -o out") == flagged("2 conflicts")
     expect run_command("show out").stdout == """
       sounds: a b m mb u w
 
@@ -106,6 +110,24 @@ test "merge reconciles two researchers' divisions" with scenarios {
         Swahili [Ben]:     mb  w  a
 
       """
+  })
+}
+
+test "a merge's conflicts are saved, until a rule settles them" with scenarios {
+  with_lists(() => {
+    expect run_command("merge ada.awl ben.awl -o out") == flagged("2 conflicts")
+    listed = """
+      division: dog: Kongo has "mb - w a" (Ada) and "m b w a" (Ben)
+      inventory: mb: one sound for Ada, but divided by Ben
+
+      """
+    expect run_command("conflicts out") == CommandResult { exit_code: 1, stdout: listed }
+
+    for rule in ["split mb = m b", "join m b = mb"] {
+      write_file("rules", rule)
+      expect run_command("apply rules out -o settled") == CommandResult {}
+      expect run_command("conflicts settled") == CommandResult {}
+    }
   })
 }
 

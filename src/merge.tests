@@ -1,4 +1,5 @@
 import ./binary
+import ./contents { Contents }
 import ./notation
 import ./samples { DrawnSet, Position }
 
@@ -136,6 +137,6 @@ test "whatever the rules, everyone has exactly the words that they had" (
 
   expect credited_words(list)
     == credited_words(ada).union(credited_words(ben)).union(credited_words(cy))
-  expect binary.decode(binary.encode(list)) == list
+  expect binary.decode(binary.encode(Contents.of(list))).list == list
   expect notation.parse(notation.print(list)) == list
 }
