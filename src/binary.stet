@@ -5,6 +5,7 @@ import crc
 import ./alignment { Alignment }
 import ./conflicts { Conflict }
 import ./contents { Contents }
+import ./correspondences { Table }
 import ./word { Cell, Letter, Word }
 import ./word_list { WordList }
 
@@ -12,7 +13,13 @@ import ./word_list { WordList }
 const signature = "AWL\u{1}"
 const checksum_size = 4
 
-data Stored { names: Names, alignments: List<StoredAlignment>, conflicts: List<Conflict> }
+data Stored {
+  names: Names,
+  alignments: List<StoredAlignment>,
+  correspondences: Table,
+  conflicts: List<Conflict>,
+}
+
 Stored is Bytes { is_saved = true }
 
 data Names { sounds: List<Text>, tones: List<Text>, languages: List<Text>, researchers: List<Text> }
@@ -83,7 +90,12 @@ fn pack(saved: Contents) -> Stored {
   var packer = Packer {}
   for sound in saved.list.inventory { _ = packer.sounds.number(sound) }
   alignments = saved.list.alignments.map(aligned => packer.pack_alignment(aligned))
-  Stored { names: packer.names(), alignments, conflicts: saved.conflicts }
+  Stored {
+    names: packer.names(),
+    alignments,
+    correspondences: saved.correspondences,
+    conflicts: saved.conflicts,
+  }
 }
 
 fn Packer.names(self) -> Names {
@@ -126,13 +138,17 @@ fn Packer.pack_word(edit self, row: Word) -> StoredWord {
 // Anyone can write a file with a correct checksum, so this accepts only what a text list could say.
 fn unpack(stored: Stored) -> Contents? {
   names = stored.names
-  if not names.are_valid() { return none }
+  if not names.are_valid() or not stored.correspondences.is_valid() { return none }
   if not are_distinct(stored.alignments.map(aligned => aligned.name)) { return none }
   if not stored.conflicts.all(conflict => word.is_label(conflict.line())) { return none }
 
   var alignments = List<Alignment>()
   for aligned in stored.alignments { alignments.push(try unpack_alignment(aligned, names)) }
-  Contents { list: WordList.new(names.sounds, alignments), conflicts: stored.conflicts }
+  Contents {
+    list: WordList.new(names.sounds, alignments),
+    correspondences: stored.correspondences,
+    conflicts: stored.conflicts,
+  }
 }
 
 fn Names.are_valid(self) -> Bool {

@@ -67,6 +67,7 @@ type Forgery =
   | empty_sound
   | escape_in_name
   | escape_in_conflict
+  | unknown_sound_in_table
 
 test "a file with a correct checksum and impossible contents is refused" {
   var stored = pack(sample())
@@ -86,6 +87,7 @@ test "a file with a correct checksum and impossible contents is refused" {
     :repeated_set => stored.alignments.push(stored.alignments[0])
     :empty_sound => stored.names.sounds[4] = ""
     :escape_in_name => stored.names.languages[0] = "A\u{1b}"
+    :unknown_sound_in_table => stored.correspondences.rows[0].reflexes[0].sound = 6
     :escape_in_conflict => stored.conflicts[0].detail = "A\u{1b}"
   }
 
@@ -96,6 +98,7 @@ test "whatever is accepted can be shown and built again" (position: u16, new_byt
   var body = bytes.encode(pack(sample()))
   body[Int(position) % body.size] = new_byte
   stored = bytes.try_decode<Stored>(body) else return
-  list = (unpack(stored) else return).list
-  expect notation.parse(notation.print(list)) == list
+  accepted = unpack(stored) else return
+  expect notation.parse(notation.print(accepted.list)) == accepted.list
+  expect accepted.correspondences.print().lines().size == accepted.correspondences.rows.size + 1
 }

@@ -4,6 +4,7 @@ import io
 import system
 import ./binary
 import ./contents { Contents }
+import ./correspondences { Table }
 import ./lines { Mistake }
 import ./merge
 import ./notation
@@ -16,6 +17,7 @@ type Command =
   | show(file: cli.File)                            // print a binary file as a text list
   | apply(rules: cli.File, file: cli.File, Output)  // make the declared splits and joins
   | merge(files: Files, MergeOptions)               // merge binary files into one
+  | table(file: cli.File, languages: Languages)     // print the sound correspondences
   | conflicts(file: cli.File)                       // list what's still to be settled
 
 data Output {
@@ -28,6 +30,7 @@ data MergeOptions {
 }
 
 type Files = List<cli.File> where it.size >= 2, "at least two files are needed"
+type Languages = List<Text> where Set.of(it).size != 1, "name at least two, or none for all"
 
 Command is cli.Cli
 MergeOptions is cli.Cli { out as "-o --out FILE", rules as "-r --rules FILE" }
@@ -65,6 +68,10 @@ fn run(command: Command) -> u8 {
       save(load_rules(rules_file).apply(load(file).list), output.out, [rules_file, file])
     }
     :merge(files, options) => merge_files(files, options)
+    :table(file, languages) => {
+      print(table_for(file, languages).print())
+      exit_done
+    }
     :conflicts(file) => {
       found = load(file).conflicts
       print(found.map(conflict => "{conflict.line()}\n").join(""))
@@ -81,6 +88,15 @@ fn merge_files(files: [cli.File], options: MergeOptions) -> u8 {
   }
 
   save(merge.merge_lists(files.map(file => load(file).list), declared), options.out, inputs)
+}
+
+fn table_for(file: cli.File, languages: [Text]) -> Table {
+  whole = load(file).correspondences
+  if languages.is_empty() { return whole }
+
+  whole.between(languages) catch unknown {
+    fail Refusal { message: "{file.text()}: there's no language named \"{unknown.name}\"" }
+  }
 }
 
 fn load_rules(file: cli.File) -> Rules { parse_file(file, text => rules.parse(text)) }

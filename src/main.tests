@@ -131,6 +131,24 @@ test "a merge's conflicts are saved, until a rule settles them" with scenarios {
   })
 }
 
+test "a merged file has a table of correspondences" with scenarios {
+  with_lists(() => {
+    write_file("rules", "join m b = mb")
+    expect run_command("merge ada.awl ben.awl -r rules -o out") == CommandResult {}
+    expect run_command("table out").stdout.starts_with("Kongo  Swahili  Zulu  count  sets\n")
+    pairs = """
+      Zulu  Swahili  count  sets
+      a     a        1      dog
+      nj    mb       1      dog
+      -     w        1      dog
+
+      """
+    expect run_command("table out Zulu Swahili") == CommandResult { stdout: pairs }
+    expect run_command("table out Zulu Yao") == refused(`out: there's no language named "Yao"`)
+    expect run_command("table out Zulu Zulu").exit_code == 2
+  })
+}
+
 test "bad input is named, and nothing is written" with scenarios {
   with_lists(() => {
     write_file("bad.txt", "\nset: x")
