@@ -1,5 +1,5 @@
 // A set of related words, lined up so that corresponding sounds share a column.
-import ./word { Word, is_same_word }
+import ./word { Word, is_same_word, joined }
 
 pub type Alignment {
   pub readonly name: Text,
@@ -34,6 +34,11 @@ pub fn Alignment.redivide(edit self, start: Size, end: Size, count: Size, sizes:
   require sizes.size == @words.size and sizes.all(row => row.size == count)
 
   claim keeps_rows(old self, self)
+  claim if count == 1 {
+    every at in 0..@words.size {
+      @words[at].cells == joined((old @words)[at].cells, start, end)
+    }
+  }
 
   for at, edit row in @words { row.redivide(start, end, sizes[at]) }
   @width += count - (end - start)

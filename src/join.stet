@@ -1,20 +1,38 @@
 // Joins neighboring sounds into one, and their columns with them.
 import ./alignment { Alignment, keeps_rows }
 import ./runs { Finder }
-import ./word { Word }
+import ./word { Letter, Word, transcription }
+
+spec fn is_declared(letters: [Letter], joins: Finder) -> Bool {
+  joins.sounds.has(letters.map(letter => letter.char))
+}
+
+// Whether each sound is one that its word had before, or else one whose join was declared.
+spec fn fuses_only(before: Alignment, after: Alignment, joins: Finder) -> Bool {
+  after.words.size == before.words.size and every at in 0..after.words.size {
+    every cell in after.words[at].cells {
+      cell.size == 0 or before.words[at].cells.has(cell) or is_declared(cell, joins)
+    }
+  }
+}
 
 // Makes every join that swallows nothing, from left to right, and flags the rest.
 pub fn apply(edit aligned: Alignment, joins: Finder) {
   claim keeps_rows(old aligned, aligned)
+  claim fuses_only(old aligned, aligned, joins)
 
   // One join can clear the way for another, to its left too.
   var is_changing = true
   while is_changing {
+    invariant keeps_rows(old aligned, aligned) and fuses_only(old aligned, aligned, joins)
+
     is_changing = false
     var start = 0
     while start < aligned.width {
+      invariant keeps_rows(old aligned, aligned) and fuses_only(old aligned, aligned, joins)
+
       if joinable_end(aligned, start, joins) is some(end) {
-        join_columns(edit aligned, start, end)
+        join_columns(edit aligned, start, end, joins)
         is_changing = true
       } else {
         start += 1
@@ -22,37 +40,116 @@ pub fn apply(edit aligned: Alignment, joins: Finder) {
     }
   }
 
-  declared = joins.sounds.keys() + aligned.undone_joins.take()
+  declared = joins.sounds.values() + aligned.undone_joins.take()
   aligned.undone_joins = still_divided(aligned, declared)
 }
 
 // Returns the end of the longest join that can be made from `start`.
 fn joinable_end(aligned: Alignment, start: Size, joins: Finder) -> Size? {
+  claim if result is some(end) { swallows_nothing(aligned, start, end, joins) }
+
   ends = aligned.words.flat_map(row => joins.runs_from(row.cells, start)).map(run => run.end)
   Set.of(ends).keys().filter(end => not would_swallow(aligned, start, end, joins)).max()
 }
 
 // Joins that are declared together are made together, so "m b" over "m p" is joined if both are.
 fn is_joined(row: Word, start: Size, end: Size, joins: Finder) -> Bool {
-  joins.sounds.has(word.spelling(word.letters_in(row.cells[start..end])))
+  claim result == is_declared(transcription(row.cells[start..end]), joins)
+
+  joins.sounds.has(word.letters_in(row.cells[start..end]).map(letter => letter.char))
+}
+
+spec fn has_other_sound(
+  aligned: Alignment,
+  column: Int,
+  start: Int,
+  end: Int,
+  joins: Finder,
+) -> Bool {
+  0 <= start <= column < end <= aligned.width and any row in aligned.words {
+    row.cells[column].size > 0 and not is_declared(transcription(row.cells[start..end]), joins)
+  }
+}
+
+spec fn has_part(aligned: Alignment, column: Int, start: Int, end: Int, joins: Finder) -> Bool {
+  0 <= start <= column < end <= aligned.width and any row in aligned.words {
+    row.cells[column].size > 0 and is_declared(transcription(row.cells[start..end]), joins)
+  }
 }
 
 // The other words may have sounds in only one of the columns, and it has to hold one of the parts.
+spec fn swallows_nothing(aligned: Alignment, start: Int, end: Int, joins: Finder) -> Bool {
+  every column in start..end {
+    if has_other_sound(aligned, column, start, end, joins) {
+      has_part(aligned, column, start, end, joins) and every earlier in start..column {
+        not has_other_sound(aligned, earlier, start, end, joins)
+      }
+    }
+  }
+}
+
 fn would_swallow(aligned: Alignment, start: Size, end: Size, joins: Finder) -> Bool {
-  var has_other_sound = false
+  require start <= end <= aligned.width
+
+  claim result == not swallows_nothing(aligned, start, end, joins)
+
+  var is_taken = false
   for column in start..end {
+    invariant is_taken
+      == any earlier in start..column { has_other_sound(aligned, earlier, start, end, joins) }
+    invariant every done in start..column {
+      if has_other_sound(aligned, done, start, end, joins) {
+        has_part(aligned, done, start, end, joins) and every earlier in start..done {
+          not has_other_sound(aligned, earlier, start, end, joins)
+        }
+      }
+    }
+
     sounding = aligned.words.filter(row => not row.cells[column].is_empty())
     if sounding.all(row => is_joined(row, start, end, joins)) { continue }
-    if has_other_sound or not sounding.any(row => is_joined(row, start, end, joins)) { return true }
-    has_other_sound = true
+    if is_taken or not sounding.any(row => is_joined(row, start, end, joins)) { return true }
+    is_taken = true
   }
 
   false
 }
 
-fn join_columns(edit aligned: Alignment, start: Size, end: Size) {
+fn join_columns(edit aligned: Alignment, start: Size, end: Size, joins: Finder) {
+  require start <= end <= aligned.width
+  proved require swallows_nothing(aligned, start, end, joins)
+
+  claim keeps_rows(old aligned, aligned) and fuses_only(old aligned, aligned, joins)
+
+  prove every at in 0..aligned.words.size {
+    is_whole_or_declared(aligned.words[at], start, end, joins)
+  } by {
+    nothing_else_is_fused(aligned, at, start, end, joins)
+  }
+
   sizes: List<List<Size>> = aligned.words.map(row => [word.letters_in(row.cells[start..end]).size])
   aligned.redivide(start, end, 1, sizes)
+}
+
+spec fn is_whole_or_declared(row: Word, start: Int, end: Int, joins: Finder) -> Bool {
+  if not (0 <= start <= end <= row.cells.size) { return false }
+  letters = transcription(row.cells[start..end])
+  letters.size == 0 or row.cells.has(letters) or is_declared(letters, joins)
+}
+
+proof fn nothing_else_is_fused(aligned: Alignment, at: Int, start: Int, end: Int, joins: Finder) {
+  require 0 <= at < aligned.words.size, 0 <= start <= end <= aligned.width
+  require swallows_nothing(aligned, start, end, joins)
+
+  claim is_whole_or_declared(aligned.words[at], start, end, joins)
+
+  window = aligned.words[at].cells[start..end]
+  if not is_declared(transcription(window), joins) {
+    prove every i in 0..window.size {
+      if window[i].size > 0 { has_other_sound(aligned, start + i, start, end, joins) }
+    }
+
+    word.lone_sound(window)
+  }
 }
 
 // Returns those of the sounds that some word has divided, sorted.

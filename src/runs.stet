@@ -4,20 +4,24 @@ import ./word { Cell }
 // The columns `start..end` spell `sound`, and the first and last of them aren't gaps.
 pub data Run { sound: Text, start: Size, end: Size }
 
-pub type Finder { pub readonly sounds: Set<Text>, longest: Size }
+// The sounds to look for, by their characters.
+pub type Finder { pub readonly sounds: Map<List<Char>, Text>, longest: Size }
 
 pub fn Finder.new(sounds: [Text]) -> Finder {
-  Finder { sounds: Set.of(sounds), longest: sounds.map(sound => sound.size).max() else 0 }
+  Finder {
+    sounds: Map.of(sounds, sound => (sound.char_list(), sound)),
+    longest: sounds.map(sound => sound.char_count()).max() else 0,
+  }
 }
 
 pub fn Finder.runs_from(self, cells: [Cell], start: Size) -> List<Run> {
-  var runs = List<Run>(), text = word.spelling(cells[start])
+  var runs = List<Run>(), chars = cells[start].map(letter => letter.char)
   for column in start + 1..cells.size {
-    if text.is_empty() or text.size >= @longest { break }
+    if chars.is_empty() or chars.size >= @longest { break }
     if cells[column].is_empty() { continue }
 
-    text.add(word.spelling(cells[column]))
-    if @sounds.has(text) { runs.push(Run { sound: text, start, end: column + 1 }) }
+    for letter in cells[column] { chars.push(letter.char) }
+    if @sounds.get(chars) is some(sound) { runs.push(Run { sound, start, end: column + 1 }) }
   }
 
   runs

@@ -14,6 +14,27 @@ pub const gap_mark = "-"
 // A word's transcription: its letters in order, each with its tone, however they're divided.
 pub spec fn transcription(cells: [Cell]) -> [Letter] { cells.flat_map(cell => cell) }
 
+// Gaps add nothing to the one sound among them.
+pub proof fn lone_sound(cells: [Cell]) {
+  require every i in 0..cells.size {
+    every j in 0..i { cells[i].size == 0 or cells[j].size == 0 }
+  }
+
+  claim transcription(cells).size == 0 or cells.has(transcription(cells))
+  claim if every cell in cells { cell.size == 0 } { transcription(cells).size == 0 }
+
+  if cells.size > 0 { lone_sound(cells[..cells.size - 1]) }
+}
+
+// The cells, with the columns `start..end` made into one.
+pub spec fn joined(cells: [Cell], start: Int, end: Int) -> [Cell] {
+  if 0 <= start <= end <= cells.size {
+    cells[..start] + [transcription(cells[start..end])] + cells[end..]
+  } else {
+    cells
+  }
+}
+
 // Whether only the division and the gaps differ.
 pub spec fn is_same_word(a: Word, b: Word) -> Bool {
   a.language == b.language and transcription(a.cells) == transcription(b.cells)
@@ -33,6 +54,7 @@ pub fn Word.spelling(self) -> Text { spelling(letters_in(@cells)) }
 pub fn Word.redivide(edit self, start: Size, end: Size, sizes: [Size]) {
   claim is_same_word(self, old self) and @researchers == old @researchers
   claim @cells.size == (old @cells).size - (end - start) + sizes.size
+  claim if sizes.size == 1 { @cells == joined(old @cells, start, end) }
 
   @cells.replace_range(start, end, cut(letters_in(@cells[start..end]), sizes))
 }
