@@ -30,6 +30,7 @@ data Column {
   sounds: Set<Text>,
   letters: Set<Char>,
   kinds: Set<Kind>,
+  word_count: Int,
   has_shared_word: Bool = false,
 }
 
@@ -87,6 +88,7 @@ fn columns_of(aligned: Alignment) -> List<Column> {
       sounds: Set.of(sounds),
       letters: Set.of(sounds.flat_map(sound => sound.char_list())),
       kinds: Set.of(sounds.map(sound => kind_of(sound))),
+      word_count: cells.count(sound => not sound.is_empty()),
     }
   })
 }
@@ -106,7 +108,8 @@ fn Evidence.is_guess(self, i: Int, j: Int) -> Bool {
 
 // A later field only breaks ties in the earlier ones. `neighbors` counts the unpaired columns that
 // stay beside the other half of their sound, as b does when mb is paired with the m of "m b".
-data Score { shared_letters: Int = 0, neighbors: Int = 0, likeness: Int = 0 }
+// `word_count` sends mb to the half where most words have a sound, so that a join can follow.
+data Score { shared_letters: Int = 0, neighbors: Int = 0, likeness: Int = 0, word_count: Int = 0 }
 Score is Ordered
 
 fn Score.plus(self, other: Score) -> Score {
@@ -114,6 +117,7 @@ fn Score.plus(self, other: Score) -> Score {
     shared_letters: @shared_letters + other.shared_letters,
     neighbors: @neighbors + other.neighbors,
     likeness: @likeness + other.likeness,
+    word_count: @word_count + other.word_count,
   }
 }
 
@@ -135,7 +139,8 @@ fn likeness(a: Column, b: Column) -> Likeness {
 fn Evidence.pair_score(self, i: Int, j: Int) -> Score? {
   alike = likeness(@left[i], @right[j])
   if @shared_letters.get((i, j)) is some(shared_letters) {
-    return Score { shared_letters, likeness: alike.points }
+    word_count = @left[i].word_count + @right[j].word_count
+    return Score { shared_letters, likeness: alike.points, word_count }
   }
 
   is_doubtful = @left[i].has_shared_word or @right[j].has_shared_word

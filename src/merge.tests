@@ -80,6 +80,11 @@ test "a declared split or join reconciles two divisions" {
   expect rows_after("join m b = mb", texts) == ["m[H]b a", "b a", "mb e"]
 }
 
+test "a merge doesn't put a sound in the way of a join" {
+  texts = ["S [Ada]: mb a\nZ [Ada]: p a", "S [Ben]: m b a\nK [Ben]: - v a"]
+  expect rows_after("join m b = mb", texts) == ["mb a", "p a", "v a"]
+}
+
 test "a rule reconciles them after the merge too" {
   lists =
     ["S [Ada]: mb a\nZ [Ada]: b a", "S [Ben]: m b a"].map(text => notation.parse("set: x\n{text}"))
