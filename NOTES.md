@@ -23,3 +23,24 @@ SPEC.md is a short brief, so these were decided here. The owner may want them ot
 4. A join that would swallow another language's separate correspondence is flagged and left undone.
 5. A merge loses nobody's word, and makes none up.
 6. A file reads back as it was written. A damaged one is refused, and an input is never overwritten.
+
+## Other rules
+- Names and sounds are compared exactly. Nothing is normalized, so `ã` as one character and as two
+  are different sounds, and a conflict between two such readings says so.
+- A sound can't be `-`, contain a bracket or start with a combining mark. The name of a language or
+  a researcher can't contain a bracket, a colon or a comma, or start with `#`.
+- A language whose name is a keyword, such as `set`, needs its researchers in brackets.
+- A set needs a word, a word needs a sound, and a list can't have two sets with one name.
+- Rows of a set that agree in language and in every column become one. Any other two rows of one
+  language are a conflict, even if one researcher wrote both.
+- A rules file has at most one rule for a sound. The parts of a split may be split in their turn.
+- A split takes its sound out of the inventory, and withdraws the flag on a join of that sound.
+- A split uses neighboring gaps if other words already have its parts there, and else adds columns.
+- A join covers any division of its sound, and reaches across gaps: `join mb w = mbw` also joins
+  `m - b w`. Where joins overlap, the leftmost that can be made wins, and then the longest.
+- A join is left undone only in the places where it's blocked. A merge judges that on the merged
+  alignment, so one researcher's word can block a join in another's.
+- Flags for guesses and undone joins carry over into later merges.
+- The table ignores tones, and leaves out sets with only one language. For chosen languages, it
+  counts the sets in which they all have a word.
+- The output replaces an existing file, unless that's one of the inputs.

@@ -1,0 +1,1 @@
+join m b = mb
