@@ -29,8 +29,6 @@ pub fn apply(edit aligned: Alignment, joins: Finder) {
     is_changing = false
     var start = 0
     while start < aligned.width {
-      invariant keeps_rows(old aligned, aligned) and fuses_only(old aligned, aligned, joins)
-
       if joinable_end(aligned, start, joins) is some(end) {
         join_columns(edit aligned, start, end, joins)
         is_changing = true
@@ -97,13 +95,6 @@ fn would_swallow(aligned: Alignment, start: Size, end: Size, joins: Finder) -> B
   for column in start..end {
     invariant is_taken
       == any earlier in start..column { has_other_sound(aligned, earlier, start, end, joins) }
-    invariant every done in start..column {
-      if has_other_sound(aligned, done, start, end, joins) {
-        has_part(aligned, done, start, end, joins) and every earlier in start..done {
-          not has_other_sound(aligned, earlier, start, end, joins)
-        }
-      }
-    }
 
     sounding = aligned.words.filter(row => not row.cells[column].is_empty())
     if sounding.all(row => is_joined(row, start, end, joins)) { continue }

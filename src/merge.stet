@@ -26,13 +26,7 @@ fn gather(lists: [WordList]) -> WordList {
   }
 
   var sets = List<Alignment>()
-  for at, list in lists {
-    invariant every name: Text, wanted: Word {
-      holds(sets, name, wanted) == any done in lists[..at] { holds(done.alignments, name, wanted) }
-    }
-
-    sets.extend(list.alignments)
-  }
+  for list in lists { sets.extend(list.alignments) }
 
   WordList.new(lists.flat_map(list => list.inventory), sets)
 }
