@@ -11,6 +11,10 @@ SPEC.md is a short brief, so these were decided here. The owner may want them ot
 - **What is a "separate correspondence"?** The cautious reading is taken. A join is left undone if
   the other words have sounds in more than one of its columns, or in a column between its parts. So
   `m b` isn't joined over `m p`, nor over `m -` and `- b` together, but it is over `- b` alone.
+- **Is a word that has the sound whole one of the "other words"?** Yes, as is every word that the
+  join doesn't change there. So `m b` isn't joined over `nd -` and `- t`, whether or not `nd` is
+  declared, and nor over `mb -` and `- t`. The cost is that a merge can flag a join because of where
+  it put one researcher's whole `mb`. Splitting `mb` and then joining it again settles that.
 - **Who wins when researchers disagree about a word?** Nobody. Both readings are kept, and listed as
   a conflict.
 - **How are words lined up that no researcher has compared?** By a guess from their sounds, which is

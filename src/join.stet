@@ -1,7 +1,7 @@
 // Joins neighboring sounds into one, and their columns with them.
 import ./alignment { Alignment, keeps_rows }
 import ./runs { Finder }
-import ./word { Letter, Word, transcription }
+import ./word { Cell, Letter, Word, transcription }
 
 spec fn is_declared(letters: [Letter], joins: Finder) -> Bool {
   joins.sounds.has(letters.map(letter => letter.char))
@@ -50,11 +50,18 @@ fn joinable_end(aligned: Alignment, start: Size, joins: Finder) -> Size? {
   Set.of(ends).keys().filter(end => not would_swallow(aligned, start, end, joins)).max()
 }
 
+// Whether a join of these columns would make two or more of the word's sounds into a declared one.
 // Joins that are declared together are made together, so "m b" over "m p" is joined if both are.
-fn is_joined(row: Word, start: Size, end: Size, joins: Finder) -> Bool {
-  claim result == is_declared(transcription(row.cells[start..end]), joins)
+// A word that has a declared sound whole isn't being joined, and so is one of the other words.
+spec fn is_being_joined(window: [Cell], joins: Finder) -> Bool {
+  word.has_several_sounds(window) and is_declared(transcription(window), joins)
+}
 
-  joins.sounds.has(word.letters_in(row.cells[start..end]).map(letter => letter.char))
+fn is_joined(window: [Cell], joins: Finder) -> Bool {
+  claim result == is_being_joined(window, joins)
+
+  window.count(cell => not cell.is_empty()) >= 2
+    and joins.sounds.has(word.letters_in(window).map(letter => letter.char))
 }
 
 spec fn has_other_sound(
@@ -65,13 +72,13 @@ spec fn has_other_sound(
   joins: Finder,
 ) -> Bool {
   0 <= start <= column < end <= aligned.width and any row in aligned.words {
-    row.cells[column].size > 0 and not is_declared(transcription(row.cells[start..end]), joins)
+    row.cells[column].size > 0 and not is_being_joined(row.cells[start..end], joins)
   }
 }
 
 spec fn has_part(aligned: Alignment, column: Int, start: Int, end: Int, joins: Finder) -> Bool {
   0 <= start <= column < end <= aligned.width and any row in aligned.words {
-    row.cells[column].size > 0 and is_declared(transcription(row.cells[start..end]), joins)
+    row.cells[column].size > 0 and is_being_joined(row.cells[start..end], joins)
   }
 }
 
@@ -96,13 +103,33 @@ fn would_swallow(aligned: Alignment, start: Size, end: Size, joins: Finder) -> B
     invariant is_taken
       == any earlier in start..column { has_other_sound(aligned, earlier, start, end, joins) }
 
-    sounding = aligned.words.filter(row => not row.cells[column].is_empty())
-    if sounding.all(row => is_joined(row, start, end, joins)) { continue }
-    if is_taken or not sounding.any(row => is_joined(row, start, end, joins)) { return true }
+    if not has_sound(aligned, column, start, end, joins, joined: false) { continue }
+    if is_taken or not has_sound(aligned, column, start, end, joins, joined: true) { return true }
     is_taken = true
   }
 
   false
+}
+
+// Whether the column has a sound of a word that's being joined, or else of one that isn't.
+fn has_sound(
+  aligned: Alignment,
+  column: Size,
+  start: Size,
+  end: Size,
+  joins: Finder,
+  joined: Bool,
+) -> Bool {
+  require start <= column < end <= aligned.width
+
+  claim if joined { result == has_part(aligned, column, start, end, joins) }
+  claim if not joined {
+    result == has_other_sound(aligned, column, start, end, joins)
+  }
+
+  aligned.words.any(
+    row => not row.cells[column].is_empty() and is_joined(row.cells[start..end], joins) == joined
+  )
 }
 
 fn join_columns(edit aligned: Alignment, start: Size, end: Size, joins: Finder) {

@@ -20,6 +20,18 @@ test "a join that would swallow another language's correspondence is flagged and
   expect after(["mb"], ["m b", "m -", "- b"]) == ["m b", "m -", "- b", "undone mb"]
 }
 
+test "a rule that changes no word doesn't clear the way for a join" {
+  rows = ["m b a", "nd - a", "- t a"]
+  expect after(["mb"], rows) == ["m b a", "nd - a", "- t a", "undone mb"]
+  expect after(["mb", "nd"], rows) == ["m b a", "nd - a", "- t a", "undone mb"]
+}
+
+test "a word that has the sound whole is one of the other words" {
+  expect after(["mb"], ["m b", "mb -", "t -"]) == ["mb", "mb", "t"]
+  expect after(["mb"], ["m b", "mb -", "- t"]) == ["m b", "mb -", "- t", "undone mb"]
+  expect after(["mb"], ["m - b", "- mb -"]) == ["m - b", "- mb -", "undone mb"]
+}
+
 test "a join that's blocked in one place is still made in another" {
   expect after(["mb"], ["m b a m b", "m p a m b"]) == ["m b a mb", "m p a mb", "undone mb"]
 }
@@ -67,6 +79,18 @@ test "words with nothing to join keep their sounds and their correspondences" (d
       expect pairs(aligned.words[a], aligned.words[b]) == pairs(before.words[a], before.words[b])
     }
   }
+}
+
+test "a rule for a sound that no word has divided changes nothing" (drawn: DrawnSet) {
+  before = drawn.alignment()
+  idle = each("mb", "mbw")
+  if not still_divided(before, [idle]).is_empty() { return }
+
+  sounds: List<Text> = ["ma", "ba", "pa", "wa", "am", "ab", "ap", "aw", "aa", "mp", "pm", "bw"]
+  var without_rule = copy before, with_rule = copy before
+  apply(edit without_rule, Finder.new(sounds))
+  apply(edit with_rule, Finder.new(sounds + [idle]))
+  expect with_rule == without_rule
 }
 
 test "a join is flagged exactly if it's left undone, and a second try changes nothing" (

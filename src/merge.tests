@@ -97,6 +97,18 @@ test "a join can't swallow a correspondence from another file" {
   expect rows_after("join m b = mb", texts) == ["m b a", "m p a", "undone mb"]
 }
 
+test "a whole sound that a later file leaves in the way of its join can be split and joined again" {
+  texts = ["S [Ada]: mb a", "S [Ben]: m b a", "S [Cy]: m b a\nK [Cy]: - v a"]
+  join = rules.parse("join m b = mb")
+  list = merge_lists(texts.map(text => notation.parse("set: x\n{text}")), join)
+  expect samples.rows_of(list.alignments[0]) == ["mb - a", "m b a", "- v a"]
+  expect list.alignments[0].undone_joins == ["mb"]
+
+  settled = join.apply(rules.parse("split mb = m b").apply(list)).alignments[0]
+  expect samples.rows_of(settled) == ["mb a", "v a"]
+  expect settled.undone_joins.is_empty()
+}
+
 test "a third file links two that share no word" {
   lists = ["S [Ada]: t a", "Z [Ben]: t a", "S [Cy]: t a - -\nZ [Cy]: - - t a"].map(
     text => notation.parse("set: x\n{text}")

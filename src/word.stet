@@ -14,6 +14,8 @@ pub const gap_mark = "-"
 // A word's transcription: its letters in order, each with its tone, however they're divided.
 pub spec fn transcription(cells: [Cell]) -> [Letter] { cells.flat_map(cell => cell) }
 
+pub spec fn has_several_sounds(cells: [Cell]) -> Bool { cells.count(cell => cell.size > 0) >= 2 }
+
 // Gaps add nothing to the one sound among them.
 pub proof fn lone_sound(cells: [Cell]) {
   require every i in 0..cells.size {
