@@ -20,11 +20,14 @@ pub fn Alignment.of(name: Str, take words: List<Word>) -> Alignment? {
   Alignment { name, width, words }
 }
 
-// Whether each row still has the same word, with the same letters and tones.
+// Whether each row still has the same word, with the same letters, tones and researchers.
 pub spec fn keeps_rows(before: Alignment, after: Alignment) -> Bool {
   after.name == before.name
     and after.words.size == before.words.size
-    and every at in 0..before.words.size { is_same_word(after.words[at], before.words[at]) }
+    and every at in 0..before.words.size {
+      is_same_word(after.words[at], before.words[at])
+        and after.words[at].researchers == before.words[at].researchers
+    }
 }
 
 // Replaces the columns `start..end` with `count` others. For each row, `sizes` says how many of its
@@ -44,9 +47,17 @@ pub fn Alignment.redivide(edit self, start: Size, end: Size, count: Size, sizes:
   @width += count - (end - start)
 }
 
+// A word to look for, under one researcher's name, or under anyone's if that's none.
+pub spec data Wanted { word: Word, researcher: Text? }
+
+spec fn is_wanted(row: Word, wanted: Wanted) -> Bool {
+  is_same_word(row, wanted.word)
+    and if wanted.researcher is some(name) { row.researchers.has(name) }
+}
+
 // Whether some row has this word, however it's divided.
-pub spec fn has_word(rows: [Word], wanted: Word) -> Bool {
-  any row in rows { is_same_word(row, wanted) }
+pub spec fn has_word(rows: [Word], wanted: Wanted) -> Bool {
+  any row in rows { is_wanted(row, wanted) }
 }
 
 pub fn Alignment.add_rows(edit self, other: Alignment) {
@@ -60,17 +71,30 @@ pub fn Alignment.add_rows(edit self, other: Alignment) {
 // Rows that agree in every column become one, with the names of all their researchers.
 pub fn Alignment.drop_repeats(edit self) {
   claim @name == old @name
-  claim every wanted: Word { has_word(@words, wanted) == has_word(old @words, wanted) }
+  claim every wanted: Wanted { has_word(@words, wanted) == has_word(old @words, wanted) }
 
   var kept = List<Word>()
-  for row in @words {
-    if kept.find_where(other => other.language == row.language and other.cells == row.cells)
-        is some(at) {
-      for name in row.researchers { kept[at].researchers.push_unique(name) }
-    } else {
-      kept.push(row)
-    }
+  for at, row in @words {
+    invariant every wanted: Wanted { has_word(kept, wanted) == has_word(@words[..at], wanted) }
+
+    add_row(edit kept, row)
   }
 
   @words = kept
+}
+
+fn add_row(edit rows: List<Word>, row: Word) {
+  claim every wanted: Wanted {
+    has_word(rows, wanted) == (has_word(old rows, wanted) or is_wanted(row, wanted))
+  }
+
+  if rows.find_where(other => other.language == row.language and other.cells == row.cells)
+      is some(at) {
+    rows[at].add_researchers(row.researchers)
+    prove every wanted: Wanted {
+      is_wanted(rows[at], wanted) == (is_wanted((old rows)[at], wanted) or is_wanted(row, wanted))
+    }
+  } else {
+    rows.push(row)
+  }
 }

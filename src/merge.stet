@@ -1,6 +1,6 @@
 // Merges researchers' alignments. No word is changed or chosen over another: each row only gains
 // gaps, and rows that then agree become one.
-import ./alignment { Alignment, has_word }
+import ./alignment { Alignment, Wanted, has_word }
 import ./column_match { Origin }
 import ./rules { Rules }
 import ./word { Word }
@@ -9,7 +9,7 @@ import ./word_list { WordList, holds, same_words }
 // Splits come first, so that the columns are matched in their finest division. Joins come last, so
 // that they can't swallow a correspondence that only another researcher's file has.
 pub fn merge_lists(lists: [WordList], declared: Rules) -> WordList {
-  claim every name: Text, wanted: Word {
+  claim every name: Text, wanted: Wanted {
     holds(result.alignments, name, wanted)
       == any list in lists { holds(list.alignments, name, wanted) }
   }
@@ -20,7 +20,7 @@ pub fn merge_lists(lists: [WordList], declared: Rules) -> WordList {
 
 // Several sets of the result may have the same name.
 fn gather(lists: [WordList]) -> WordList {
-  claim every name: Text, wanted: Word {
+  claim every name: Text, wanted: Wanted {
     holds(result.alignments, name, wanted)
       == any list in lists { holds(list.alignments, name, wanted) }
   }
@@ -38,7 +38,7 @@ fn merge_namesakes(sets: [Alignment]) -> List<Alignment> {
   groups = sets.group_by(aligned => aligned.name)
   var merged = List<Alignment>()
   for at, name in names {
-    invariant every other: Text, wanted: Word {
+    invariant every other: Text, wanted: Wanted {
       holds(merged, other, wanted) == (names[..at].has(other) and holds(sets, other, wanted))
     }
 
@@ -53,7 +53,7 @@ fn merge_all(name: Str, namesakes: [Alignment]) -> Alignment {
   require namesakes.all(aligned => aligned.name == name)
 
   claim result.name == name
-  claim every wanted: Word {
+  claim every wanted: Wanted {
     has_word(result.words, wanted) == holds(namesakes, name, wanted)
   }
 
@@ -61,7 +61,7 @@ fn merge_all(name: Str, namesakes: [Alignment]) -> Alignment {
   var merged = waiting.remove(0)
   while not waiting.is_empty() {
     invariant merged.name == name and every aligned in waiting { aligned.name == name }
-    invariant every wanted: Word {
+    invariant every wanted: Wanted {
       (has_word(merged.words, wanted) or holds(waiting, name, wanted))
         == holds(namesakes, name, wanted)
     }
@@ -75,7 +75,7 @@ fn merge_all(name: Str, namesakes: [Alignment]) -> Alignment {
 
 fn merge_alignments(take left: Alignment, take right: Alignment) -> Alignment {
   claim result.name == (old left).name
-  claim every wanted: Word {
+  claim every wanted: Wanted {
     has_word(result.words, wanted)
       == (has_word((old left).words, wanted) or has_word((old right).words, wanted))
   }

@@ -63,3 +63,10 @@ test "a split withdraws the flag on a join of the same sound" {
   expect flagged.alignments[0].undone_joins == ["mb"]
   expect parse("split mb = m b").apply(flagged).alignments[0].undone_joins.is_empty()
 }
+
+test "readings that a rule makes alike become one, under all their researchers' names" {
+  list = notation.parse("set: x\nS [Ada]: mb -\nK [Dee]: p -\nS [Ben, Cy]: m b")
+  rules = parse(each("split mb = m b", "join m b = mb"))
+  expect rules.apply(list).alignments[0].words.map(row => row.researchers.join("+"))
+    == ["Ada+Ben+Cy", "Dee"]
+}

@@ -52,6 +52,15 @@ pub fn Word.sounds(self) -> List<Cell> { @cells.filter(cell => not cell.is_empty
 
 pub fn Word.spelling(self) -> Text { spelling(letters_in(@cells)) }
 
+pub fn Word.add_researchers(edit self, names: [Text]) {
+  claim @language == old @language and @cells == old @cells
+  claim every name: Text {
+    @researchers.has(name) == ((old @researchers).has(name) or names.has(name))
+  }
+
+  for name in names { @researchers.push_unique(name) }
+}
+
 // Cuts the letters in columns `start..end` into cells of the given sizes, where 0 makes a gap.
 pub fn Word.redivide(edit self, start: Size, end: Size, sizes: [Size]) {
   claim is_same_word(self, old self) and @researchers == old @researchers

@@ -1,18 +1,19 @@
 // All that a researcher has recorded, or that a merge has gathered.
-import ./alignment { Alignment, has_word }
-import ./word { Word }
+import ./alignment { Alignment, Wanted, has_word }
+import ./word
 
 // The inventory is sorted. It has every sound that's used, and may have some that aren't yet.
 pub type WordList { pub readonly inventory: List<Text>, pub readonly alignments: List<Alignment> }
 
 // Whether a set with this name has this word, letter for letter and tone for tone.
-pub spec fn holds(sets: [Alignment], name: Text, wanted: Word) -> Bool {
+pub spec fn holds(sets: [Alignment], name: Text, wanted: Wanted) -> Bool {
   any aligned in sets { aligned.name == name and has_word(aligned.words, wanted) }
 }
 
-// Whether no word was lost, added, changed or moved to another set.
+// Whether no word was lost, added, changed or moved to another set, and none lost or gained a
+// researcher.
 pub spec fn same_words(a: [Alignment], b: [Alignment]) -> Bool {
-  every name: Text, wanted: Word { holds(a, name, wanted) == holds(b, name, wanted) }
+  every name: Text, wanted: Wanted { holds(a, name, wanted) == holds(b, name, wanted) }
 }
 
 pub fn WordList.new(declared_sounds: [Text], take alignments: List<Alignment>) -> WordList {
