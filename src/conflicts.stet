@@ -24,9 +24,7 @@ fn conflicts_in_set(aligned: Alignment) -> List<Conflict> {
   }
 
   finder = Finder.new(aligned.undone_joins)
-  for run in Set.of(aligned.words.flat_map(row => finder.runs_in(row.cells))) {
-    found.push(undone_join(aligned, run))
-  }
+  for run in finder.runs_among(aligned.words) { found.push(undone_join(aligned, run)) }
 
   if aligned.is_guessed {
     detail = "some columns were lined up by their sounds, with no shared word to go by"

@@ -1,17 +1,13 @@
 // Joins neighboring sounds into one, and their columns with them.
 import ./alignment { Alignment, keeps_rows }
-import ./runs { Finder }
-import ./word { Cell, Letter, Word, transcription }
-
-spec fn is_declared(letters: [Letter], joins: Finder) -> Bool {
-  joins.sounds.has(letters.map(letter => letter.char))
-}
+import ./runs { Finder, spells_one_of }
+import ./word { Cell, Word, transcription }
 
 // Whether each sound is one that its word had before, or else one whose join was declared.
-spec fn fuses_only(before: Alignment, after: Alignment, joins: Finder) -> Bool {
+spec fn fuses_only(before: Alignment, after: Alignment, joins: [Text]) -> Bool {
   after.words.size == before.words.size and every at in 0..after.words.size {
     every cell in after.words[at].cells {
-      cell.size == 0 or before.words[at].cells.has(cell) or is_declared(cell, joins)
+      cell.size == 0 or before.words[at].cells.has(cell) or spells_one_of(cell, joins)
     }
   }
 }
@@ -19,12 +15,12 @@ spec fn fuses_only(before: Alignment, after: Alignment, joins: Finder) -> Bool {
 // Makes every join that swallows nothing, from left to right, and flags the rest.
 pub fn apply(edit aligned: Alignment, joins: Finder) {
   claim keeps_rows(old aligned, aligned)
-  claim fuses_only(old aligned, aligned, joins)
+  claim fuses_only(old aligned, aligned, joins.sounds)
 
   // One join can clear the way for another, to its left too.
   var is_changing = true
   while is_changing {
-    invariant keeps_rows(old aligned, aligned) and fuses_only(old aligned, aligned, joins)
+    invariant keeps_rows(old aligned, aligned) and fuses_only(old aligned, aligned, joins.sounds)
 
     is_changing = false
     var start = 0
@@ -38,13 +34,13 @@ pub fn apply(edit aligned: Alignment, joins: Finder) {
     }
   }
 
-  declared = joins.sounds.values() + aligned.undone_joins.take()
+  declared = joins.sounds + aligned.undone_joins.take()
   aligned.undone_joins = still_divided(aligned, declared)
 }
 
 // Returns the end of the longest join that can be made from `start`.
 fn joinable_end(aligned: Alignment, start: Size, joins: Finder) -> Size? {
-  claim if result is some(end) { swallows_nothing(aligned, start, end, joins) }
+  claim if result is some(end) { swallows_nothing(aligned, start, end, joins.sounds) }
 
   ends = aligned.words.flat_map(row => joins.runs_from(row.cells, start)).map(run => run.end)
   Set.of(ends).keys().filter(end => not would_swallow(aligned, start, end, joins)).max()
@@ -53,15 +49,14 @@ fn joinable_end(aligned: Alignment, start: Size, joins: Finder) -> Size? {
 // Whether a join of these columns would make two or more of the word's sounds into a declared one.
 // Joins that are declared together are made together, so "m b" over "m p" is joined if both are.
 // A word that has a declared sound whole isn't being joined, and so is one of the other words.
-spec fn is_being_joined(window: [Cell], joins: Finder) -> Bool {
-  word.has_several_sounds(window) and is_declared(transcription(window), joins)
+spec fn is_being_joined(window: [Cell], joins: [Text]) -> Bool {
+  word.has_several_sounds(window) and spells_one_of(transcription(window), joins)
 }
 
 fn is_joined(window: [Cell], joins: Finder) -> Bool {
-  claim result == is_being_joined(window, joins)
+  claim result == is_being_joined(window, joins.sounds)
 
-  window.count(cell => not cell.is_empty()) >= 2
-    and joins.sounds.has(word.letters_in(window).map(letter => letter.char))
+  window.count(cell => not cell.is_empty()) >= 2 and joins.has(word.letters_in(window))
 }
 
 spec fn has_other_sound(
@@ -69,21 +64,21 @@ spec fn has_other_sound(
   column: Int,
   start: Int,
   end: Int,
-  joins: Finder,
+  joins: [Text],
 ) -> Bool {
   0 <= start <= column < end <= aligned.width and any row in aligned.words {
     row.cells[column].size > 0 and not is_being_joined(row.cells[start..end], joins)
   }
 }
 
-spec fn has_part(aligned: Alignment, column: Int, start: Int, end: Int, joins: Finder) -> Bool {
+spec fn has_part(aligned: Alignment, column: Int, start: Int, end: Int, joins: [Text]) -> Bool {
   0 <= start <= column < end <= aligned.width and any row in aligned.words {
     row.cells[column].size > 0 and is_being_joined(row.cells[start..end], joins)
   }
 }
 
 // The other words may have sounds in only one of the columns, and it has to hold one of the parts.
-spec fn swallows_nothing(aligned: Alignment, start: Int, end: Int, joins: Finder) -> Bool {
+spec fn swallows_nothing(aligned: Alignment, start: Int, end: Int, joins: [Text]) -> Bool {
   every column in start..end {
     if has_other_sound(aligned, column, start, end, joins) {
       has_part(aligned, column, start, end, joins) and every earlier in start..column {
@@ -96,12 +91,13 @@ spec fn swallows_nothing(aligned: Alignment, start: Int, end: Int, joins: Finder
 fn would_swallow(aligned: Alignment, start: Size, end: Size, joins: Finder) -> Bool {
   require start <= end <= aligned.width
 
-  claim result == not swallows_nothing(aligned, start, end, joins)
+  claim result == not swallows_nothing(aligned, start, end, joins.sounds)
 
   var is_taken = false
   for column in start..end {
-    invariant is_taken
-      == any earlier in start..column { has_other_sound(aligned, earlier, start, end, joins) }
+    invariant is_taken == any earlier in start..column {
+      has_other_sound(aligned, earlier, start, end, joins.sounds)
+    }
 
     if not has_sound(aligned, column, start, end, joins, joined: false) { continue }
     if is_taken or not has_sound(aligned, column, start, end, joins, joined: true) { return true }
@@ -122,9 +118,12 @@ fn has_sound(
 ) -> Bool {
   require start <= column < end <= aligned.width
 
-  claim if joined { result == has_part(aligned, column, start, end, joins) }
+  claim if joined {
+    result == has_part(aligned, column, start, end, joins.sounds)
+  }
+
   claim if not joined {
-    result == has_other_sound(aligned, column, start, end, joins)
+    result == has_other_sound(aligned, column, start, end, joins.sounds)
   }
 
   aligned.words.any(
@@ -134,34 +133,34 @@ fn has_sound(
 
 fn join_columns(edit aligned: Alignment, start: Size, end: Size, joins: Finder) {
   require start <= end <= aligned.width
-  proved require swallows_nothing(aligned, start, end, joins)
+  proved require swallows_nothing(aligned, start, end, joins.sounds)
 
-  claim keeps_rows(old aligned, aligned) and fuses_only(old aligned, aligned, joins)
+  claim keeps_rows(old aligned, aligned) and fuses_only(old aligned, aligned, joins.sounds)
 
   prove every at in 0..aligned.words.size {
-    is_whole_or_declared(aligned.words[at], start, end, joins)
+    is_whole_or_declared(aligned.words[at], start, end, joins.sounds)
   } by {
-    nothing_else_is_fused(aligned, at, start, end, joins)
+    nothing_else_is_fused(aligned, at, start, end, joins.sounds)
   }
 
   sizes: List<List<Size>> = aligned.words.map(row => [word.letters_in(row.cells[start..end]).size])
   aligned.redivide(start, end, 1, sizes)
 }
 
-spec fn is_whole_or_declared(row: Word, start: Int, end: Int, joins: Finder) -> Bool {
+spec fn is_whole_or_declared(row: Word, start: Int, end: Int, joins: [Text]) -> Bool {
   if not (0 <= start <= end <= row.cells.size) { return false }
   letters = transcription(row.cells[start..end])
-  letters.size == 0 or row.cells.has(letters) or is_declared(letters, joins)
+  letters.size == 0 or row.cells.has(letters) or spells_one_of(letters, joins)
 }
 
-proof fn nothing_else_is_fused(aligned: Alignment, at: Int, start: Int, end: Int, joins: Finder) {
+proof fn nothing_else_is_fused(aligned: Alignment, at: Int, start: Int, end: Int, joins: [Text]) {
   require 0 <= at < aligned.words.size, 0 <= start <= end <= aligned.width
   require swallows_nothing(aligned, start, end, joins)
 
   claim is_whole_or_declared(aligned.words[at], start, end, joins)
 
   window = aligned.words[at].cells[start..end]
-  if not is_declared(transcription(window), joins) {
+  if not spells_one_of(transcription(window), joins) {
     prove every i in 0..window.size {
       if window[i].size > 0 { has_other_sound(aligned, start + i, start, end, joins) }
     }
@@ -172,8 +171,5 @@ proof fn nothing_else_is_fused(aligned: Alignment, at: Int, start: Int, end: Int
 
 // Returns those of the sounds that some word has divided, sorted.
 fn still_divided(aligned: Alignment, sounds: [Text]) -> List<Text> {
-  finder = Finder.new(sounds)
-  Set.of(aligned.words.flat_map(row => finder.runs_in(row.cells)).map(run => run.sound))
-    .keys()
-    .sorted()
+  Set.of(Finder.new(sounds).runs_among(aligned.words).map(run => run.sound)).keys().sorted()
 }
