@@ -1,7 +1,8 @@
 // Joins neighboring sounds into one, and their columns with them.
 import ./alignment { Alignment, keeps_rows }
 import ./runs { Finder, spells_one_of }
-import ./word { Cell, Word, transcription }
+import ./swallow { swallows_nothing, would_swallow }
+import ./word { Word, transcription }
 
 // Whether each sound is one that its word had before, or else one whose join was declared.
 spec fn fuses_only(before: Alignment, after: Alignment, joins: [Text]) -> Bool {
@@ -40,100 +41,15 @@ pub fn apply(edit aligned: Alignment, joins: Finder) {
 
 // Returns the end of the longest join that can be made from `start`.
 fn joinable_end(aligned: Alignment, start: Size, joins: Finder) -> Size? {
-  claim if result is some(end) { swallows_nothing(aligned, start, end, joins.sounds) }
+  claim if result is some(end) { swallows_nothing(aligned.words, start, end, joins.sounds) }
 
   ends = aligned.words.flat_map(row => joins.runs_from(row.cells, start)).map(run => run.end)
-  Set.of(ends).keys().filter(end => not would_swallow(aligned, start, end, joins)).max()
-}
-
-// Whether a join of these columns would make two or more of the word's sounds into a declared one.
-// Joins that are declared together are made together, so "m b" over "m p" is joined if both are.
-// A word that has a declared sound whole isn't being joined, and so is one of the other words.
-spec fn is_being_joined(window: [Cell], joins: [Text]) -> Bool {
-  word.has_several_sounds(window) and spells_one_of(transcription(window), joins)
-}
-
-fn is_joined(window: [Cell], joins: Finder) -> Bool {
-  claim result == is_being_joined(window, joins.sounds)
-
-  window.count(cell => not cell.is_empty()) >= 2 and joins.has(word.letters_in(window))
-}
-
-spec fn has_other_sound(
-  aligned: Alignment,
-  column: Int,
-  start: Int,
-  end: Int,
-  joins: [Text],
-) -> Bool {
-  0 <= start <= column < end <= aligned.width and any row in aligned.words {
-    row.cells[column].size > 0 and not is_being_joined(row.cells[start..end], joins)
-  }
-}
-
-spec fn has_part(aligned: Alignment, column: Int, start: Int, end: Int, joins: [Text]) -> Bool {
-  0 <= start <= column < end <= aligned.width and any row in aligned.words {
-    row.cells[column].size > 0 and is_being_joined(row.cells[start..end], joins)
-  }
-}
-
-// The other words may have sounds in only one of the columns, and it has to hold one of the parts.
-spec fn swallows_nothing(aligned: Alignment, start: Int, end: Int, joins: [Text]) -> Bool {
-  every column in start..end {
-    if has_other_sound(aligned, column, start, end, joins) {
-      has_part(aligned, column, start, end, joins) and every earlier in start..column {
-        not has_other_sound(aligned, earlier, start, end, joins)
-      }
-    }
-  }
-}
-
-fn would_swallow(aligned: Alignment, start: Size, end: Size, joins: Finder) -> Bool {
-  require start <= end <= aligned.width
-
-  claim result == not swallows_nothing(aligned, start, end, joins.sounds)
-
-  var is_taken = false
-  for column in start..end {
-    invariant is_taken == any earlier in start..column {
-      has_other_sound(aligned, earlier, start, end, joins.sounds)
-    }
-
-    if not has_sound(aligned, column, start, end, joins, joined: false) { continue }
-    if is_taken or not has_sound(aligned, column, start, end, joins, joined: true) { return true }
-    is_taken = true
-  }
-
-  false
-}
-
-// Whether the column has a sound of a word that's being joined, or else of one that isn't.
-fn has_sound(
-  aligned: Alignment,
-  column: Size,
-  start: Size,
-  end: Size,
-  joins: Finder,
-  joined: Bool,
-) -> Bool {
-  require start <= column < end <= aligned.width
-
-  claim if joined {
-    result == has_part(aligned, column, start, end, joins.sounds)
-  }
-
-  claim if not joined {
-    result == has_other_sound(aligned, column, start, end, joins.sounds)
-  }
-
-  aligned.words.any(
-    row => not row.cells[column].is_empty() and is_joined(row.cells[start..end], joins) == joined
-  )
+  Set.of(ends).keys().filter(end => not would_swallow(aligned.words, start, end, joins)).max()
 }
 
 fn join_columns(edit aligned: Alignment, start: Size, end: Size, joins: Finder) {
   require start <= end <= aligned.width
-  proved require swallows_nothing(aligned, start, end, joins.sounds)
+  proved require swallows_nothing(aligned.words, start, end, joins.sounds)
 
   claim keeps_rows(old aligned, aligned) and fuses_only(old aligned, aligned, joins.sounds)
 
@@ -155,14 +71,16 @@ spec fn is_whole_or_declared(row: Word, start: Int, end: Int, joins: [Text]) -> 
 
 proof fn nothing_else_is_fused(aligned: Alignment, at: Int, start: Int, end: Int, joins: [Text]) {
   require 0 <= at < aligned.words.size, 0 <= start <= end <= aligned.width
-  require swallows_nothing(aligned, start, end, joins)
+  require swallows_nothing(aligned.words, start, end, joins)
 
   claim is_whole_or_declared(aligned.words[at], start, end, joins)
 
   window = aligned.words[at].cells[start..end]
   if not spells_one_of(transcription(window), joins) {
     prove every i in 0..window.size {
-      if window[i].size > 0 { has_other_sound(aligned, start + i, start, end, joins) }
+      if window[i].size > 0 {
+        swallow.has_other_sound(aligned.words, start + i, start, end, joins)
+      }
     }
 
     word.lone_sound(window)
