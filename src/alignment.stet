@@ -36,7 +36,7 @@ pub fn Alignment.redivide(edit self, start: Size, end: Size, count: Size, sizes:
   require start <= end <= @width
   require sizes.size == @words.size and sizes.all(row => row.size == count)
 
-  claim keeps_rows(old self, self)
+  claim keeps_rows(old self, self) and @undone_joins == old @undone_joins
   claim if count == 1 {
     every at in 0..@words.size {
       @words[at].cells == joined((old @words)[at].cells, start, end)
@@ -68,14 +68,31 @@ pub fn Alignment.add_rows(edit self, other: Alignment) {
   @words.extend(other.words)
 }
 
+// Whether rows were at most repeated, or reordered, or given more researchers.
+pub spec fn are_same_rows(before: [Word], after: [Word]) -> Bool {
+  (every row in before {
+    any kept in after { is_kept_as(row, kept) and kept.cells == row.cells }
+  })
+    and every kept in after {
+      any row in before { kept.cells == row.cells }
+    }
+}
+
+// Whether `kept` is the same word, and still has all its researchers.
+pub spec fn is_kept_as(row: Word, kept: Word) -> Bool {
+  is_same_word(row, kept) and every name in row.researchers { kept.researchers.has(name) }
+}
+
 // Rows that agree in every column become one, with the names of all their researchers.
 pub fn Alignment.drop_repeats(edit self) {
-  claim @name == old @name
+  claim @name == old @name and @undone_joins == old @undone_joins
+  claim are_same_rows(old @words, @words)
   claim every wanted: Wanted { has_word(@words, wanted) == has_word(old @words, wanted) }
 
   var kept = List<Word>()
   for at, row in @words {
     invariant every wanted: Wanted { has_word(kept, wanted) == has_word(@words[..at], wanted) }
+    invariant are_same_rows(@words[..at], kept)
 
     add_row(edit kept, row)
   }
@@ -87,6 +104,8 @@ fn add_row(edit rows: List<Word>, row: Word) {
   claim every wanted: Wanted {
     has_word(rows, wanted) == (has_word(old rows, wanted) or is_wanted(row, wanted))
   }
+
+  claim are_same_rows(old rows + [row], rows)
 
   if rows.find_where(other => other.language == row.language and other.cells == row.cells)
       is some(at) {

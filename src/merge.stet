@@ -14,6 +14,8 @@ pub fn merge_lists(lists: [WordList], declared: Rules) -> WordList {
       == any list in lists { holds(list.alignments, name, wanted) }
   }
 
+  claim declared.are_joins_made_or_flagged(result.alignments)
+
   divided = declared.split_sounds(gather(lists))
   declared.join_sounds(WordList.new(divided.inventory, merge_namesakes(divided.alignments)))
 }

@@ -1,12 +1,13 @@
 // A file of declared splits and joins, and what it does to a word list.
 import unicode
+import ./alignment { Alignment, has_word, Wanted }
 import ./join
 import ./lines { Line }
 import ./runs { Finder }
 import ./split { Split, Splits }
 import ./word_list { WordList, same_words }
 
-pub type Rules { splits: Splits = Map(), joins: List<Text> = [] }
+pub type Rules { pub readonly splits: Splits = Map(), pub readonly joins: List<Text> = [] }
 
 pub fn Rules.empty() -> Rules { Rules {} }
 
@@ -61,23 +62,45 @@ fn check_spelling(line: Line, sound: Str, parts: [Text]) {
   }
 }
 
+// Whether each declared join is either made, or else would swallow a correspondence and is flagged.
+pub spec fn Rules.are_joins_made_or_flagged(self, sets: [Alignment]) -> Bool {
+  every aligned in sets { is_made_or_flagged(aligned, @joins) }
+}
+
+spec fn is_made_or_flagged(aligned: Alignment, joins: [Text]) -> Bool {
+  join.are_made(aligned.words, joins) and every sound in joins {
+    aligned.undone_joins.has(sound) == join.is_divided(aligned.words, sound)
+  }
+}
+
 pub fn Rules.apply(self, list: WordList) -> WordList {
   claim same_words(list.alignments, result.alignments)
+  claim @are_joins_made_or_flagged(result.alignments)
 
   @join_sounds(@split_sounds(list))
 }
 
 pub fn Rules.join_sounds(self, list: WordList) -> WordList {
   claim same_words(list.alignments, result.alignments)
+  claim @are_joins_made_or_flagged(result.alignments)
 
   finder = Finder.new(@joins)
-  var alignments = copy list.alignments
-  for edit aligned in alignments {
-    join.apply(edit aligned, finder)
-    aligned.drop_repeats()
+  WordList.new(list.inventory, list.alignments.map(aligned => joined(aligned, finder)))
+}
+
+fn joined(take aligned: Alignment, joins: Finder) -> Alignment {
+  claim result.name == aligned.name
+  claim every wanted: Wanted {
+    has_word(result.words, wanted) == has_word(aligned.words, wanted)
   }
 
-  WordList.new(list.inventory, alignments)
+  claim is_made_or_flagged(result, joins.sounds)
+
+  join.apply(edit aligned, joins)
+  spec repeated = aligned.words
+  aligned.drop_repeats()
+  proof join.repeats_make_no_difference(repeated, aligned.words, joins.sounds)
+  aligned
 }
 
 pub fn Rules.split_sounds(self, list: WordList) -> WordList {

@@ -1,4 +1,5 @@
 // Decides whether joining the columns `start..end` would swallow a separate correspondence.
+import ./alignment
 import ./runs { Finder, spells_one_of }
 import ./word { Cell, Word, transcription }
 
@@ -82,4 +83,19 @@ fn is_joined(window: [Cell], joins: Finder) -> Bool {
   claim result == is_being_joined(window, joins.sounds)
 
   window.count(cell => not cell.is_empty()) >= 2 and joins.has(word.letters_in(window))
+}
+
+pub proof fn ignores_repeats(before: [Word], after: [Word], start: Int, end: Int, joins: [Text]) {
+  require alignment.are_same_rows(before, after)
+
+  claim swallows_nothing(before, start, end, joins) == swallows_nothing(after, start, end, joins)
+
+  prove every column in start..end {
+    has_other_sound(before, column, start, end, joins)
+      == has_other_sound(after, column, start, end, joins)
+  }
+
+  prove every column in start..end {
+    has_part(before, column, start, end, joins) == has_part(after, column, start, end, joins)
+  }
 }
