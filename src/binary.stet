@@ -50,6 +50,8 @@ pub table Unreadable | message: Str {
 
 // Reads the file back before returning it, so that a bug here can't spoil a researcher's data.
 pub fn encode(saved: Contents) -> List<u8> {
+  claim decode(result) == saved
+
   file = seal(pack(saved))
   read_back = decode(file) catch reason { panic("a new file can't be read: {reason.message}") }
   if read_back != saved { panic("a new file reads back differently") }

@@ -2,7 +2,7 @@
 // disappears when a rule or an edit removes its cause.
 import unicode
 import ./alignment { Alignment }
-import ./runs { Finder, Run }
+import ./runs { Finder, Run, has_run }
 import ./word { Word }
 import ./word_list { WordList }
 
@@ -13,18 +13,62 @@ pub data Conflict { kind: Kind, subject: Text, detail: Text }
 
 pub fn Conflict.line(self) -> Text { "{@kind.name}: {@subject}: {@detail}" }
 
+// Whether the set has this run, and a flag on the join of its sound.
+pub spec fn is_undone(aligned: Alignment, run: Run) -> Bool {
+  aligned.undone_joins.has(run.sound) and has_run(aligned.words, run)
+}
+
+// Whether the conflict names the set, the sound and the columns of a join that's left undone.
+spec fn reports(conflict: Conflict, set_name: Text, run: Run) -> Bool {
+  conflict.kind is :join
+    and conflict.subject == set_name
+    and conflict.detail.starts_with(
+      "{run.sound} is left undone in columns {run.start + 1}-{run.end},"
+    )
+}
+
+pub spec fn is_listed(found: [Conflict], set_name: Text, run: Run) -> Bool {
+  any conflict in found { reports(conflict, set_name, run) }
+}
+
+// Whether there's a conflict for each place where a flagged join is left undone.
+pub spec fn lists_undone_joins(found: [Conflict], sets: [Alignment]) -> Bool {
+  every aligned in sets {
+    every run: Run {
+      if is_undone(aligned, run) { is_listed(found, aligned.name, run) }
+    }
+  }
+}
+
 pub fn find(list: WordList) -> List<Conflict> {
-  list.alignments.flat_map(conflicts_in_set) + inventory_conflicts(list)
+  claim lists_undone_joins(result, list.alignments)
+
+  var found = List<Conflict>()
+  for at, aligned in list.alignments {
+    invariant lists_undone_joins(found, list.alignments[..at])
+
+    found.append(conflicts_in_set(aligned))
+  }
+
+  found + inventory_conflicts(list)
 }
 
 fn conflicts_in_set(aligned: Alignment) -> List<Conflict> {
+  claim every run: Run {
+    if is_undone(aligned, run) { is_listed(result, aligned.name, run) }
+  }
+
   var found = List<Conflict>()
   for _, readings in aligned.words.group_by(row => row.language) {
     if readings.size > 1 { found.push(disagreement(aligned.name, readings)) }
   }
 
-  finder = Finder.new(aligned.undone_joins)
-  for run in finder.runs_among(aligned.words) { found.push(undone_join(aligned, run)) }
+  undone = Finder.new(aligned.undone_joins).runs_among(aligned.words)
+  for at, run in undone {
+    invariant every earlier in undone[..at] { is_listed(found, aligned.name, earlier) }
+
+    found.push(undone_join(aligned, run))
+  }
 
   if aligned.is_guessed {
     detail = "some columns were lined up by their sounds, with no shared word to go by"
@@ -60,6 +104,8 @@ fn agree<T: Equal + Owned>(readings: [Word], aspect: fn(Word) -> T) -> Bool {
 }
 
 fn undone_join(aligned: Alignment, run: Run) -> Conflict {
+  claim reports(result, aligned.name, run)
+
   var languages_with = Map<Text, Set<Text>>()
   for row in aligned.words {
     window = row.cells[run.start..run.end]

@@ -6,6 +6,8 @@ import ./word_list { WordList }
 pub data Contents { list: WordList, correspondences: Table, conflicts: List<Conflict> }
 
 pub fn Contents.of(take list: WordList) -> Contents {
+  claim result.list == list and conflicts.lists_undone_joins(result.conflicts, list.alignments)
+
   found = conflicts.find(list)
   table = Table.of(list)
   Contents { list, correspondences: table, conflicts: found }

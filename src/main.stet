@@ -3,12 +3,14 @@ import cli
 import io
 import system
 import ./binary
+import ./conflicts { Conflict }
 import ./contents { Contents }
 import ./correspondences { Table }
 import ./lines { Mistake }
 import ./merge
 import ./notation
 import ./rules { Rules }
+import ./runs
 import ./word_list { WordList }
 
 // Builds and merges files of related words, lined up sound by sound.
@@ -72,11 +74,7 @@ fn run(command: Command) -> u8 {
       print(table_for(file, languages).print())
       exit_done
     }
-    :conflicts(file) => {
-      found = load(file).conflicts
-      print(found.map(conflict => "{conflict.line()}\n").join(""))
-      if found.is_empty() { exit_done } else { exit_conflicts }
-    }
+    :conflicts(file) => print_conflicts(load(file).conflicts)
   }
 }
 
@@ -88,6 +86,21 @@ fn merge_files(files: [cli.File], options: MergeOptions) -> u8 {
   }
 
   save(merge.merge_lists(files.map(file => load(file).list), declared), options.out, inputs)
+}
+
+fn print_conflicts(found: [Conflict]) -> u8 {
+  claim if succeeds {
+    io.printed() == found.flat_map(
+      conflict => "{conflict.kind.name}: {conflict.subject}: {conflict.detail}\n".bytes
+    )
+  }
+
+  claim if succeeds {
+    result == if found.size == 0 { 0 } else { 1 }
+  }
+
+  io.with_stdout(add => for conflict in found { add("{conflict.line()}\n") })
+  if found.is_empty() { exit_done } else { exit_conflicts }
 }
 
 fn table_for(file: cli.File, languages: [Text]) -> Table {
@@ -114,6 +127,23 @@ fn load(file: cli.File) -> Contents {
 }
 
 fn save(take list: WordList, out: cli.File, inputs: [cli.File]) -> u8 {
+  // The file reads back as this list, with a conflict for each flagged join.
+  claim before io.save(path, file, _) {
+    path == out.path()
+      and binary.decode(file) returns read
+      and read.list == list
+      and conflicts.lists_undone_joins(read.conflicts, list.alignments)
+  }
+
+  claim if succeeds { io.save returned _ }
+
+  // A flagged join is never reported as all being well.
+  claim if succeeds and result != 1 {
+    every aligned in list.alignments {
+      every run: runs.Run { not conflicts.is_undone(aligned, run) }
+    }
+  }
+
   for input in inputs {
     if io.is_same_file(input.path(), out.path()) {
       fail Refusal { message: "{out.text()}: the output would overwrite an input" }

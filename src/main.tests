@@ -93,6 +93,20 @@ test "apply makes a join, or flags it" with scenarios {
   })
 }
 
+test "a join that's left undone is saved with its conflict, and listed" with scenarios {
+  with_lists(() => {
+    write_file("rules", "join m b = mb\njoin n d = nd")
+    write_file("list", "researcher: Ada\nset: x\nA: m b a\nB: nd - a\nC: - t a")
+    expect run_command("build list -o in") == CommandResult {}
+    listed =
+      `join: x: mb is left undone in columns 1-2, which have "m b" (A) and "nd -" (B) and "- t" (C)`
+    for command in ["apply rules in", "merge in in -r rules"] {
+      expect run_command("{command} -o out") == flagged("1 conflict")
+      expect run_command("conflicts out") == CommandResult { exit_code: 1, stdout: "{listed}\n" }
+    }
+  })
+}
+
 test "merge reconciles two researchers' divisions" with scenarios {
   with_lists(() => {
     write_file("rules", "join m b = mb")
