@@ -44,6 +44,9 @@ const exit_done: u8 = 0
 const exit_conflicts: u8 = 1
 const exit_failed: u8 = 2
 
+// Files are only changed by `save`, so its claims cover every command.
+claim never uses files except [files.read, save]
+
 fn main() -> u8 {
   command = cli.read<Command>("awl") catch e { return cli.report(e) }
   run(command) catch failure {
@@ -56,7 +59,48 @@ fn main() -> u8 {
   }
 }
 
+spec fn is_loaded(list: WordList, file: cli.File) -> Bool {
+  any load(named) returned loaded { named == file and loaded.list == list }
+}
+
+spec fn are_loaded(declared: Rules, file: cli.File) -> Bool {
+  any load_rules(named) returned loaded { named == file and identical(loaded, declared) }
+}
+
+spec fn is_applied(list: WordList, rules_file: cli.File, file: cli.File) -> Bool {
+  any Rules.apply(declared, input) returned applied {
+    applied == list and are_loaded(declared, rules_file) and is_loaded(input, file)
+  }
+}
+
+spec fn is_merged(list: WordList, files: [cli.File], rules_file: cli.File?) -> Bool {
+  any merge.merge_lists(lists, declared) returned merged {
+    merged == list
+      and (if rules_file is some(file) {
+        are_loaded(declared, file)
+      } else {
+        declared.splits.size == 0 and declared.joins.size == 0
+      })
+      and lists.size == files.size
+      and every at in 0..files.size { is_loaded(lists[at], files[at]) }
+  }
+}
+
 fn run(command: Command) -> u8 {
+  // Each command saves just what its one step returned, and names all its inputs to `save`.
+  claim before save(list, _, inputs) {
+    match command {
+      :build(source, _) => inputs.has(source)
+        and any notation.parse(_) returned parsed { parsed == list }
+      :apply(rules_file, file, _) =>
+        inputs.has(rules_file) and inputs.has(file) and is_applied(list, rules_file, file)
+      :merge(files, options) => (every file in files { inputs.has(file) })
+        and (if options.rules is some(rules_file) { inputs.has(rules_file) })
+        and is_merged(list, files, options.rules)
+      else => false
+    }
+  }
+
   match command {
     :build(source, output) => {
       list = parse_file(source, text => notation.parse(text))
@@ -85,7 +129,15 @@ fn merge_files(files: [cli.File], options: MergeOptions) -> u8 {
     inputs.push(rules_file)
   }
 
-  save(merge.merge_lists(files.map(file => load(file).list), declared), options.out, inputs)
+  var lists = List<WordList>()
+  for at, file in files {
+    invariant lists.size == at
+      and every earlier in 0..at { is_loaded(lists[earlier], files[earlier]) }
+
+    lists.push(load(file).list)
+  }
+
+  save(merge.merge_lists(lists, declared), options.out, inputs)
 }
 
 fn print_conflicts(found: [Conflict]) -> u8 {
@@ -136,6 +188,13 @@ fn save(take list: WordList, out: cli.File, inputs: [cli.File]) -> u8 {
   }
 
   claim if succeeds { io.save returned _ }
+
+  // It's only written once the system has said that it isn't one of the inputs.
+  claim before io.save(path, _, _) {
+    every input in inputs { io.is_same_file(input.path(), path) returned false }
+  }
+
+  claim never uses files except [files.read, io.save]
 
   // A flagged join is never reported as all being well.
   claim if succeeds and result != 1 {
