@@ -1,5 +1,6 @@
 // Joins neighboring sounds into one, and their columns with them.
 import ./alignment { Alignment, keeps_rows }
+import ./lineup
 import ./runs { Finder, Run, has_run, spells_one_of }
 import ./swallow { swallows_nothing, would_swallow }
 import ./word { Word, transcription }
@@ -31,6 +32,7 @@ pub spec fn is_divided(rows: [Word], sound: Text) -> Bool {
 pub fn apply(edit aligned: Alignment, joins: Finder) {
   claim keeps_rows(old aligned, aligned)
   claim fuses_only(old aligned, aligned, joins.sounds)
+  claim lineup.is_kept((old aligned).words, aligned.words, joins.sounds)
   claim are_made(aligned.words, joins.sounds)
   claim every sound: Text {
     aligned.undone_joins.has(sound)
@@ -40,20 +42,25 @@ pub fn apply(edit aligned: Alignment, joins: Finder) {
 
   // One join can clear the way for another, to its left too.
   var is_changing = true
+  proof lineup.same_cells_keep_it(aligned.words, aligned.words, joins.sounds)
   while is_changing {
     invariant keeps_rows(old aligned, aligned) and fuses_only(old aligned, aligned, joins.sounds)
     invariant aligned.undone_joins == (old aligned).undone_joins
+    invariant lineup.is_kept((old aligned).words, aligned.words, joins.sounds)
     invariant is_changing or are_made(aligned.words, joins.sounds)
 
     is_changing = false
     var start = 0
     while start < aligned.width {
+      invariant lineup.is_kept((old aligned).words, aligned.words, joins.sounds)
       invariant is_changing or every run: Run {
         run.start >= start or not can_be_made(aligned.words, run, joins.sounds)
       }
 
       if joinable_end(aligned, start, joins) is some(end) {
+        spec so_far = aligned.words
         join_columns(edit aligned, start, end, joins)
+        proof lineup.two_steps_keep_it((old aligned).words, so_far, aligned.words, joins.sounds)
         is_changing = true
       } else {
         start += 1
@@ -93,6 +100,7 @@ fn join_columns(edit aligned: Alignment, start: Size, end: Size, joins: Finder) 
   proved require swallows_nothing(aligned.words, start, end, joins.sounds)
 
   claim keeps_rows(old aligned, aligned) and fuses_only(old aligned, aligned, joins.sounds)
+  claim lineup.is_kept((old aligned).words, aligned.words, joins.sounds)
   claim aligned.undone_joins == (old aligned).undone_joins
 
   prove every at in 0..aligned.words.size {
@@ -103,6 +111,7 @@ fn join_columns(edit aligned: Alignment, start: Size, end: Size, joins: Finder) 
 
   sizes: List<List<Size>> = aligned.words.map(row => [word.letters_in(row.cells[start..end]).size])
   aligned.redivide(start, end, 1, sizes)
+  proof lineup.joining_keeps_it(old aligned, aligned, start, end, joins.sounds)
 }
 
 spec fn is_whole_or_declared(row: Word, start: Int, end: Int, joins: [Text]) -> Bool {

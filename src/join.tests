@@ -81,6 +81,15 @@ test "words with nothing to join keep their sounds and their correspondences" (d
   }
 }
 
+test "sounds that aren't fused stay lined up, even in a word that's joined elsewhere" (
+  drawn: DrawnSet,
+) {
+  before = drawn.alignment()
+  var aligned = copy before
+  apply(edit aligned, Finder.new(["mb", "mbw", "ma", "pa", "aw", "bb"]))
+  expect samples.moved_sounds(before.words, aligned.words, _ => false) is none
+}
+
 test "a rule for a sound that no word has divided changes nothing" (drawn: DrawnSet) {
   before = drawn.alignment()
   idle = each("mb", "mbw")

@@ -68,6 +68,36 @@ pub fn rows_of(aligned: Alignment) -> List<Text> {
   aligned.words.map(row => row.cells.map(cell => word.written(cell)).join(" "))
 }
 
+// Returns the column of each of a word's letters, and the size of the sound that it's in.
+fn places(row: Word) -> List<(Int, Int)> {
+  var found = List<(Int, Int)>()
+  for column, cell in row.cells { found.grow_by(cell.size, (column, cell.size)) }
+  found
+}
+
+// Returns two words' sounds that aren't lined up as they were. It leaves out any sound that has
+// changed in size, and any in a column that `may_move`.
+pub fn moved_sounds(before: [Word], after: [Word], may_move: fn(Int) -> Bool) -> (Text, Text)? {
+  var unchanged = List<(Text, Int, Int)>()
+  for at, row in before {
+    new_places = places(after[at])
+    for letter, (column, size) in places(row) {
+      (new_column, new_size) = new_places[letter]
+      if new_size == size and not may_move(column) {
+        unchanged.push(("row {at}, column {column}", column, new_column))
+      }
+    }
+  }
+
+  for (a, a_was, a_is) in unchanged {
+    for (b, b_was, b_is) in unchanged {
+      if (a_was < b_was) != (a_is < b_is) { return (a, b) }
+    }
+  }
+
+  none
+}
+
 // Returns each row as it would be written with no spaces or gaps, such as "Zulu m[H]ba".
 pub fn words_of(aligned: Alignment) -> List<Text> {
   aligned.words.map(row => {

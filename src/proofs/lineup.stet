@@ -1,0 +1,249 @@
+// Why each step of a join or a merge keeps the line-up, and why a series of them does.
+part of lineup
+
+proof fn letter_is_in_a_sound(cells: [Cell], letter: Int) {
+  require 0 <= letter < transcription(cells).size
+
+  claim 0 <= column_of(cells, letter) < cells.size and cells[column_of(cells, letter)].size > 0
+
+  prove transcription(cells) == cells[0] + transcription(cells[1..])
+
+  if letter >= cells[0].size { letter_is_in_a_sound(cells[1..], letter - cells[0].size) }
+}
+
+proof fn column_in_either(left: [Cell], right: [Cell], letter: Int) {
+  require letter >= 0
+
+  spec size = transcription(left).size
+  claim column_of(left + right, letter)
+    == if letter < size {
+      column_of(left, letter)
+    } else {
+      left.size + column_of(right, letter - size)
+    }
+
+  if left.size > 0 {
+    prove transcription(left) == left[0] + transcription(left[1..])
+    prove (left + right)[1..] == left[1..] + right
+    if letter >= left[0].size { column_in_either(left[1..], right, letter - left[0].size) }
+  }
+}
+
+// Where a column goes when the columns `start..end` become one.
+spec fn moved(column: Int, start: Int, end: Int) -> Int {
+  if column < start { column } else if column < end { start } else { column - (end - start) + 1 }
+}
+
+proof fn joining_moves_letter(cells: [Cell], start: Int, end: Int, letter: Int) {
+  require 0 <= start <= end <= cells.size, 0 <= letter < transcription(cells).size
+
+  claim column_of(joined(cells, start, end), letter) == moved(column_of(cells, letter), start, end)
+
+  left = cells[..start]
+  window = cells[start..end]
+  right = cells[end..]
+  whole = [transcription(window)]
+  prove cells == left + (window + right)
+  prove joined(cells, start, end) == left + (whole + right)
+  prove transcription(whole) == transcription(window)
+  prove transcription(cells) == transcription(left) + transcription(window) + transcription(right)
+  column_in_either(left, window + right, letter)
+  column_in_either(left, whole + right, letter)
+  rest = letter - transcription(left).size
+  if rest < 0 {
+    letter_is_in_a_sound(left, letter)
+  } else {
+    column_in_either(window, right, rest)
+    column_in_either(whole, right, rest)
+    if rest < transcription(window).size {
+      letter_is_in_a_sound(window, rest)
+    } else {
+      letter_is_in_a_sound(right, rest - transcription(window).size)
+    }
+  }
+}
+
+proof fn sound_among_others(window: [Cell], at: Int) {
+  require 0 <= at < window.size
+
+  claim if word.has_several_sounds(window) { transcription(window).size > window[at].size }
+  claim if every other in 0..window.size { other == at or window[other].size == 0 } {
+    transcription(window) == window[at]
+  }
+
+  prove window == window[..at] + [window[at]] + window[at + 1..]
+  prove transcription(window)
+    == transcription(window[..at]) + window[at] + transcription(window[at + 1..])
+
+  has_a_letter_for_each_sound(window[..at])
+  has_a_letter_for_each_sound(window[at + 1..])
+}
+
+proof fn has_a_letter_for_each_sound(cells: [Cell]) {
+  claim transcription(cells).size >= cells.count(cell => cell.size > 0)
+  claim if every cell in cells { cell.size == 0 } { transcription(cells).size == 0 }
+
+  if cells.size > 0 { has_a_letter_for_each_sound(cells[..cells.size - 1]) }
+}
+
+// A letter in the joined columns is either fused into a declared sound, or is in a sound that's
+// left as it is, in the one column that has such sounds.
+proof fn joining_one_letter(
+  rows: [Word],
+  row: Word,
+  start: Int,
+  end: Int,
+  joins: [Text],
+  letter: Int,
+) {
+  require rows.has(row),
+    0 <= start <= end <= row.cells.size,
+    0 <= letter < transcription(row.cells).size
+  require swallows_nothing(rows, start, end, joins)
+
+  spec after = joined(row.cells, start, end)
+  spec column = column_of(row.cells, letter)
+  claim column_of(after, letter) == moved(column, start, end)
+  claim (is_fused(row.cells, after, letter) and spells_one_of(sound_of(after, letter), joins))
+    or (sound_of(after, letter) == sound_of(row.cells, letter)
+      and if start <= column < end { has_other_sound(rows, column, start, end, joins) })
+
+  letter_is_in_a_sound(row.cells, letter)
+  joining_moves_letter(row.cells, start, end, letter)
+  window = row.cells[start..end]
+  if start <= column < end {
+    prove sound_of(after, letter) == transcription(window)
+    sound_among_others(window, column - start)
+    if not is_being_joined(window, joins) {
+      prove every i in 0..window.size {
+        if window[i].size > 0 { has_other_sound(rows, start + i, start, end, joins) }
+      }
+    }
+  }
+}
+
+proof fn joining_keeps_pair(
+  rows: [Word],
+  a: Word,
+  b: Word,
+  new_a: Word,
+  new_b: Word,
+  start: Int,
+  end: Int,
+  joins: [Text],
+) {
+  require rows.has(a), rows.has(b), 0 <= start <= end <= min(a.cells.size, b.cells.size)
+  require swallows_nothing(rows, start, end, joins)
+  require is_kept_as(a, new_a), new_a.cells == joined(a.cells, start, end)
+  require is_kept_as(b, new_b), new_b.cells == joined(b.cells, start, end)
+
+  claim keeps_pair(a, b, new_a, new_b, joins)
+
+  prove every i in 0..transcription(a.cells).size {
+    keeps_sound(a.cells, new_a.cells, i, joins)
+  } by {
+    joining_one_letter(rows, a, start, end, joins, i)
+  }
+
+  prove every j in 0..transcription(b.cells).size {
+    keeps_sound(b.cells, new_b.cells, j, joins)
+  } by {
+    joining_one_letter(rows, b, start, end, joins, j)
+  }
+
+  prove every i in 0..transcription(a.cells).size {
+    every j in 0..transcription(b.cells).size {
+      keeps_side(a.cells, b.cells, new_a.cells, new_b.cells, i, j)
+    }
+  } by {
+    joining_one_letter(rows, a, start, end, joins, i)
+    joining_one_letter(rows, b, start, end, joins, j)
+  }
+
+  unfold keeps_pair(a, b, new_a, new_b, joins)
+}
+
+// With `start == end`, this is about adding a column of gaps.
+pub proof fn joining_keeps_it(
+  before: Alignment,
+  after: Alignment,
+  start: Int,
+  end: Int,
+  joins: [Text],
+) {
+  require 0 <= start <= end <= before.width, swallows_nothing(before.words, start, end, joins)
+  require alignment.keeps_rows(before, after)
+  require every at in 0..before.words.size {
+    after.words[at].cells == joined(before.words[at].cells, start, end)
+  }
+
+  claim is_kept(before.words, after.words, joins)
+
+  rows = before.words
+  prove every i in 0..rows.size {
+    every j in 0..rows.size { has_pair(after.words, rows[i], rows[j], joins) }
+  } by {
+    joining_keeps_pair(rows, rows[i], rows[j], after.words[i], after.words[j], start, end, joins)
+  }
+}
+
+pub proof fn same_cells_keep_it(before: [Word], after: [Word], joins: [Text]) {
+  require every row in before {
+    any kept in after { is_kept_as(row, kept) and kept.cells == row.cells }
+  }
+
+  claim is_kept(before, after, joins)
+
+  prove every a in before {
+    every b in before { has_pair(after, a, b, joins) }
+  } by {
+    if after.first_where(kept => is_kept_as(a, kept) and kept.cells == a.cells) is some(new_a)
+        and after.first_where(kept => is_kept_as(b, kept) and kept.cells == b.cells)
+          is some(new_b) {
+      prove keeps_pair(a, b, new_a, new_b, joins)
+    }
+  }
+}
+
+proof fn two_steps_keep_pair(
+  a: Word,
+  b: Word,
+  mid_a: Word,
+  mid_b: Word,
+  new_a: Word,
+  new_b: Word,
+  joins: [Text],
+) {
+  require keeps_pair(a, b, mid_a, mid_b, joins), keeps_pair(mid_a, mid_b, new_a, new_b, joins)
+
+  claim keeps_pair(a, b, new_a, new_b, joins)
+
+  unfold keeps_pair(a, b, mid_a, mid_b, joins)
+  unfold keeps_pair(mid_a, mid_b, new_a, new_b, joins)
+  unfold keeps_pair(a, b, new_a, new_b, joins)
+}
+
+pub proof fn two_steps_keep_it(before: [Word], middle: [Word], after: [Word], joins: [Text]) {
+  require is_kept(before, middle, joins), is_kept(middle, after, joins)
+
+  claim is_kept(before, after, joins)
+
+  prove every a in before {
+    every b in before { has_pair(after, a, b, joins) }
+  } by {
+    prove every mid_a in middle {
+      every mid_b in middle {
+        if keeps_pair(a, b, mid_a, mid_b, joins) { has_pair(after, a, b, joins) }
+      }
+    } by {
+      prove has_pair(after, mid_a, mid_b, joins)
+      prove every new_a in after {
+        every new_b in after {
+          if keeps_pair(mid_a, mid_b, new_a, new_b, joins) { keeps_pair(a, b, new_a, new_b, joins) }
+        }
+      } by {
+        two_steps_keep_pair(a, b, mid_a, mid_b, new_a, new_b, joins)
+      }
+    }
+  }
+}
