@@ -37,6 +37,10 @@ pub fn Alignment.redivide(edit self, start: Size, end: Size, count: Size, sizes:
   require sizes.size == @words.size and sizes.all(row => row.size == count)
 
   claim keeps_rows(old self, self) and @undone_joins == old @undone_joins
+  claim every at in 0..@words.size {
+    every column in 0..start { @words[at].cells[column] == (old @words)[at].cells[column] }
+  }
+
   claim if count == 1 {
     every at in 0..@words.size {
       @words[at].cells == joined((old @words)[at].cells, start, end)

@@ -1,6 +1,7 @@
 // Divides sounds into their parts, and gives each part a column.
 import ./alignment { Alignment, keeps_rows }
-import ./word { Cell }
+import ./runs { spells }
+import ./word { Cell, Word }
 
 // Other words' sounds line up with the part at `head`, unless they look like another part.
 pub data Split { parts: List<Text>, head: Size } where parts.size >= 2, head < parts.size
@@ -14,11 +15,33 @@ pub type Splits = Map<Text, Split>
 // `count` columns, of which `places` are those of its parts, and `home` is that of other sounds.
 data Layout { lead: Split, start: Size, end: Size, count: Size, places: List<Size>, home: Size }
 
+// Whether some word has a sound in this column that's to be split.
+spec fn has_split_at(rows: [Word], column: Int, splits: Splits) -> Bool {
+  any row in rows {
+    0 <= column < row.cells.size and any sound, _ in splits { spells(row.cells[column], sound) }
+  }
+}
+
+pub spec fn has_split(aligned: Alignment, splits: Splits) -> Bool {
+  any column in 0..aligned.width { has_split_at(aligned.words, column, splits) }
+}
+
 pub fn apply(edit aligned: Alignment, splits: Splits) {
   claim keeps_rows(old aligned, aligned)
+  claim not has_split(aligned, splits) and aligned.width >= (old aligned).width
+  claim if not has_split(old aligned, splits) { aligned.words == (old aligned).words }
+  claim every sound: Text {
+    aligned.undone_joins.has(sound)
+      == ((old aligned).undone_joins.has(sound) and not splits.has(sound))
+  }
 
   var column = 0
   while column < aligned.width {
+    invariant aligned.width >= (old aligned).width
+      and aligned.undone_joins == (old aligned).undone_joins
+    invariant every earlier in 0..column { not has_split_at(aligned.words, earlier, splits) }
+    invariant has_split(old aligned, splits) or aligned == old aligned
+
     lead = longest_split(aligned, column, splits) else {
       column += 1
       continue
@@ -35,6 +58,8 @@ pub fn apply(edit aligned: Alignment, splits: Splits) {
 }
 
 fn longest_split(aligned: Alignment, column: Size, splits: Splits) -> Split? {
+  claim (result is not none) == has_split_at(aligned.words, column, splits)
+
   found: List<Split> = aligned.words.filter_map(row => splits.get(word.spelling(row.cells[column])))
   found.max_by(split => (split.sound().char_count(), split.parts.size))
 }
@@ -47,6 +72,10 @@ fn new_columns(column: Size, lead: Split) -> Layout {
 
 // If other words have the parts already, as when "mb -" stands over "m b", they share the columns.
 fn existing_columns(aligned: Alignment, column: Size, lead: Split) -> Layout? {
+  claim if result is some(layout) {
+    layout.start <= column and layout.count == layout.end - layout.start
+  }
+
   sound = lead.sound()
   holders = aligned.words.filter(row => word.spelling(row.cells[column]) == sound)
   var low = column, high = column + 1

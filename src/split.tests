@@ -85,3 +85,17 @@ test "splits divide their sounds everywhere, and no others" (drawn: DrawnSet, he
     expect aligned.words[at].sounds() == expected
   }
 }
+
+test "a split only moves the sounds in its own column" (drawn: DrawnSet, head: Position) {
+  before = drawn.alignment()
+  declared = [split_of("m b", head % 2), split_of("m b w", head)]
+  splits = Map.of(declared, split => (split.sound(), split))
+  var aligned = copy before
+  apply(edit aligned, splits)
+
+  moved = samples.moved_sounds(before.words, aligned.words, column => {
+    before.words.any(row => splits.has(word.spelling(row.cells[column])))
+  })
+
+  expect moved is none
+}

@@ -65,6 +65,7 @@ pub fn Word.add_researchers(edit self, names: [Text]) {
 pub fn Word.redivide(edit self, start: Size, end: Size, sizes: [Size]) {
   claim is_same_word(self, old self) and @researchers == old @researchers
   claim @cells.size == (old @cells).size - (end - start) + sizes.size
+  claim every column in 0..start { @cells[column] == (old @cells)[column] }
   claim if sizes.size == 1 { @cells == joined(old @cells, start, end) }
 
   @cells.replace_range(start, end, cut(letters_in(@cells[start..end]), sizes))
@@ -88,6 +89,8 @@ fn cut(letters: [Letter], sizes: [Size]) -> List<Cell> {
 
 // Returns the letters without their tones, which is how an inventory lists a sound.
 pub fn spelling(letters: [Letter]) -> Text {
+  claim result.chars.remaining() == letters.map(letter => letter.char)
+
   var text = ""
   for letter in letters { text.push_char(letter.char) }
   text
