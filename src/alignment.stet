@@ -89,7 +89,7 @@ pub spec fn is_kept_as(row: Word, kept: Word) -> Bool {
 
 // Rows that agree in every column become one, with the names of all their researchers.
 pub fn Alignment.drop_repeats(edit self) {
-  claim @name == old @name and @undone_joins == old @undone_joins
+  claim @name == old @name and @width == old @width and @undone_joins == old @undone_joins
   claim are_same_rows(old @words, @words)
   claim every wanted: Wanted { has_word(@words, wanted) == has_word(old @words, wanted) }
 

@@ -3,9 +3,10 @@ import unicode
 import ./alignment { Alignment, has_word, Wanted }
 import ./join
 import ./lines { Line }
+import ./lineup
 import ./runs { Finder }
 import ./split { Split, Splits }
-import ./word_list { WordList, same_words }
+import ./word_list { WordList, holds_lineup, same_words }
 
 pub type Rules { pub readonly splits: Splits = Map(), pub readonly joins: List<Text> = [] }
 
@@ -77,12 +78,33 @@ pub fn Rules.apply(self, list: WordList) -> WordList {
   claim same_words(list.alignments, result.alignments)
   claim @are_joins_made_or_flagged(result.alignments)
 
-  @join_sounds(@split_sounds(list))
+  // Apart from what its splits move, each set is lined up as it was.
+  claim every aligned in list.alignments {
+    if @divided(aligned) returns parts { holds_lineup(result.alignments, parts, @joins) }
+  }
+
+  claim every aligned in list.alignments {
+    if not split.has_split(aligned, @splits) { holds_lineup(result.alignments, aligned, @joins) }
+  }
+
+  divided = @split_sounds(list)
+  prove every aligned in divided.alignments {
+    holds_lineup(divided.alignments, aligned, @joins)
+  } by {
+    lineup.no_change_keeps_it(aligned.words, @joins)
+  }
+
+  @join_sounds(divided)
 }
 
 pub fn Rules.join_sounds(self, list: WordList) -> WordList {
   claim same_words(list.alignments, result.alignments)
   claim @are_joins_made_or_flagged(result.alignments)
+  claim every earlier: Alignment {
+    if holds_lineup(list.alignments, earlier, @joins) {
+      holds_lineup(result.alignments, earlier, @joins)
+    }
+  }
 
   finder = Finder.new(@joins)
   WordList.new(list.inventory, list.alignments.map(aligned => joined(aligned, finder)))
@@ -95,24 +117,40 @@ fn joined(take aligned: Alignment, joins: Finder) -> Alignment {
   }
 
   claim is_made_or_flagged(result, joins.sounds)
+  claim lineup.is_kept(aligned.words, result.words, joins.sounds)
 
   join.apply(edit aligned, joins)
   spec repeated = aligned.words
   aligned.drop_repeats()
   proof join.repeats_make_no_difference(repeated, aligned.words, joins.sounds)
+  proof lineup.same_cells_keep_it(repeated, aligned.words, joins.sounds)
   aligned
 }
 
 pub fn Rules.split_sounds(self, list: WordList) -> WordList {
   claim same_words(list.alignments, result.alignments)
+  claim result.alignments == list.alignments.map(aligned => @divided(aligned))
 
-  var alignments = copy list.alignments
-  for edit aligned in alignments {
-    split.apply(edit aligned, @splits)
-    aligned.drop_repeats()
+  WordList.new(@split_inventory(list.inventory), list.alignments.map(aligned => @divided(aligned)))
+}
+
+// Returns the set with its splits made.
+pub fn Rules.divided(self, take aligned: Alignment) -> Alignment {
+  claim result.name == aligned.name
+  claim every wanted: Wanted {
+    has_word(result.words, wanted) == has_word(aligned.words, wanted)
   }
 
-  WordList.new(@split_inventory(list.inventory), alignments)
+  claim not split.has_split(result, @splits) and result.width >= aligned.width
+  claim if not split.has_split(aligned, @splits) {
+    lineup.is_kept(aligned.words, result.words, @joins)
+  }
+
+  split.apply(edit aligned, @splits)
+  spec repeated = aligned.words
+  aligned.drop_repeats()
+  proof lineup.same_cells_keep_it(repeated, aligned.words, @joins)
+  aligned
 }
 
 fn Rules.split_inventory(self, inventory: [Text]) -> List<Text> {

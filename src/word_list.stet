@@ -1,5 +1,6 @@
 // All that a researcher has recorded, or that a merge has gathered.
 import ./alignment { Alignment, Wanted, has_word }
+import ./lineup
 import ./word
 
 // The inventory is sorted. It has every sound that's used, and may have some that aren't yet.
@@ -14,6 +15,13 @@ pub spec fn holds(sets: [Alignment], name: Text, wanted: Wanted) -> Bool {
 // researcher.
 pub spec fn same_words(a: [Alignment], b: [Alignment]) -> Bool {
   every name: Text, wanted: Wanted { holds(a, name, wanted) == holds(b, name, wanted) }
+}
+
+// Whether a set with its name has its words, lined up as they are in it, but for declared joins.
+pub spec fn holds_lineup(sets: [Alignment], earlier: Alignment, joins: [Text]) -> Bool {
+  any aligned in sets {
+    aligned.name == earlier.name and lineup.is_kept(earlier.words, aligned.words, joins)
+  }
 }
 
 pub fn WordList.new(declared_sounds: [Text], take alignments: List<Alignment>) -> WordList {

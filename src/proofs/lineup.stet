@@ -226,6 +226,8 @@ proof fn two_steps_keep_pair(
 pub proof fn two_steps_keep_it(before: [Word], middle: [Word], after: [Word], joins: [Text]) {
   require is_kept(before, middle, joins), is_kept(middle, after, joins)
 
+  about is_kept(before, middle, joins), is_kept(middle, after, joins)
+
   claim is_kept(before, after, joins)
 
   prove every a in before {
@@ -246,4 +248,10 @@ pub proof fn two_steps_keep_it(before: [Word], middle: [Word], after: [Word], jo
       }
     }
   }
+}
+
+pub proof fn no_change_keeps_it(rows: [Word], joins: [Text]) {
+  claim is_kept(rows, rows, joins)
+
+  same_cells_keep_it(rows, rows, joins)
 }
