@@ -2,9 +2,11 @@
 // gaps, and rows that then agree become one.
 import ./alignment { Alignment, Wanted, has_word }
 import ./column_match { Origin }
+import ./lineup
 import ./rules { Rules }
-import ./word { Word }
-import ./word_list { WordList, holds, same_words }
+import ./split
+import ./word
+import ./word_list { WordList, holds, holds_lineup, same_words }
 
 // Splits come first, so that the columns are matched in their finest division. Joins come last, so
 // that they can't swallow a correspondence that only another researcher's file has.
@@ -15,9 +17,39 @@ pub fn merge_lists(lists: [WordList], declared: Rules) -> WordList {
   }
 
   claim declared.are_joins_made_or_flagged(result.alignments)
+  claim result.alignments.all_distinct(aligned => aligned.name)
 
-  divided = declared.split_sounds(gather(lists))
-  declared.join_sounds(WordList.new(divided.inventory, merge_namesakes(divided.alignments)))
+  // Apart from what its splits move, each researcher's set is lined up as it was.
+  claim every list in lists {
+    every aligned in list.alignments {
+      if declared.divided(aligned) returns parts {
+        holds_lineup(result.alignments, parts, declared.joins)
+      }
+    }
+  }
+
+  claim every list in lists {
+    every aligned in list.alignments {
+      if not split.has_split(aligned, declared.splits) {
+        holds_lineup(result.alignments, aligned, declared.joins)
+      }
+    }
+  }
+
+  gathered = gather(lists)
+  divided = declared.split_sounds(gathered)
+  merged = merge_namesakes(divided.alignments)
+  prove every parts in divided.alignments { holds_lineup(merged, parts, declared.joins) } by {
+    prove every aligned in merged {
+      if lineup.is_kept(parts.words, aligned.words, []) {
+        lineup.is_kept(parts.words, aligned.words, declared.joins)
+      }
+    } by {
+      lineup.declared_joins_need_not_be_made(parts.words, aligned.words, declared.joins)
+    }
+  }
+
+  declared.join_sounds(WordList.new(divided.inventory, merged))
 }
 
 // Several sets of the result may have the same name.
@@ -25,6 +57,10 @@ fn gather(lists: [WordList]) -> WordList {
   claim every name: Text, wanted: Wanted {
     holds(result.alignments, name, wanted)
       == any list in lists { holds(list.alignments, name, wanted) }
+  }
+
+  claim every list in lists {
+    every aligned in list.alignments { result.alignments.has(aligned) }
   }
 
   var sets = List<Alignment>()
@@ -35,6 +71,8 @@ fn gather(lists: [WordList]) -> WordList {
 
 fn merge_namesakes(sets: [Alignment]) -> List<Alignment> {
   claim same_words(sets, result)
+  claim result.all_distinct(aligned => aligned.name)
+  claim every aligned in sets { holds_lineup(result, aligned, []) }
 
   names = Set.of(sets.map(aligned => aligned.name)).keys()
   groups = sets.group_by(aligned => aligned.name)
@@ -42,6 +80,12 @@ fn merge_namesakes(sets: [Alignment]) -> List<Alignment> {
   for at, name in names {
     invariant every other: Text, wanted: Wanted {
       holds(merged, other, wanted) == (names[..at].has(other) and holds(sets, other, wanted))
+    }
+
+    invariant merged.size == at
+      and every earlier in 0..at { merged[earlier].name == names[earlier] }
+    invariant every aligned in sets {
+      if names[..at].has(aligned.name) { holds_lineup(merged, aligned, []) }
     }
 
     merged.push(merge_all(name, groups[name]))
@@ -59,13 +103,20 @@ fn merge_all(name: Str, namesakes: [Alignment]) -> Alignment {
     has_word(result.words, wanted) == holds(namesakes, name, wanted)
   }
 
+  claim every aligned in namesakes { lineup.is_kept(aligned.words, result.words, []) }
+
   var waiting = copy namesakes
   var merged = waiting.remove(0)
+  proof lineup.no_change_keeps_it(merged.words, [])
   while not waiting.is_empty() {
     invariant merged.name == name and every aligned in waiting { aligned.name == name }
     invariant every wanted: Wanted {
       (has_word(merged.words, wanted) or holds(waiting, name, wanted))
         == holds(namesakes, name, wanted)
+    }
+
+    invariant every aligned in namesakes {
+      waiting.has(aligned) or lineup.is_kept(aligned.words, merged.words, [])
     }
 
     next = waiting.find_where(aligned => column_match.share_a_word(merged, aligned)) else 0
@@ -82,34 +133,37 @@ fn merge_alignments(take left: Alignment, take right: Alignment) -> Alignment {
       == (has_word((old left).words, wanted) or has_word((old right).words, wanted))
   }
 
+  claim lineup.is_kept((old left).words, result.words, [])
+    and lineup.is_kept((old right).words, result.words, [])
+
   matching = column_match.match_columns(left, right)
   add_gaps(edit left, matching.columns, :right)
   add_gaps(edit right, matching.columns, :left)
   left.is_guessed = left.is_guessed or right.is_guessed or matching.is_guess
   left.undone_joins = Set.of(right.undone_joins + left.undone_joins.take()).keys().sorted()
+  spec spaced = left.words
   left.add_rows(right)
   left.drop_repeats()
+  proof lineup.same_cells_keep_it(spaced, left.words, [])
+  proof lineup.same_cells_keep_it(right.words, left.words, [])
   left
 }
 
 // Adds a column of gaps wherever only the other side has a column.
 fn add_gaps(edit aligned: Alignment, columns: [Origin], other_side: Origin) {
   claim alignment.keeps_rows(old aligned, aligned)
+  claim lineup.is_kept((old aligned).words, aligned.words, [])
 
-  sizes = aligned.words.map(row => sizes_with_gaps(row, columns, other_side))
-  aligned.redivide(0, aligned.width, columns.size, sizes)
-}
+  gaps = List.filled(aligned.words.size, List.filled(1, Size(0)))
+  proof lineup.no_change_keeps_it(aligned.words, [])
+  for column, origin in columns {
+    invariant alignment.keeps_rows(old aligned, aligned)
+    invariant lineup.is_kept((old aligned).words, aligned.words, [])
 
-fn sizes_with_gaps(row: Word, columns: [Origin], other_side: Origin) -> List<Size> {
-  var sizes = List<Size>(), next = 0
-  for origin in columns {
-    if origin == other_side {
-      sizes.push(0)
-    } else {
-      sizes.push(row.cells[next].size)
-      next += 1
-    }
+    if origin != other_side { continue }
+
+    spec before = aligned
+    aligned.redivide(column, column, 1, gaps)
+    proof lineup.joining_keeps_it(before, aligned, column, column, [])
   }
-
-  sizes
 }

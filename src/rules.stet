@@ -77,6 +77,8 @@ spec fn is_made_or_flagged(aligned: Alignment, joins: [Text]) -> Bool {
 pub fn Rules.apply(self, list: WordList) -> WordList {
   claim same_words(list.alignments, result.alignments)
   claim @are_joins_made_or_flagged(result.alignments)
+  claim result.alignments.map(aligned => aligned.name)
+    == list.alignments.map(aligned => aligned.name)
 
   // Apart from what its splits move, each set is lined up as it was.
   claim every aligned in list.alignments {
@@ -100,6 +102,8 @@ pub fn Rules.apply(self, list: WordList) -> WordList {
 pub fn Rules.join_sounds(self, list: WordList) -> WordList {
   claim same_words(list.alignments, result.alignments)
   claim @are_joins_made_or_flagged(result.alignments)
+  claim result.alignments.map(aligned => aligned.name)
+    == list.alignments.map(aligned => aligned.name)
   claim every earlier: Alignment {
     if holds_lineup(list.alignments, earlier, @joins) {
       holds_lineup(result.alignments, earlier, @joins)

@@ -255,3 +255,23 @@ pub proof fn no_change_keeps_it(rows: [Word], joins: [Text]) {
 
   same_cells_keep_it(rows, rows, joins)
 }
+
+pub proof fn declared_joins_need_not_be_made(before: [Word], after: [Word], joins: [Text]) {
+  require is_kept(before, after, [])
+
+  claim is_kept(before, after, joins)
+
+  prove every a in before {
+    every b in before { has_pair(after, a, b, joins) }
+  } by {
+    prove has_pair(after, a, b, [])
+    prove every new_a in after {
+      every new_b in after {
+        if keeps_pair(a, b, new_a, new_b, []) { keeps_pair(a, b, new_a, new_b, joins) }
+      }
+    } by {
+      unfold keeps_pair(a, b, new_a, new_b, [])
+      unfold keeps_pair(a, b, new_a, new_b, joins)
+    }
+  }
+}
