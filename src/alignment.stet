@@ -67,7 +67,9 @@ pub spec fn has_word(rows: [Word], wanted: Wanted) -> Bool {
 pub fn Alignment.add_rows(edit self, other: Alignment) {
   require other.width == @width
 
-  claim @words == old @words + other.words and @name == old @name
+  claim @words == old @words + other.words
+    and @name == old @name
+    and @undone_joins == old @undone_joins
 
   @words.extend(other.words)
 }

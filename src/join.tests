@@ -48,6 +48,10 @@ test "the leftmost join is made first, and the longest of those" {
   expect after(["mb", "mbw"], ["m b w", "m b a"]) == ["mb w", "mb a", "undone mbw"]
 }
 
+test "a blocked join isn't flagged once an overlapping one has taken one of its parts" {
+  expect after(["mb", "bw"], ["m b w", "n t -"]) == ["m bw", "n t"]
+}
+
 test "a flag stays until its join is made" {
   var aligned = samples.set_of(["m b", "m p"])
   apply(edit aligned, Finder.new(["mb"]))

@@ -6,7 +6,7 @@ import ./lineup
 import ./rules { Rules }
 import ./split
 import ./word
-import ./word_list { WordList, holds, holds_lineup, same_words }
+import ./word_list { WordList, holds, holds_lineup, is_flagged, same_words }
 
 // Splits come first, so that the columns are matched in their finest division. Joins come last, so
 // that they can't swallow a correspondence that only another researcher's file has.
@@ -18,6 +18,13 @@ pub fn merge_lists(lists: [WordList], declared: Rules) -> WordList {
 
   claim declared.are_joins_made_or_flagged(result.alignments)
   claim result.alignments.all_distinct(aligned => aligned.name)
+
+  claim every aligned in result.alignments {
+    every sound: Text {
+      was_flagged = any list in lists { is_flagged(list.alignments, aligned.name, sound) }
+      aligned.undone_joins.has(sound) == declared.needs_flag(aligned, sound, was_flagged)
+    }
+  }
 
   // Apart from what its splits move, each researcher's set is lined up as it was.
   claim every list in lists {
@@ -63,14 +70,26 @@ fn gather(lists: [WordList]) -> WordList {
     every aligned in list.alignments { result.alignments.has(aligned) }
   }
 
+  claim every name: Text, sound: Text {
+    is_flagged(result.alignments, name, sound)
+      == any list in lists { is_flagged(list.alignments, name, sound) }
+  }
+
   var sets = List<Alignment>()
   for list in lists { sets.extend(list.alignments) }
 
   WordList.new(lists.flat_map(list => list.inventory), sets)
 }
 
+spec fn has_flags_of(aligned: Alignment, sets: [Alignment]) -> Bool {
+  every sound: Text {
+    aligned.undone_joins.has(sound) == is_flagged(sets, aligned.name, sound)
+  }
+}
+
 fn merge_namesakes(sets: [Alignment]) -> List<Alignment> {
   claim same_words(sets, result)
+  claim every aligned in result { has_flags_of(aligned, sets) }
   claim result.all_distinct(aligned => aligned.name)
   claim every aligned in sets { holds_lineup(result, aligned, []) }
 
@@ -88,6 +107,8 @@ fn merge_namesakes(sets: [Alignment]) -> List<Alignment> {
       if names[..at].has(aligned.name) { holds_lineup(merged, aligned, []) }
     }
 
+    invariant every aligned in merged { has_flags_of(aligned, sets) }
+
     merged.push(merge_all(name, groups[name]))
   }
 
@@ -98,7 +119,7 @@ fn merge_namesakes(sets: [Alignment]) -> List<Alignment> {
 fn merge_all(name: Str, namesakes: [Alignment]) -> Alignment {
   require namesakes.all(aligned => aligned.name == name)
 
-  claim result.name == name
+  claim result.name == name and has_flags_of(result, namesakes)
   claim every wanted: Wanted {
     has_word(result.words, wanted) == holds(namesakes, name, wanted)
   }
@@ -119,6 +140,11 @@ fn merge_all(name: Str, namesakes: [Alignment]) -> Alignment {
       waiting.has(aligned) or lineup.is_kept(aligned.words, merged.words, [])
     }
 
+    invariant every sound: Text {
+      (merged.undone_joins.has(sound) or is_flagged(waiting, name, sound))
+        == is_flagged(namesakes, name, sound)
+    }
+
     next = waiting.find_where(aligned => column_match.share_a_word(merged, aligned)) else 0
     merged = merge_alignments(merged, waiting.remove(next))
   }
@@ -135,6 +161,10 @@ fn merge_alignments(take left: Alignment, take right: Alignment) -> Alignment {
 
   claim lineup.is_kept((old left).words, result.words, [])
     and lineup.is_kept((old right).words, result.words, [])
+  claim every sound: Text {
+    result.undone_joins.has(sound)
+      == ((old left).undone_joins.has(sound) or (old right).undone_joins.has(sound))
+  }
 
   matching = column_match.match_columns(left, right)
   add_gaps(edit left, matching.columns, :right)
@@ -152,12 +182,14 @@ fn merge_alignments(take left: Alignment, take right: Alignment) -> Alignment {
 // Adds a column of gaps wherever only the other side has a column.
 fn add_gaps(edit aligned: Alignment, columns: [Origin], other_side: Origin) {
   claim alignment.keeps_rows(old aligned, aligned)
+    and aligned.undone_joins == (old aligned).undone_joins
   claim lineup.is_kept((old aligned).words, aligned.words, [])
 
   gaps = List.filled(aligned.words.size, List.filled(1, Size(0)))
   proof lineup.no_change_keeps_it(aligned.words, [])
   for column, origin in columns {
     invariant alignment.keeps_rows(old aligned, aligned)
+      and aligned.undone_joins == (old aligned).undone_joins
     invariant lineup.is_kept((old aligned).words, aligned.words, [])
 
     if origin != other_side { continue }

@@ -109,6 +109,12 @@ test "a whole sound that a later file leaves in the way of its join can be split
   expect settled.undone_joins.is_empty()
 }
 
+test "a flag carries over into a merge with no rules, until a split withdraws it" {
+  texts = ["S [Ada]: m b\nK [Ada]: m p\nundone: mb", "S [Ben]: m b"]
+  expect rows_after("", texts) == ["m b", "m p", "undone mb"]
+  expect rows_after("split mb = m b", texts) == ["m b", "m p"]
+}
+
 test "a third file links two that share no word" {
   lists = ["S [Ada]: t a", "Z [Ben]: t a", "S [Cy]: t a - -\nZ [Cy]: - - t a"].map(
     text => notation.parse("set: x\n{text}")

@@ -6,7 +6,7 @@ import ./lines { Line }
 import ./lineup
 import ./runs { Finder }
 import ./split { Split, Splits }
-import ./word_list { WordList, holds_lineup, same_words }
+import ./word_list { WordList, holds_lineup, is_flagged, same_words }
 
 pub type Rules { pub readonly splits: Splits = Map(), pub readonly joins: List<Text> = [] }
 
@@ -74,11 +74,24 @@ spec fn is_made_or_flagged(aligned: Alignment, joins: [Text]) -> Bool {
   }
 }
 
+// A flag stays until no word has its sound in parts, or until the sound is declared split.
+pub spec fn Rules.needs_flag(self, aligned: Alignment, sound: Text, was_flagged: Bool) -> Bool {
+  join.is_divided(aligned.words, sound)
+    and (@joins.has(sound) or (was_flagged and not @splits.has(sound)))
+}
+
 pub fn Rules.apply(self, list: WordList) -> WordList {
   claim same_words(list.alignments, result.alignments)
   claim @are_joins_made_or_flagged(result.alignments)
   claim result.alignments.map(aligned => aligned.name)
     == list.alignments.map(aligned => aligned.name)
+
+  claim every at, aligned in result.alignments {
+    every sound: Text {
+      aligned.undone_joins.has(sound)
+        == @needs_flag(aligned, sound, list.alignments[at].undone_joins.has(sound))
+    }
+  }
 
   // Apart from what its splits move, each set is lined up as it was.
   claim every aligned in list.alignments {
@@ -104,6 +117,10 @@ pub fn Rules.join_sounds(self, list: WordList) -> WordList {
   claim @are_joins_made_or_flagged(result.alignments)
   claim result.alignments.map(aligned => aligned.name)
     == list.alignments.map(aligned => aligned.name)
+  claim every at, aligned in result.alignments {
+    has_right_flags(aligned, @joins + list.alignments[at].undone_joins)
+  }
+
   claim every earlier: Alignment {
     if holds_lineup(list.alignments, earlier, @joins) {
       holds_lineup(result.alignments, earlier, @joins)
@@ -114,6 +131,13 @@ pub fn Rules.join_sounds(self, list: WordList) -> WordList {
   WordList.new(list.inventory, list.alignments.map(aligned => joined(aligned, finder)))
 }
 
+spec fn has_right_flags(aligned: Alignment, to_join: [Text]) -> Bool {
+  every sound: Text {
+    aligned.undone_joins.has(sound)
+      == (to_join.has(sound) and join.is_divided(aligned.words, sound))
+  }
+}
+
 fn joined(take aligned: Alignment, joins: Finder) -> Alignment {
   claim result.name == aligned.name
   claim every wanted: Wanted {
@@ -121,6 +145,7 @@ fn joined(take aligned: Alignment, joins: Finder) -> Alignment {
   }
 
   claim is_made_or_flagged(result, joins.sounds)
+  claim has_right_flags(result, joins.sounds + aligned.undone_joins)
   claim lineup.is_kept(aligned.words, result.words, joins.sounds)
 
   join.apply(edit aligned, joins)
@@ -133,6 +158,11 @@ fn joined(take aligned: Alignment, joins: Finder) -> Alignment {
 
 pub fn Rules.split_sounds(self, list: WordList) -> WordList {
   claim same_words(list.alignments, result.alignments)
+  claim every name: Text, sound: Text {
+    is_flagged(result.alignments, name, sound)
+      == (is_flagged(list.alignments, name, sound) and not @splits.has(sound))
+  }
+
   claim result.alignments == list.alignments.map(aligned => @divided(aligned))
 
   WordList.new(@split_inventory(list.inventory), list.alignments.map(aligned => @divided(aligned)))
@@ -143,6 +173,10 @@ pub fn Rules.divided(self, take aligned: Alignment) -> Alignment {
   claim result.name == aligned.name
   claim every wanted: Wanted {
     has_word(result.words, wanted) == has_word(aligned.words, wanted)
+  }
+
+  claim every sound: Text {
+    result.undone_joins.has(sound) == (aligned.undone_joins.has(sound) and not @splits.has(sound))
   }
 
   claim not split.has_split(result, @splits) and result.width >= aligned.width

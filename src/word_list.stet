@@ -24,6 +24,11 @@ pub spec fn holds_lineup(sets: [Alignment], earlier: Alignment, joins: [Text]) -
   }
 }
 
+// Whether a set with this name has a flag on the join of this sound.
+pub spec fn is_flagged(sets: [Alignment], name: Text, sound: Text) -> Bool {
+  any aligned in sets { aligned.name == name and aligned.undone_joins.has(sound) }
+}
+
 pub fn WordList.new(declared_sounds: [Text], take alignments: List<Alignment>) -> WordList {
   var sounds = Set.of(declared_sounds)
   for aligned in alignments {
