@@ -68,6 +68,8 @@ type Forgery =
   | escape_in_name
   | escape_in_conflict
   | unknown_sound_in_table
+  | escape_in_set_name
+  | escape_in_flag
 
 test "a file with a correct checksum and impossible contents is refused" {
   var stored = pack(sample())
@@ -89,9 +91,26 @@ test "a file with a correct checksum and impossible contents is refused" {
     :escape_in_name => stored.names.languages[0] = "A\u{1b}"
     :unknown_sound_in_table => stored.correspondences.rows[0].reflexes[0].sound = 6
     :escape_in_conflict => stored.conflicts[0].detail = "A\u{1b}"
+    :escape_in_set_name => stored.alignments[0].name = "x\u{1b}"
+    :escape_in_flag => stored.alignments[0].undone_joins[0] = "b\u{1b}"
   }
 
   expect refusal(seal(stored)) == :malformed
+}
+
+test "a file with a correct checksum and a body that's cut short is refused" {
+  var file = encode(sample())
+  file.truncate(file.size - checksum_size - 1)
+  file.put_be32(crc.crc32(0, file))
+  expect refusal(file) == :malformed
+}
+
+test "a control character in a forged table is never printed" {
+  var stored = pack(sample())
+  stored.correspondences.languages[0] = "A\u{1b}"
+  stored.correspondences.sounds[0] = "a\u{1b}"
+  stored.correspondences.rows[0].sets[0] = "x\u{1b}"
+  expect not decode(seal(stored)).correspondences.print().contains("\u{1b}")
 }
 
 test "whatever is accepted can be shown and built again" (position: u16, new_byte: u8) {
