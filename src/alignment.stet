@@ -97,7 +97,6 @@ pub fn Alignment.drop_repeats(edit self) {
 
   var kept = List<Word>()
   for at, row in @words {
-    invariant every wanted: Wanted { has_word(kept, wanted) == has_word(@words[..at], wanted) }
     invariant are_same_rows(@words[..at], kept)
 
     add_row(edit kept, row)
@@ -116,9 +115,6 @@ fn add_row(edit rows: List<Word>, row: Word) {
   if rows.find_where(other => other.language == row.language and other.cells == row.cells)
       is some(at) {
     rows[at].add_researchers(row.researchers)
-    prove every wanted: Wanted {
-      is_wanted(rows[at], wanted) == (is_wanted((old rows)[at], wanted) or is_wanted(row, wanted))
-    }
   } else {
     rows.push(row)
   }

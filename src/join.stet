@@ -42,25 +42,21 @@ pub fn apply(edit aligned: Alignment, joins: Finder) {
 
   // One join can clear the way for another, to its left too.
   var is_changing = true
-  proof lineup.same_cells_keep_it(aligned.words, aligned.words, joins.sounds)
   while is_changing {
     invariant keeps_rows(old aligned, aligned) and fuses_only(old aligned, aligned, joins.sounds)
-    invariant aligned.undone_joins == (old aligned).undone_joins
-    invariant lineup.is_kept((old aligned).words, aligned.words, joins.sounds)
+
+    // A pass that changes nothing has tried every join.
     invariant is_changing or are_made(aligned.words, joins.sounds)
 
     is_changing = false
     var start = 0
     while start < aligned.width {
-      invariant lineup.is_kept((old aligned).words, aligned.words, joins.sounds)
       invariant is_changing or every run: Run {
         run.start >= start or not can_be_made(aligned.words, run, joins.sounds)
       }
 
       if joinable_end(aligned, start, joins) is some(end) {
-        spec so_far = aligned.words
         join_columns(edit aligned, start, end, joins)
-        proof lineup.two_steps_keep_it((old aligned).words, so_far, aligned.words, joins.sounds)
         is_changing = true
       } else {
         start += 1
@@ -127,15 +123,7 @@ proof fn nothing_else_is_fused(aligned: Alignment, at: Int, start: Int, end: Int
   claim is_whole_or_declared(aligned.words[at], start, end, joins)
 
   window = aligned.words[at].cells[start..end]
-  if not spells_one_of(transcription(window), joins) {
-    prove every i in 0..window.size {
-      if window[i].size > 0 {
-        swallow.has_other_sound(aligned.words, start + i, start, end, joins)
-      }
-    }
-
-    word.lone_sound(window)
-  }
+  if not spells_one_of(transcription(window), joins) { word.lone_sound(window) }
 }
 
 // Returns those of the sounds that some word has divided, sorted.
@@ -153,7 +141,6 @@ pub proof fn repeats_make_no_difference(before: [Word], after: [Word], joins: [T
   claim if are_made(before, joins) { are_made(after, joins) }
   claim every sound: Text { is_divided(before, sound) == is_divided(after, sound) }
 
-  prove every run: Run { has_run(before, run) == has_run(after, run) }
   prove every run: Run {
     if can_be_made(after, run, joins) { can_be_made(before, run, joins) }
   } by {

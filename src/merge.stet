@@ -128,7 +128,6 @@ fn merge_all(name: Str, namesakes: [Alignment]) -> Alignment {
 
   var waiting = copy namesakes
   var merged = waiting.remove(0)
-  proof lineup.no_change_keeps_it(merged.words, [])
   while not waiting.is_empty() {
     invariant merged.name == name and every aligned in waiting { aligned.name == name }
     invariant every wanted: Wanted {
@@ -186,12 +185,7 @@ fn add_gaps(edit aligned: Alignment, columns: [Origin], other_side: Origin) {
   claim lineup.is_kept((old aligned).words, aligned.words, [])
 
   gaps = List.filled(aligned.words.size, List.filled(1, Size(0)))
-  proof lineup.no_change_keeps_it(aligned.words, [])
   for column, origin in columns {
-    invariant alignment.keeps_rows(old aligned, aligned)
-      and aligned.undone_joins == (old aligned).undone_joins
-    invariant lineup.is_kept((old aligned).words, aligned.words, [])
-
     if origin != other_side { continue }
 
     spec before = aligned

@@ -185,9 +185,7 @@ pub fn Rules.divided(self, take aligned: Alignment) -> Alignment {
   }
 
   split.apply(edit aligned, @splits)
-  spec repeated = aligned.words
   aligned.drop_repeats()
-  proof lineup.same_cells_keep_it(repeated, aligned.words, @joins)
   aligned
 }
 

@@ -62,11 +62,6 @@ pub fn Finder.runs_from(self, cells: [Cell], start: Size) -> List<Run> {
           and is_run_of(run, cells))
     }
 
-    prove every end in column..=cells.size {
-      transcription(cells[start..end])
-        == transcription(cells[start..column]) + transcription(cells[column..end])
-    }
-
     prove every end in column + 1..=cells.size {
       transcription(cells[column..end]).size >= cells[end - 1].size
     }
@@ -75,8 +70,6 @@ pub fn Finder.runs_from(self, cells: [Cell], start: Size) -> List<Run> {
     if cells[column].is_empty() { continue }
 
     for letter in cells[column] { chars.push(letter.char) }
-    prove transcription(cells[start..column + 1])
-      == transcription(cells[start..column]) + cells[column]
     prove chars == transcription(cells[start..column + 1]).map(letter => letter.char)
     if @sound_of(chars) is some(sound) { runs.push(Run { sound, start, end: column + 1 }) }
   }

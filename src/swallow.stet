@@ -89,13 +89,4 @@ pub proof fn ignores_repeats(before: [Word], after: [Word], start: Int, end: Int
   require alignment.are_same_rows(before, after)
 
   claim swallows_nothing(before, start, end, joins) == swallows_nothing(after, start, end, joins)
-
-  prove every column in start..end {
-    has_other_sound(before, column, start, end, joins)
-      == has_other_sound(after, column, start, end, joins)
-  }
-
-  prove every column in start..end {
-    has_part(before, column, start, end, joins) == has_part(after, column, start, end, joins)
-  }
 }

@@ -6,8 +6,6 @@ proof fn letter_is_in_a_sound(cells: [Cell], letter: Int) {
 
   claim 0 <= column_of(cells, letter) < cells.size and cells[column_of(cells, letter)].size > 0
 
-  prove transcription(cells) == cells[0] + transcription(cells[1..])
-
   if letter >= cells[0].size { letter_is_in_a_sound(cells[1..], letter - cells[0].size) }
 }
 
@@ -24,7 +22,6 @@ proof fn column_in_either(left: [Cell], right: [Cell], letter: Int) {
 
   if left.size > 0 {
     prove transcription(left) == left[0] + transcription(left[1..])
-    prove (left + right)[1..] == left[1..] + right
     if letter >= left[0].size { column_in_either(left[1..], right, letter - left[0].size) }
   }
 }
@@ -43,10 +40,6 @@ proof fn joining_moves_letter(cells: [Cell], start: Int, end: Int, letter: Int) 
   window = cells[start..end]
   right = cells[end..]
   whole = [transcription(window)]
-  prove cells == left + (window + right)
-  prove joined(cells, start, end) == left + (whole + right)
-  prove transcription(whole) == transcription(window)
-  prove transcription(cells) == transcription(left) + transcription(window) + transcription(right)
   column_in_either(left, window + right, letter)
   column_in_either(left, whole + right, letter)
   rest = letter - transcription(left).size
@@ -54,7 +47,6 @@ proof fn joining_moves_letter(cells: [Cell], start: Int, end: Int, letter: Int) 
     letter_is_in_a_sound(left, letter)
   } else {
     column_in_either(window, right, rest)
-    column_in_either(whole, right, rest)
     if rest < transcription(window).size {
       letter_is_in_a_sound(window, rest)
     } else {
@@ -71,19 +63,8 @@ proof fn sound_among_others(window: [Cell], at: Int) {
     transcription(window) == window[at]
   }
 
-  prove window == window[..at] + [window[at]] + window[at + 1..]
   prove transcription(window)
     == transcription(window[..at]) + window[at] + transcription(window[at + 1..])
-
-  has_a_letter_for_each_sound(window[..at])
-  has_a_letter_for_each_sound(window[at + 1..])
-}
-
-proof fn has_a_letter_for_each_sound(cells: [Cell]) {
-  claim transcription(cells).size >= cells.count(cell => cell.size > 0)
-  claim if every cell in cells { cell.size == 0 } { transcription(cells).size == 0 }
-
-  if cells.size > 0 { has_a_letter_for_each_sound(cells[..cells.size - 1]) }
 }
 
 // A letter in the joined columns is either fused into a declared sound, or is in a sound that's
@@ -112,7 +93,6 @@ proof fn joining_one_letter(
   joining_moves_letter(row.cells, start, end, letter)
   window = row.cells[start..end]
   if start <= column < end {
-    prove sound_of(after, letter) == transcription(window)
     sound_among_others(window, column - start)
     if not is_being_joined(window, joins) {
       prove every i in 0..window.size {
@@ -159,8 +139,6 @@ proof fn joining_keeps_pair(
     joining_one_letter(rows, a, start, end, joins, i)
     joining_one_letter(rows, b, start, end, joins, j)
   }
-
-  unfold keeps_pair(a, b, new_a, new_b, joins)
 }
 
 // With `start == end`, this is about adding a column of gaps.
@@ -193,16 +171,6 @@ pub proof fn same_cells_keep_it(before: [Word], after: [Word], joins: [Text]) {
   }
 
   claim is_kept(before, after, joins)
-
-  prove every a in before {
-    every b in before { has_pair(after, a, b, joins) }
-  } by {
-    if after.first_where(kept => is_kept_as(a, kept) and kept.cells == a.cells) is some(new_a)
-        and after.first_where(kept => is_kept_as(b, kept) and kept.cells == b.cells)
-          is some(new_b) {
-      prove keeps_pair(a, b, new_a, new_b, joins)
-    }
-  }
 }
 
 proof fn two_steps_keep_pair(
@@ -217,10 +185,6 @@ proof fn two_steps_keep_pair(
   require keeps_pair(a, b, mid_a, mid_b, joins), keeps_pair(mid_a, mid_b, new_a, new_b, joins)
 
   claim keeps_pair(a, b, new_a, new_b, joins)
-
-  unfold keeps_pair(a, b, mid_a, mid_b, joins)
-  unfold keeps_pair(mid_a, mid_b, new_a, new_b, joins)
-  unfold keeps_pair(a, b, new_a, new_b, joins)
 }
 
 pub proof fn two_steps_keep_it(before: [Word], middle: [Word], after: [Word], joins: [Text]) {
@@ -250,11 +214,7 @@ pub proof fn two_steps_keep_it(before: [Word], middle: [Word], after: [Word], jo
   }
 }
 
-pub proof fn no_change_keeps_it(rows: [Word], joins: [Text]) {
-  claim is_kept(rows, rows, joins)
-
-  same_cells_keep_it(rows, rows, joins)
-}
+pub proof fn no_change_keeps_it(rows: [Word], joins: [Text]) { claim is_kept(rows, rows, joins) }
 
 pub proof fn declared_joins_need_not_be_made(before: [Word], after: [Word], joins: [Text]) {
   require is_kept(before, after, [])
@@ -264,14 +224,10 @@ pub proof fn declared_joins_need_not_be_made(before: [Word], after: [Word], join
   prove every a in before {
     every b in before { has_pair(after, a, b, joins) }
   } by {
-    prove has_pair(after, a, b, [])
     prove every new_a in after {
       every new_b in after {
         if keeps_pair(a, b, new_a, new_b, []) { keeps_pair(a, b, new_a, new_b, joins) }
       }
-    } by {
-      unfold keeps_pair(a, b, new_a, new_b, [])
-      unfold keeps_pair(a, b, new_a, new_b, joins)
     }
   }
 }
