@@ -101,6 +101,11 @@ fn run(command: Command) -> u8 {
     }
   }
 
+  claim before print_conflicts(found) {
+    command is :conflicts(file)
+      and any load(named) returned loaded { named == file and loaded.conflicts == found }
+  }
+
   match command {
     :build(source, output) => {
       list = parse_file(source, text => notation.parse(text))
@@ -174,6 +179,10 @@ fn parse_file<T: Owned>(file: cli.File, parse: fn(Str) -> T fails Mistake) -> T 
 }
 
 fn load(file: cli.File) -> Contents {
+  claim if succeeds {
+    any io.read(path, _) returned read { path == file.path() and binary.decode(read) == result }
+  }
+
   bytes = io.read(file.path())
   binary.decode(bytes) catch reason { fail Refusal { message: "{file.text()}: {reason.message}" } }
 }
