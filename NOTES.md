@@ -29,6 +29,10 @@ SPEC.md is a short brief, so these were decided here. The owner may want them ot
 4. A join that would swallow another language's separate correspondence is flagged and left undone.
 5. A merge loses nobody's word, and makes none up.
 6. A file reads back as it was written. A damaged one is refused, and an input is never overwritten.
+7. Each word keeps its researchers' names, and gains only those of others who recorded it.
+8. Joins and merges keep each researcher's line-up. Two sounds in different columns only come
+   together if one of them is fused by a declared join.
+9. A declared join that would swallow nothing is made.
 
 ## Other rules
 - Names and sounds are compared exactly. Nothing is normalized, so `ã` as one character and as two
@@ -42,6 +46,7 @@ SPEC.md is a short brief, so these were decided here. The owner may want them ot
 - A rules file has at most one rule for a sound. The parts of a split may be split in their turn.
 - A split takes its sound out of the inventory, and withdraws the flag on a join of that sound.
 - A split uses neighboring gaps if other words already have its parts there, and else adds columns.
+  Another sound of its column can then move into such a gap, and so line up with what's there.
 - A join covers any division of its sound, and reaches across gaps: `join mb w = mbw` also joins
   `m - b w`. Where joins overlap, the leftmost that can be made wins, and then the longest.
 - A join is left undone only in the places where it's blocked. A merge judges that on the merged

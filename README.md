@@ -59,7 +59,8 @@ sound is refused as a typing mistake.
 
 A rule applies to every language, and its two sides must have the same letters. When a sound is
 split, another language's sound goes under the part that it looks like, or else under the part in
-brackets, or else under the first. Splits are made before joins.
+brackets, or else under the first. Splits are made before joins. A join is left undone if it would
+bring together sounds of the other words, which include any word that has a declared sound whole.
 
 ## Merging and conflicts
 Sets with the same name are merged. Their columns are lined up through the words that both
@@ -78,17 +79,37 @@ A binary file holds the inventory, the words as inventory numbers with their gap
 table and the conflicts. src/binary.stet gives the layout.
 
 ## What's proved
-These hold for every input, whenever the operation finishes.
-- All rows in an alignment have the same number of columns.
-- Splits, joins and merges keep every word in its set, under its language, with exactly its letters,
-  and with each tone on the same letter. They add no word.
-- Joining never fuses a word's sounds into anything but a sound whose join was declared. Columns are
-  only joined if the other words have sounds in at most one of them, which also holds a part of a
-  joined sound.
+These hold for every input, whenever the operation finishes. They cover `apply` and `merge` from
+the lists and rules that were read to the list that's saved.
+- **Columns.** All rows in an alignment have the same number of columns.
+- **Words.** Splits, joins and merges keep every word in its set, under its language, with exactly
+  its letters, with each tone on the same letter, and with its researchers' names. They add no word,
+  and give nobody a word that they didn't have. A merge leaves one set of each name.
+- **Line-up.** Once a set's splits are made, any two of its words stay lined up as they were. Sounds
+  that shared a column still do. Sounds that didn't stay apart and in order, unless one of the two
+  is itself fused. No sound is cut, or fused into anything but a sound whose join was declared.
+- **Splits.** Splitting leaves no sound that was declared split, and never leaves a set with fewer
+  columns. A set with nothing to split keeps its line-up.
+- **Joins.** Wherever a word still has a declared sound in parts, joining them would swallow a
+  correspondence, as NOTES.md defines that, and the join is flagged. An earlier flag stays while
+  its sound is in parts, unless that sound is declared split. There are no other flags.
+- **Conflicts.** Each place where a flagged join is undone is saved as a conflict that names the
+  set, the sound and the columns. `awl conflicts` prints each conflict that a file holds.
+- **Inputs.** The output is only written after the system has said that it isn't one of the inputs.
+
+Where the proofs stop:
+- Where a split puts its parts, and the other sounds of its column, is only tested. So is that it
+  cuts and moves nothing else. In a set that has a split, the line-up is proved from there on.
+- Which of one researcher's columns a merge pairs with another's is only tested.
+- A join never reaches over another word's sound, as `m - b` would over `- u -`. That's proved of
+  each join as it's made, but the claim about the line-up doesn't include it.
+- A file's table and conflicts are worked out when it's written. If another program writes a file
+  with a correct checksum, they aren't compared with its words.
 
 **Checked on every save:** the bytes that are written read back as the same contents.
 
-**Only tested:** reading and printing text, and the commands that connect the steps; that declared
-splits and joins are made, and undone joins flagged; which columns sounds end up in; researchers'
-names; the table and the conflicts; refusing damaged files; and that a crash leaves the old output
-or the new one. A merge of 100,000 words takes about 2 seconds and 320 MB.
+**Only tested:** reading and printing text lists, and reading rules; the exit codes; the inventory;
+the table; the other kinds of conflict, and that no conflict is listed without cause; which of two
+overlapping joins is made; refusing damaged files; that commands finish without a panic; and that a
+crash leaves the old output or the new one. A merge of 100,000 words takes about 2 seconds and
+290 MB.
