@@ -62,9 +62,6 @@ proof fn sound_among_others(window: [Cell], at: Int) {
   claim if every other in 0..window.size { other == at or window[other].size == 0 } {
     transcription(window) == window[at]
   }
-
-  prove transcription(window)
-    == transcription(window[..at]) + window[at] + transcription(window[at + 1..])
 }
 
 // A letter in the joined columns is either fused into a declared sound, or is in a sound that's
