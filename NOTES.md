@@ -16,7 +16,8 @@ SPEC.md is a short brief, so these were decided here. The owner may want them ot
   declared, and nor over `mb -` and `- t`. The cost is that a merge can flag a join because of where
   it put one researcher's whole `mb`. Splitting `mb` and then joining it again settles that.
 - **Is a blocked join flagged if an overlapping one is made?** Only if some word still has its sound
-  in parts. With `mb` and `bw` declared, `m b w` over `n t -` becomes `m bw` over `n t`, with no flag.
+  in parts. With `mb` and `bw` declared, `m b w` over `n t -` becomes `m bw` over `n t`,
+  with no flag.
 - **Who wins when researchers disagree about a word?** Nobody. Both readings are kept, and listed as
   a conflict.
 - **How are words lined up that no researcher has compared?** By a guess from their sounds, which is

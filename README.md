@@ -101,15 +101,15 @@ Where the proofs stop:
 - Where a split puts its parts, and the other sounds of its column, is only tested. So is that it
   cuts and moves nothing else. In a set that has a split, the line-up is proved from there on.
 - Which of one researcher's columns a merge pairs with another's is only tested.
-- A join never reaches over another word's sound, as `m - b` would over `- u -`. That's proved of
-  each join as it's made, but the claim about the line-up doesn't include it.
+- A join never takes in a sound from a column that holds none of the joined parts, as `m - b` would
+  over `- u -`. That's proved of each join as it's made, but isn't part of the line-up's claim.
 - A file's table and conflicts are worked out when it's written. If another program writes a file
   with a correct checksum, they aren't compared with its words.
 
 **Checked on every save:** the bytes that are written read back as the same contents.
 
 **Only tested:** reading and printing text lists, and reading rules; the exit codes; the inventory;
-the table; the other kinds of conflict, and that no conflict is listed without cause; which of two
-overlapping joins is made; refusing damaged files; that commands finish without a panic; and that a
-crash leaves the old output or the new one. A merge of 100,000 words takes about 2 seconds and
-290 MB.
+the table; the other kinds of conflict, and that none is listed without cause; that rows which agree
+become one, and no extra row appears; which of two overlapping joins is made; that valid input is
+accepted, and a damaged file refused; and that a crash leaves the old output or the new one. A merge
+of 100,000 words takes about 2 seconds and 290 MB.
