@@ -145,6 +145,67 @@ test "a merge's conflicts are saved, until a rule settles them" with scenarios {
   })
 }
 
+const goat_lists = [
+  "researcher: Ada\nset: goat\nSwahili: mb u z i\nSotho: p u d i\nset: dog\nSwahili: mb w a",
+  """
+    researcher: Ben
+    set: goat
+      Swahili: m b u z i
+      Ganda:   m b u z i
+    set: dog
+      Swahili: m b w a
+      Ganda:   m b w a
+    set: go
+      Ganda:   g e n d a
+      Kamba:   - e n - a
+    """,
+  """
+    researcher: Cy
+    set: goat
+      Ganda: m b u z i
+      Makua: - p u r i
+    set: dog
+      Ganda: m b w a
+      Makua: - p w a
+    set: go
+      Ganda: g e n d a
+      Makua: - e - t a
+    """,
+]
+
+test "three files merge in any order, and only a real difference is flagged" with scenarios {
+  files = each("0 1 2", "1 0 2", "1 2 0", "0 2 1", "2 0 1", "2 1 0")
+  with_lists(() => {
+    for at, text in goat_lists {
+      write_file("list", text)
+      expect run_command("build list -o {at}") == CommandResult {}
+    }
+
+    write_file("rules", "join m b = mb")
+    expect run_command("merge {files} --rules rules -o out") == CommandResult {}
+    expect run_command("table out Sotho Makua").stdout == """
+      Sotho  Makua  count  sets
+      d      r      1      goat
+      i      i      1      goat
+      p      p      1      goat
+      u      u      1      goat
+
+      """
+
+    write_file("rules", "join m b = mb\njoin n d = nd")
+    expect run_command("merge {files} -o plain").exit_code == 1
+    expect run_command("apply rules plain -o out") == flagged("1 conflict")
+    others = if files.replace("0", "").trim().starts_with("1") {
+      `"n -" (Kamba) and "- t" (Makua)`
+    } else {
+      `"- t" (Makua) and "n -" (Kamba)`
+    }
+
+    listed = `join: go: nd is left undone in columns 3-4, which have "n d" (Ganda) and ` + others
+    expect run_command("conflicts out") == CommandResult { exit_code: 1, stdout: "{listed}\n" }
+  })
+}
+
 test "a merged file has a table of correspondences" with scenarios {
   with_lists(() => {
     write_file("rules", "join m b = mb")
