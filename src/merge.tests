@@ -109,6 +109,88 @@ test "a whole sound that a later file leaves in the way of its join can be split
   expect settled.undone_joins.is_empty()
 }
 
+// A survey is one true line-up, which researchers record in part, each in their own division. Its
+// words have two syllables, which begin with some form of these clusters.
+const clusters: List<(Text, Text)> = [("m", "b"), ("n", "d")]
+
+type Onset = second | first | both | other_second | other_first
+
+fn Onset.parts(self, syllable: Int) -> (Text, Text) {
+  (nasal, stop) = clusters[syllable]
+  match self {
+    :both => (nasal, stop)
+    :first => (nasal, "-")
+    :second => ("-", stop)
+    :other_first => ("f", "-")
+    :other_second => ("-", "p")
+  }
+}
+
+// Each researcher has at least one of the languages 0 and 1, whose words have both clusters.
+type FullWords = zero | one | both
+data Fieldwork { full_words: FullWords, other_words: [Bool; 4], is_whole: [Bool; 2] }
+data Survey { other_words: [[Onset; 2]; 4], files: [Fieldwork; 3], fourth: Fieldwork? }
+
+fn Survey.onset(self, language: Int, syllable: Int) -> Onset {
+  if language < 2 { :both } else { @other_words[language - 2][syllable] }
+}
+
+fn Fieldwork.languages(self) -> List<Int> {
+  has = [@full_words is not :one, @full_words is not :zero] + @other_words[..]
+  List.filled_by(has.size, language => language).filter(language => has[language])
+}
+
+fn Survey.row(self, language: Int, is_whole: [Bool]) -> Text {
+  syllables = List.filled_by(clusters.size, syllable => {
+    (first, second) = @onset(language, syllable).parts(syllable)
+    if is_whole[syllable] { "{(first + second).replace("-", "")} a" } else { "{first} {second} a" }
+  })
+
+  syllables.join(" ")
+}
+
+// Whether, in the files that divide the cluster, one word has only its first part's column, and
+// another only its second's.
+fn Survey.is_blocked(self, files: [Fieldwork], syllable: Int) -> Bool {
+  dividers = files.filter(file => not file.is_whole[syllable])
+  onsets = dividers.flat_map(file => file.languages()).map(language => @onset(language, syllable))
+  onsets.any(onset => onset is :first | :other_first)
+    and onsets.any(onset => onset is :second | :other_second)
+}
+
+fn orders_of(files: [Fieldwork]) -> List<List<Fieldwork>> {
+  if files.size == 1 { return [copy files] }
+
+  List.filled_by(files.size, at => at).flat_map(at => {
+    orders_of(files[..at] + files[at + 1..]).map(rest => [files[at]] + rest)
+  })
+}
+
+test "in any order, a join is flagged just if the files that divide its sound block it" (
+  survey: Survey,
+) {
+  set_time_limit(120s)
+  files = survey.files[..] + [survey.fourth].filter_map(file => file)
+  declared = rules.parse("join m b = mb\njoin n d = nd")
+  blocked = List.filled_by(clusters.size, syllable => survey.is_blocked(files, syllable))
+  joined_rows = Set.of(
+    files.flat_map(file => file.languages()).map(language => survey.row(language, [true, true]))
+  )
+
+  for order in orders_of(files) {
+    lists = order.map(file => {
+      rows = file.languages().map(language => "L{language}: {survey.row(language, file.is_whole)}")
+      notation.parse("researcher: Ada\nset: x\n{rows.join("\n")}")
+    })
+
+    for list in [merge_lists(lists, declared), declared.apply(merge_lists(lists, Rules.empty()))] {
+      aligned = list.alignments[0]
+      expect ["mb", "nd"].map(sound => aligned.undone_joins.has(sound)) == blocked
+      if not blocked.has(true) { expect Set.of(samples.rows_of(aligned)) == joined_rows }
+    }
+  }
+}
+
 test "a flag carries over into a merge with no rules, until a split withdraws it" {
   texts = ["S [Ada]: m b\nK [Ada]: m p\nundone: mb", "S [Ben]: m b"]
   expect rows_after("", texts) == ["m b", "m p", "undone mb"]
