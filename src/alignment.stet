@@ -20,6 +20,15 @@ pub fn Alignment.of(name: Str, take words: List<Word>) -> Alignment? {
   Alignment { name, width, words }
 }
 
+pub fn Alignment.sounds_in(self, column: Size) -> Set<Text> {
+  var sounds = Set<Text>()
+  for row in @words {
+    if not row.cells[column].is_empty() { sounds.add(word.spelling(row.cells[column])) }
+  }
+
+  sounds
+}
+
 // Whether each row still has the same word, with the same letters, tones and researchers.
 pub spec fn keeps_rows(before: Alignment, after: Alignment) -> Bool {
   after.name == before.name

@@ -11,8 +11,15 @@ pub type Origin = both | left | right
 
 pub data Matching { columns: List<Origin>, is_guess: Bool }
 
-pub fn match_columns(left: Alignment, right: Alignment) -> Matching {
-  evidence = gather_evidence(left, right)
+// A language's sound in one of the left's columns.
+pub data Reading { language: Text, sound: Text, column: Size }
+
+// Sounds of the left that may yet move to any of its columns `start..end`, since they were recorded
+// in one column with `whole_sounds`, which are divided there.
+pub data LooseColumn { start: Size, end: Size, readings: Set<Reading>, whole_sounds: Set<Text> }
+
+pub fn match_columns(left: Alignment, right: Alignment, loose: [LooseColumn] = []) -> Matching {
+  evidence = gather_evidence(left, right, loose)
   moves = best_moves(evidence)
   var columns = List<Origin>(), is_guess = evidence.shared_letters.is_empty(), i = 0, j = 0
   while i < left.width or j < right.width {
@@ -36,14 +43,16 @@ data Column {
 
 type Kind = vowel | consonant
 
-// `shared_letters` counts the letters of shared words that a left and a right column both hold.
+// `shared_letters` counts the letters of shared words that a left and a right column both hold. A
+// loose letter counts wherever it could go, but in `unmoved_letters` only where it stands.
 data Evidence {
   left: List<Column>,
   right: List<Column>,
   shared_letters: Map<(Int, Int), Int> = Map(),
+  unmoved_letters: Map<(Int, Int), Int> = Map(),
 }
 
-fn gather_evidence(left: Alignment, right: Alignment) -> Evidence {
+fn gather_evidence(left: Alignment, right: Alignment, loose: [LooseColumn]) -> Evidence {
   var evidence = Evidence { left: columns_of(left), right: columns_of(right) }
   readings = left.words.group_by(row => identity(row))
   for row in right.words {
@@ -52,22 +61,46 @@ fn gather_evidence(left: Alignment, right: Alignment) -> Evidence {
     right_columns = column_of_each_letter(row)
     for at, i in column_of_each_letter(partner) {
       j = right_columns[at]
-      evidence.shared_letters.increment((i, j))
-      evidence.left[i].has_shared_word = true
-      evidence.right[j].has_shared_word = true
+      sound = word.spelling(partner.cells[i])
+      var pairs = Set.of([(i, j)])
+      for column in loose {
+        if column.readings.has(Reading { language: row.language, sound, column: i }) {
+          pairs.extend(evidence.loose_pairs(column, j))
+        }
+      }
+
+      evidence.unmoved_letters.increment((i, j))
+      for pair in pairs {
+        evidence.shared_letters.increment(pair)
+        evidence.left[pair.0].has_shared_word = true
+        evidence.right[pair.1].has_shared_word = true
+      }
     }
   }
 
   evidence
 }
 
-pub fn share_a_word(left: Alignment, right: Alignment) -> Bool {
-  known = Set.of(left.words.map(identity))
-  right.words.any(row => known.has(identity(row)))
+// Returns the pairs that a loose letter speaks for, if the right has it in column j. Unless that
+// column has the sound whole, it may be just one part, with the others beside it.
+fn Evidence.loose_pairs(self, loose: LooseColumn, j: Int) -> List<(Int, Int)> {
+  count = loose.end - loose.start
+  var pairs = List.filled_by(count, at => (loose.start + at, j))
+  if @right[j].sounds.has_any(loose.whole_sounds) { return pairs }
+
+  for i in loose.start..loose.end {
+    parts =
+      @left[i].sounds.keys().filter(sound => loose.whole_sounds.any(whole => whole.contains(sound)))
+    for near in max(j - count + 1, 0)..min(j + count, @right.size) {
+      if parts.any(part => @right[near].sounds.has(part)) { pairs.push((i, near)) }
+    }
+  }
+
+  pairs
 }
 
 // Researchers who only disagree about a word's tones still share the word.
-fn identity(row: Word) -> (Text, Text) { (row.language, row.spelling()) }
+pub fn identity(row: Word) -> (Text, Text) { (row.language, row.spelling()) }
 
 // An earlier merge may have kept several readings of a word, and the closest is the best evidence.
 fn closeness(a: Word, b: Word) -> (Bool, Bool, Bool) {
@@ -82,13 +115,12 @@ fn column_of_each_letter(row: Word) -> List<Int> {
 
 fn columns_of(aligned: Alignment) -> List<Column> {
   List.filled_by(aligned.width, column => {
-    cells = aligned.words.map(row => word.spelling(row.cells[column]))
-    sounds = Set.of(cells.filter(sound => not sound.is_empty())).keys()
+    sounds = aligned.sounds_in(column).keys()
     Column {
       sounds: Set.of(sounds),
       letters: Set.of(sounds.flat_map(sound => sound.char_list())),
       kinds: Set.of(sounds.map(sound => kind_of(sound))),
-      word_count: cells.count(sound => not sound.is_empty()),
+      word_count: aligned.words.count(row => not row.cells[column].is_empty()),
     }
   })
 }
@@ -108,14 +140,22 @@ fn Evidence.is_guess(self, i: Int, j: Int) -> Bool {
 
 // A later field only breaks ties in the earlier ones. `neighbors` counts the unpaired columns that
 // stay beside the other half of their sound, as b does when mb is paired with the m of "m b".
-// `word_count` sends mb to the half where most words have a sound, so that a join can follow.
-data Score { shared_letters: Int = 0, neighbors: Int = 0, likeness: Int = 0, word_count: Int = 0 }
+// `word_count` sends mb to the half where most words have a sound.
+data Score {
+  shared_letters: Int = 0,
+  neighbors: Int = 0,
+  unmoved_letters: Int = 0,
+  likeness: Int = 0,
+  word_count: Int = 0,
+}
+
 Score is Ordered
 
 fn Score.plus(self, other: Score) -> Score {
   Score {
     shared_letters: @shared_letters + other.shared_letters,
     neighbors: @neighbors + other.neighbors,
+    unmoved_letters: @unmoved_letters + other.unmoved_letters,
     likeness: @likeness + other.likeness,
     word_count: @word_count + other.word_count,
   }
@@ -140,7 +180,8 @@ fn Evidence.pair_score(self, i: Int, j: Int) -> Score? {
   alike = likeness(@left[i], @right[j])
   if @shared_letters.get((i, j)) is some(shared_letters) {
     word_count = @left[i].word_count + @right[j].word_count
-    return Score { shared_letters, likeness: alike.points, word_count }
+    unmoved_letters = @unmoved_letters.get((i, j)) else 0
+    return Score { shared_letters, unmoved_letters, likeness: alike.points, word_count }
   }
 
   is_doubtful = @left[i].has_shared_word or @right[j].has_shared_word

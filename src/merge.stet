@@ -1,9 +1,11 @@
 // Merges researchers' alignments. No word is changed or chosen over another: each row only gains
 // gaps, and rows that then agree become one.
 import ./alignment { Alignment, Wanted, has_word }
-import ./column_match { Origin }
+import ./column_match { Origin, identity }
+import ./layout { Layout }
 import ./lineup
 import ./rules { Rules }
+import ./runs { Finder }
 import ./split
 import ./word
 import ./word_list { WordList, holds, holds_lineup, is_flagged, same_words }
@@ -45,7 +47,7 @@ pub fn merge_lists(lists: [WordList], declared: Rules) -> WordList {
 
   gathered = gather(lists)
   divided = declared.split_sounds(gathered)
-  merged = merge_namesakes(divided.alignments)
+  merged = merge_namesakes(divided.alignments, Finder.new(declared.joins))
   prove every parts in divided.alignments { holds_lineup(merged, parts, declared.joins) } by {
     prove every aligned in merged {
       if lineup.is_kept(parts.words, aligned.words, []) {
@@ -87,7 +89,7 @@ spec fn has_flags_of(aligned: Alignment, sets: [Alignment]) -> Bool {
   }
 }
 
-fn merge_namesakes(sets: [Alignment]) -> List<Alignment> {
+fn merge_namesakes(sets: [Alignment], joins: Finder) -> List<Alignment> {
   claim same_words(sets, result)
   claim every aligned in result { has_flags_of(aligned, sets) }
   claim result.all_distinct(aligned => aligned.name)
@@ -109,14 +111,13 @@ fn merge_namesakes(sets: [Alignment]) -> List<Alignment> {
 
     invariant every aligned in merged { has_flags_of(aligned, sets) }
 
-    merged.push(merge_all(name, groups[name]))
+    merged.push(merge_all(name, groups[name], joins))
   }
 
   merged
 }
 
-// A set that shares no word with the others so far waits, since a later one may link them.
-fn merge_all(name: Str, namesakes: [Alignment]) -> Alignment {
+fn merge_all(name: Str, namesakes: [Alignment], joins: Finder) -> Alignment {
   require namesakes.all(aligned => aligned.name == name)
 
   claim result.name == name and has_flags_of(result, namesakes)
@@ -126,32 +127,61 @@ fn merge_all(name: Str, namesakes: [Alignment]) -> Alignment {
 
   claim every aligned in namesakes { lineup.is_kept(aligned.words, result.words, []) }
 
-  var waiting = copy namesakes
-  var merged = waiting.remove(0)
-  while not waiting.is_empty() {
-    invariant merged.name == name and every aligned in waiting { aligned.name == name }
+  if namesakes is [only] { return only }
+
+  sets = in_linked_order(namesakes)
+  (placed, is_guess) = lay_out(sets, joins)
+  var merged = sets[0]
+  for next in 1..sets.size {
+    invariant merged.name == name and has_flags_of(merged, sets[..next])
     invariant every wanted: Wanted {
-      (has_word(merged.words, wanted) or holds(waiting, name, wanted))
-        == holds(namesakes, name, wanted)
+      has_word(merged.words, wanted) == holds(sets[..next], name, wanted)
     }
 
-    invariant every aligned in namesakes {
-      waiting.has(aligned) or lineup.is_kept(aligned.words, merged.words, [])
-    }
+    invariant every aligned in sets[..next] { lineup.is_kept(aligned.words, merged.words, []) }
 
-    invariant every sound: Text {
-      (merged.undone_joins.has(sound) or is_flagged(waiting, name, sound))
-        == is_flagged(namesakes, name, sound)
-    }
-
-    next = waiting.find_where(aligned => column_match.share_a_word(merged, aligned)) else 0
-    merged = merge_alignments(merged, waiting.remove(next))
+    merged = merge_alignments(merged, sets[next], placed.origins(next))
   }
 
+  merged.is_guessed = merged.is_guessed or is_guess
   merged
 }
 
-fn merge_alignments(take left: Alignment, take right: Alignment) -> Alignment {
+// A set that shares no word with the others so far waits, since a later one may link them.
+fn in_linked_order(sets: [Alignment]) -> List<Alignment> {
+  claim every aligned: Alignment { result.has(aligned) == sets.has(aligned) }
+
+  var waiting = copy sets, ordered = List<Alignment>(), known = Set<(Text, Text)>()
+  while not waiting.is_empty() {
+    invariant every aligned: Alignment {
+      (ordered.has(aligned) or waiting.has(aligned)) == sets.has(aligned)
+    }
+
+    next = waiting.find_where(aligned => aligned.words.any(row => known.has(identity(row)))) else 0
+    known.extend(waiting[next].words.map(identity))
+    ordered.push(waiting.remove(next))
+  }
+
+  ordered
+}
+
+// Matches each set with a draft of the merge so far. Also returns whether any of it was a guess.
+fn lay_out(sets: [Alignment], joins: Finder) -> (Layout, Bool) {
+  var placed = Layout.new(sets, joins), draft = sets[0], is_guess = false
+  for next in 1..sets.size {
+    matching = column_match.match_columns(draft, sets[next], placed.loose_columns(next))
+    placed.add(next, matching.columns)
+    is_guess = is_guess or matching.is_guess
+    if next + 1 < sets.size {
+      draft = merge_alignments(draft, sets[next], matching.columns)
+    }
+  }
+
+  placed.settle()
+  (placed, is_guess)
+}
+
+fn merge_alignments(take left: Alignment, take right: Alignment, columns: [Origin]) -> Alignment {
   claim result.name == (old left).name
   claim every wanted: Wanted {
     has_word(result.words, wanted)
@@ -165,10 +195,9 @@ fn merge_alignments(take left: Alignment, take right: Alignment) -> Alignment {
       == ((old left).undone_joins.has(sound) or (old right).undone_joins.has(sound))
   }
 
-  matching = column_match.match_columns(left, right)
-  add_gaps(edit left, matching.columns, :right)
-  add_gaps(edit right, matching.columns, :left)
-  left.is_guessed = left.is_guessed or right.is_guessed or matching.is_guess
+  add_gaps(edit left, columns, :right)
+  add_gaps(edit right, columns, :left)
+  left.is_guessed = left.is_guessed or right.is_guessed
   left.undone_joins = Set.of(right.undone_joins + left.undone_joins.take()).keys().sorted()
   spec spaced = left.words
   left.add_rows(right)

@@ -3,9 +3,13 @@ import ./contents { Contents }
 import ./notation
 import ./samples { DrawnSet, Position }
 
+fn merge_two(left: Alignment, right: Alignment) -> Alignment {
+  merge_all("x", [left, right], Finder.new([]))
+}
+
 // Returns rows such as "S Ada+Ben: m a".
 fn merged(ada: [Str], ben: [Str]) -> List<Text> {
-  aligned = merge_alignments(samples.set_of(ada, "Ada"), samples.set_of(ben, "Ben"))
+  aligned = merge_two(samples.set_of(ada, "Ada"), samples.set_of(ben, "Ben"))
   cells = samples.rows_of(aligned)
   List.filled_by(cells.size, at => {
     "{aligned.words[at].language} {aligned.words[at].researchers.join("+")}: {cells[at]}"
@@ -28,10 +32,10 @@ test "readings that differ in any way are both kept" {
 test "a guess is flagged, and each side's flags are kept" {
   plain = samples.set_of(["S: m b"])
   flagged = samples.set_of(["S: m b", "undone: mb", "columns: guessed"])
-  expect not merge_alignments(plain, plain).is_guessed
-  expect merge_alignments(plain, samples.set_of(["Z: m b"])).is_guessed
-  expect merge_alignments(plain, flagged) == flagged
-  expect merge_alignments(flagged, plain) == flagged
+  expect not merge_two(plain, plain).is_guessed
+  expect merge_two(plain, samples.set_of(["Z: m b"])).is_guessed
+  expect merge_two(plain, flagged) == flagged
+  expect merge_two(flagged, plain) == flagged
 }
 
 // Whether some of the whole's rows and columns are exactly the part, and those rows have no sounds
@@ -48,8 +52,9 @@ fn contains(whole: Alignment, part: Alignment, own_columns: [Int]) -> Bool {
 test "each researcher's alignment survives whole" (first: DrawnSet, second: DrawnSet) {
   ada = first.alignment(researcher: "Ada")
   ben = second.alignment(researcher: "Ben")
-  both = merge_alignments(ada, ben)
-  origins = column_match.match_columns(ada, ben).columns
+  both = merge_two(ada, ben)
+  (placed, _) = lay_out([ada, ben], Finder.new([]))
+  origins = placed.origins(1)
   columns = List.filled_by(both.width, column => column)
 
   expect contains(both, ada, columns.filter(column => origins[column] is not :right))
@@ -64,7 +69,7 @@ test "each researcher's alignment survives whole" (first: DrawnSet, second: Draw
 
 test "merging an alignment with itself changes nothing" (drawn: DrawnSet) {
   aligned = drawn.alignment()
-  expect merge_alignments(aligned, aligned) == aligned
+  expect merge_two(aligned, aligned) == aligned
 }
 
 // Each text is the rows of one researcher's set x.
@@ -97,10 +102,13 @@ test "a join can't swallow a correspondence from another file" {
   expect rows_after("join m b = mb", texts) == ["m b a", "m p a", "undone mb"]
 }
 
-test "a whole sound that a later file leaves in the way of its join can be split and joined again" {
+test "a merged file keeps its line-up, so merging in steps without the rule may flag a join" {
   texts = ["S [Ada]: mb a", "S [Ben]: m b a", "S [Cy]: m b a\nK [Cy]: - v a"]
+  expect rows_after("join m b = mb", texts) == ["mb a", "v a"]
+
+  lists = texts.map(text => notation.parse("set: x\n{text}"))
   join = rules.parse("join m b = mb")
-  list = merge_lists(texts.map(text => notation.parse("set: x\n{text}")), join)
+  list = merge_lists([merge_lists(lists[..2], Rules.empty()), lists[2]], join)
   expect samples.rows_of(list.alignments[0]) == ["mb - a", "m b a", "- v a"]
   expect list.alignments[0].undone_joins == ["mb"]
 
@@ -158,7 +166,7 @@ fn Survey.is_blocked(self, files: [Fieldwork], syllable: Int) -> Bool {
     and onsets.any(onset => onset is :second | :other_second)
 }
 
-fn orders_of(files: [Fieldwork]) -> List<List<Fieldwork>> {
+fn orders_of<T: Copy + Owned>(files: [T]) -> List<List<T>> {
   if files.size == 1 { return [copy files] }
 
   List.filled_by(files.size, at => at).flat_map(at => {
@@ -189,6 +197,67 @@ test "in any order, a join is flagged just if the files that divide its sound bl
       if not blocked.has(true) { expect Set.of(samples.rows_of(aligned)) == joined_rows }
     }
   }
+}
+
+// Each file is its rows, divided by commas. Returns the flags, which mustn't depend on the order.
+fn flags_after(rules_text: Str, files: [Text]) -> List<Text> {
+  declared = rules.parse(rules_text)
+  lists = files.map(rows => notation.parse("researcher: Ada\nset: x\n{rows.replace(",", "\n")}"))
+  flags = orders_of(lists).map(order => merge_lists(order, declared).alignments[0].undone_joins)
+  expect flags.all(found => found == flags[0])
+  flags[0]
+}
+
+test "a sound under a whole one doesn't draw it into the way of its join" {
+  expect flags_after("join m b = mb", ["S: mb a, Z: m a", "S: m b a, K: - v a"]) == []
+}
+
+test "two files that only a whole sound links are lined up part for part" {
+  ada = "S: mb a, G: mb a, Z: p a"
+  expect flags_after("join m b = mb", [ada, "S: m b a, K: - v a", "G: m b a, M: - p a"]) == []
+  expect flags_after("join m b = mb", [ada, "S: m b a, K: n - a", "G: m b a, M: - p a"]) == ["mb"]
+  expect flags_after("join m b = mb", [ada, "S: m b a, K: n - a", "G: m b a, Z: - p a"]) == ["mb"]
+}
+
+test "a file that's linked to a whole sound's column goes with it" {
+  linked = each("Z: p a, T: f a", "Z: - p a, T: i f a", "Z: p - a, T: f w a")
+  files: List<Text> = ["S: mb a, Z: p a", "S: m b a", "S: m b a, K: - v a", linked]
+  expect flags_after("join m b = mb", files) == []
+}
+
+test "a whole sound follows the others through three parts" {
+  files: List<Text> = ["S: mbw a", "S: mb w a, Z: p - a", "S: m b w a", "S: m b w a, K: - v - a"]
+  expect flags_after("join m b w = mbw", files) == []
+  expect flags_after("join m b = mb", files) == []
+  expect flags_after("join m b w = mbw", files + ["S: mb w a, M: - y a"]) == ["mbw"]
+}
+
+test "a part that a shared word holds in place doesn't move with a whole sound" {
+  lists = ["m bw a", "mb w a"].map(word => "S [Ada]: {word}\nZ [Ada]: - y a")
+  rows = rows_after("join m b w = mbw", [lists[0], lists[1], "S [Cy]: m b w a\nK [Cy]: - v - a"])
+  expect rows.has("undone mbw")
+}
+
+test "a whole sound gives way to a declared join that overlaps it" {
+  files: List<Text> = ["S: mb w a", "S: m b w a", "S: m b w a, K: - p w a"]
+  expect flags_after("join b w = bw\njoin p w = pw", files) == []
+}
+
+test "a whole sound doesn't move onto a sound that its own researcher put beside it" {
+  expect flags_after("join m b = mb", ["S: mb - a, Z: - p a", "S: m b a, Z: - p a"]) == ["mb"]
+}
+
+test "moving a whole sound leaves rows and names in their order" {
+  texts = [
+    "S [Ada]: mb a\nZ [Ada]: p a",
+    "G [Ben]: m b a\nS [Ben]: m b a",
+    "Z [Cy]: - p a\nG [Cy]: m b a",
+  ]
+  lists = texts.map(text => notation.parse("set: x\n{text}"))
+  aligned = merge_lists(lists, Rules.empty()).alignments[0]
+  expect samples.rows_of(aligned) == ["- mb a", "- p a", "m b a", "m b a"]
+  expect aligned.words.map(row => "{row.language} {row.researchers.join("+")}")
+    == ["S Ada", "Z Ada+Cy", "G Ben+Cy", "S Ben"]
 }
 
 test "a flag carries over into a merge with no rules, until a split withdraws it" {

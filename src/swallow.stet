@@ -79,7 +79,7 @@ fn has_sound(
   )
 }
 
-fn is_joined(window: [Cell], joins: Finder) -> Bool {
+pub fn is_joined(window: [Cell], joins: Finder) -> Bool {
   claim result == is_being_joined(window, joins.sounds)
 
   window.count(cell => not cell.is_empty()) >= 2 and joins.has(word.letters_in(window))
