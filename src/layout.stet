@@ -3,14 +3,20 @@
 // If one set has a sound whole and another divides it, the whole sound's column could go under any
 // of the parts. That column is loose, and its place is only settled once every set is in.
 import ./alignment { Alignment }
-import ./column_match { LooseColumn, Origin, Reading }
+import ./column_match { LooseColumn, Matching, Origin, Reading }
 import ./runs { Finder, Run }
 import ./swallow
 import ./word { Cell }
 
-// One of the sets. `places` has the merged column for each of its own, while `sounds` and `runs` go
-// by its own columns.
-data Layer { aligned: read Alignment, places: List<Size>, sounds: List<Set<Text>>, runs: List<Run> }
+// One of the sets. `places` has the merged column for each of its own, once it's matched, while
+// `sounds` and `runs` go by its own columns.
+data Layer {
+  aligned: read Alignment,
+  sounds: List<Set<Text>>,
+  runs: List<Run> = [],
+  places: List<Size> = [],
+  is_guess: Bool = false,
+}
 
 // The merged columns `start..end`.
 data Span { start: Size, end: Size }
@@ -24,7 +30,7 @@ pub type Layout { layers: List<Layer>, whole_sounds: Set<Text>, joins: read Find
 pub fn Layout.new(sets: [Alignment], joins: Finder) -> Layout {
   var layers = sets.map(aligned => {
     sounds = List.filled_by(aligned.width, column => aligned.sounds_in(column))
-    Layer { aligned, places: [], sounds, runs: [] }
+    Layer { aligned, sounds }
   })
 
   whole_sounds = Set.of(layers.flat_map(layer => layer.sounds.flat_map(sounds => sounds.keys())))
@@ -34,8 +40,19 @@ pub fn Layout.new(sets: [Alignment], joins: Finder) -> Layout {
   Layout { layers, whole_sounds, joins }
 }
 
-// Places the set at `next`, given how its columns match those of the sets before it.
-pub fn Layout.add(edit self, next: Size, origins: [Origin]) {
+// Returns how the set at `next` matches the merge of those before it. That's only worked out the
+// first time, and is then read from where the columns stand.
+pub fn Layout.matching(edit self, merged: Alignment, next: Size) -> Matching {
+  if @layers[next].places.is_empty() {
+    found = column_match.match_columns(merged, @layers[next].aligned, @loose_columns(next))
+    @place(next, found.columns)
+    @layers[next].is_guess = found.is_guess
+  }
+
+  Matching { columns: @origins(next), is_guess: @layers[next].is_guess }
+}
+
+fn Layout.place(edit self, next: Size, origins: [Origin]) {
   var earlier_places = List<Size>()
   for place, origin in origins {
     if origin is not :right { earlier_places.push(place) }
@@ -47,8 +64,7 @@ pub fn Layout.add(edit self, next: Size, origins: [Origin]) {
   }
 }
 
-// Returns how the columns of the set at `next` now match those of the sets before it.
-pub fn Layout.origins(self, next: Size) -> List<Origin> {
+fn Layout.origins(self, next: Size) -> List<Origin> {
   left = Set.of(@layers[..next].flat_map(layer => layer.places))
   right = Set.of(@layers[next].places)
   (left.keys() + right.difference(left).keys()).sorted().map(place => {
@@ -57,7 +73,7 @@ pub fn Layout.origins(self, next: Size) -> List<Origin> {
 }
 
 // Returns the loose columns of the sets before `next`, for matching that one with them.
-pub fn Layout.loose_columns(self, next: Size) -> List<LooseColumn> {
+fn Layout.loose_columns(self, next: Size) -> List<LooseColumn> {
   placed = @layers[..next]
   spans = divided_spans(placed)
   spans.keys().filter_map(span => {
@@ -77,16 +93,20 @@ pub fn Layout.loose_columns(self, next: Size) -> List<LooseColumn> {
   })
 }
 
-// Moves loose columns out of the way of joins. Each move leaves fewer joins blocked, so this ends,
-// and a column stays where it was matched unless there's something to gain.
-pub fn Layout.settle(edit self) {
-  var is_changing = true
+// Moves loose columns out of the way of joins, and returns whether any moved. A column only moves
+// if that leaves fewer joins blocked, so this ends.
+pub fn Layout.settle(edit self) -> Bool {
+  var has_moved = false, is_changing = true
   while is_changing {
     is_changing = false
     for span in divided_spans(@layers).keys() {
       if @clear_the_way(span) { is_changing = true }
     }
+
+    has_moved = has_moved or is_changing
   }
+
+  has_moved
 }
 
 // Returns whether it moved the span's loose columns.

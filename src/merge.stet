@@ -1,7 +1,7 @@
 // Merges researchers' alignments. No word is changed or chosen over another: each row only gains
 // gaps, and rows that then agree become one.
 import ./alignment { Alignment, Wanted, has_word }
-import ./column_match { Origin, identity }
+import ./column_match { Matching, Origin, identity }
 import ./layout { Layout }
 import ./lineup
 import ./rules { Rules }
@@ -130,7 +130,18 @@ fn merge_all(name: Str, namesakes: [Alignment], joins: Finder) -> Alignment {
   if namesakes is [only] { return only }
 
   sets = in_linked_order(namesakes)
-  (placed, is_guess) = lay_out(sets, joins)
+  var placed = Layout.new(sets, joins)
+  draft = merge_in_turn(name, sets, edit placed)
+  if placed.settle() { merge_in_turn(name, sets, edit placed) } else { draft }
+}
+
+fn merge_in_turn(name: Str, sets: [Alignment], edit placed: Layout) -> Alignment {
+  require sets.all(aligned => aligned.name == name)
+
+  claim result.name == name and has_flags_of(result, sets)
+  claim every wanted: Wanted { has_word(result.words, wanted) == holds(sets, name, wanted) }
+  claim every aligned in sets { lineup.is_kept(aligned.words, result.words, []) }
+
   var merged = sets[0]
   for next in 1..sets.size {
     invariant merged.name == name and has_flags_of(merged, sets[..next])
@@ -140,10 +151,10 @@ fn merge_all(name: Str, namesakes: [Alignment], joins: Finder) -> Alignment {
 
     invariant every aligned in sets[..next] { lineup.is_kept(aligned.words, merged.words, []) }
 
-    merged = merge_alignments(merged, sets[next], placed.origins(next))
+    matching = placed.matching(merged, next)
+    merged = merge_alignments(merged, sets[next], matching)
   }
 
-  merged.is_guessed = merged.is_guessed or is_guess
   merged
 }
 
@@ -165,23 +176,7 @@ fn in_linked_order(sets: [Alignment]) -> List<Alignment> {
   ordered
 }
 
-// Matches each set with a draft of the merge so far. Also returns whether any of it was a guess.
-fn lay_out(sets: [Alignment], joins: Finder) -> (Layout, Bool) {
-  var placed = Layout.new(sets, joins), draft = sets[0], is_guess = false
-  for next in 1..sets.size {
-    matching = column_match.match_columns(draft, sets[next], placed.loose_columns(next))
-    placed.add(next, matching.columns)
-    is_guess = is_guess or matching.is_guess
-    if next + 1 < sets.size {
-      draft = merge_alignments(draft, sets[next], matching.columns)
-    }
-  }
-
-  placed.settle()
-  (placed, is_guess)
-}
-
-fn merge_alignments(take left: Alignment, take right: Alignment, columns: [Origin]) -> Alignment {
+fn merge_alignments(take left: Alignment, take right: Alignment, matching: Matching) -> Alignment {
   claim result.name == (old left).name
   claim every wanted: Wanted {
     has_word(result.words, wanted)
@@ -195,9 +190,9 @@ fn merge_alignments(take left: Alignment, take right: Alignment, columns: [Origi
       == ((old left).undone_joins.has(sound) or (old right).undone_joins.has(sound))
   }
 
-  add_gaps(edit left, columns, :right)
-  add_gaps(edit right, columns, :left)
-  left.is_guessed = left.is_guessed or right.is_guessed
+  add_gaps(edit left, matching.columns, :right)
+  add_gaps(edit right, matching.columns, :left)
+  left.is_guessed = left.is_guessed or right.is_guessed or matching.is_guess
   left.undone_joins = Set.of(right.undone_joins + left.undone_joins.take()).keys().sorted()
   spec spaced = left.words
   left.add_rows(right)

@@ -53,8 +53,12 @@ test "each researcher's alignment survives whole" (first: DrawnSet, second: Draw
   ada = first.alignment(researcher: "Ada")
   ben = second.alignment(researcher: "Ben")
   both = merge_two(ada, ben)
-  (placed, _) = lay_out([ada, ben], Finder.new([]))
-  origins = placed.origins(1)
+  sets = [ada, ben]
+  no_joins = Finder.new([])
+  var placed = Layout.new(sets, no_joins)
+  _ = placed.matching(ada, 1)
+  _ = placed.settle()
+  origins = placed.matching(ada, 1).columns
   columns = List.filled_by(both.width, column => column)
 
   expect contains(both, ada, columns.filter(column => origins[column] is not :right))
