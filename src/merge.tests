@@ -251,6 +251,32 @@ test "a whole sound doesn't move onto a sound that its own researcher put beside
   expect flags_after("join m b = mb", ["S: mb - a, Z: - p a", "S: m b a, Z: - p a"]) == ["mb"]
 }
 
+test "a whole sound doesn't move if its own file divides it there too" {
+  expect flags_after("join m b = mb", ["S: - mb a, Z: m b a", "S: m b a, K: n - a"]) == ["mb"]
+}
+
+test "a sound beside a whole one isn't taken for a part of it" {
+  expect flags_after("join m b = mb", ["S: mb a", "S: m b a", "S: - mb a, Z: m mb a"]) == []
+}
+
+test "a whole sound stays where it was matched if no move would help" {
+  expect rows_after("", ["S [Ada]: mb a", "S [Ben]: m - b a\nK [Ben]: - u - a"])
+    == ["mb - - a", "m - b a", "- u - a"]
+
+  ben = "S [Ben]: m b a\nK [Ben]: n - a\nG [Ben]: n - a\nL [Ben]: n - a\nM [Ben]: - v a"
+  expect rows_after("", ["S [Ada]: mb a\nZ [Ada]: b a", ben, "S [Cy]: mb a\nT [Cy]: n a"])
+    == ["- mb a", "- b a", "m b a", "n - a", "n - a", "n - a", "- v a", "- n a"]
+}
+
+test "a word that's been put under one part isn't loose, even if it's also under the whole sound" {
+  texts = [
+    "S [Ada]: mb a\nM [Ada]: d a",
+    "S [Ben]: m b a\nT [Ben]: n d a\nM [Ben]: - d a",
+    "M [Cy]: - d a\nK [Cy]: n - a",
+  ]
+  expect rows_after("", texts) == ["- mb a", "- d a", "m b a", "n d a", "n - a"]
+}
+
 test "moving a whole sound leaves rows and names in their order" {
   texts = [
     "S [Ada]: mb a\nZ [Ada]: p a",
