@@ -1,27 +1,16 @@
 # Notes
 
 ## Open questions
-SPEC.md is a short brief, so these were decided here. The owner may want them otherwise.
+These were decided here. The owner may want them otherwise.
 
-- **Which files?** No existing binary format is named, so the command has its own, and builds it
-  from a text list. It can't read other tools' files.
-- **Which part of a split sound keeps its tone?** A tone is written after a letter, as in `m[H]b`,
-  and stays on that letter. An accented letter such as `ú` is a letter of its own, and not `u` with
-  a tone.
-- **What is a "separate correspondence"?** The cautious reading is taken. A join is left undone if
-  the other words have sounds in more than one of its columns, or in a column between its parts. So
-  `m b` isn't joined over `m p`, nor over `m -` and `- b` together, but it is over `- b` alone.
-- **Is a word that has the sound whole one of the "other words"?** Yes, as is every word that the
-  join doesn't change there. So `m b` isn't joined over `nd -` and `- t`, whether or not `nd` is
-  declared, and nor over `mb -` and `- t`. The cost is that a merge can flag a join because of where
-  it put one researcher's whole `mb`. Splitting `mb` and then joining it again settles that.
-- **Is a blocked join flagged if an overlapping one is made?** Only if some word still has its sound
-  in parts. With `mb` and `bw` declared, `m b w` over `n t -` becomes `m bw` over `n t`,
-  with no flag.
-- **Who wins when researchers disagree about a word?** Nobody. Both readings are kept, and listed as
-  a conflict.
-- **How are words lined up that no researcher has compared?** By a guess from their sounds, which is
-  listed as a conflict.
+- **What if a researcher's own line-up puts a whole sound in the way?** The line-up wins. If Ada has
+  `mb -` over `- p`, and Ben has the same two words as `m b` over `- p`, the join is flagged.
+- **May a whole sound block the join of a different sound?** A merge moves `mbw` out of the way of
+  `m b` if it's given that rule. Without the rule it only makes way for `mbw`, since one place can't
+  suit every later join.
+- **Should a merge also keep other columns from between a sound's parts?** It only does so where a
+  shared word has the sound whole and divided. If Ada has `nd y` and Ben `n d`, and they only share
+  a third word's `r`, her `y` can land between his `n` and `d`, and the join is then flagged.
 
 ## What must always hold
 1. Every word keeps exactly its original transcription.
@@ -34,8 +23,31 @@ SPEC.md is a short brief, so these were decided here. The owner may want them ot
 8. Joins and merges keep each researcher's line-up. Two sounds in different columns only come
    together if one of them is fused by a declared join.
 9. A declared join that would swallow nothing is made.
+10. A merge never flags a join only because of where it put the column of a researcher's whole
+    sound. That goes for any number of files in any order, and for a join of that sound that's
+    applied later to a file that was merged without rules.
 
 ## Other rules
+- The command has its own binary format, which it builds from a text list. It can't read other
+  tools' files.
+- A tone is written after a letter, as in `m[H]b`, and stays on that letter through a split. An
+  accented letter such as `ú` is a letter of its own, and not `u` with a tone.
+- A join would swallow a separate correspondence if the other words have sounds in more than one of
+  its columns, or in a column between its parts. So `m b` isn't joined over `m p`, nor over `m -`
+  and `- b` together, but it is over `- b` alone.
+- The other words are all those that the join doesn't change there, including one that has the sound
+  whole. So `m b` isn't joined over `nd -` and `- t`, whether or not `nd` is declared, and nor over
+  `mb -` and `- t` in one file.
+- If an overlapping join is made, a blocked one is only flagged if some word still has its sound in
+  parts. With `mb` and `bw` declared, `m b w` over `n t -` becomes `m bw` over `n t`, with no flag.
+- When researchers disagree about a word, both readings are kept, and listed as a conflict.
+- Words that no researcher has compared are lined up by a guess from their sounds, which is listed
+  as a conflict.
+- A whole sound's column moves to another part only if that leaves fewer joins blocked. It takes
+  along another file's column that has a sound in common with it, and it can move even if the word
+  isn't shared. It doesn't move if its own file divides the sound there too.
+- Two files that divide a sound, and are only linked through a third that has it whole, are lined up
+  part for part. That isn't listed as a guess.
 - Names and sounds are compared exactly. Nothing is normalized, so `ã` as one character and as two
   are different sounds, and a conflict between two such readings says so.
 - A sound can't be `-`, contain a bracket or start with a combining mark. The name of a language or

@@ -66,6 +66,14 @@ bring together sounds of the other words, which include any word that has a decl
 Sets with the same name are merged. Their columns are lined up through the words that both
 researchers have. Where they disagree, both readings are kept.
 
+If one file has `mb` whole and another has `m b`, the whole sound's column goes under whichever part
+leaves the way clear for the join, whatever the order of the files, and with or without the rule. If
+the files that divide the sound block the join, alone or between them, it's flagged.
+
+A merged file keeps its line-up, like any other. So if you merge in steps without the rule, an early
+step can leave `mb` under `m`, a later file can bring `- p`, and the join is then flagged. To avoid
+that, merge all the original files at once, or give the rule at every step.
+
 | Conflict | Meaning | To settle it |
 |-|-|-|
 | transcription, tone | Two readings of a word have different letters or tones | Edit the shown list |
@@ -100,7 +108,8 @@ the lists and rules that were read to the list that's saved.
 Where the proofs stop:
 - Where a split puts its parts, and the other sounds of its column, is only tested. So is that it
   cuts and moves nothing else. In a set that has a split, the line-up is proved from there on.
-- Which of one researcher's columns a merge pairs with another's is only tested.
+- Which of one researcher's columns a merge pairs with another's is only tested. So is that a whole
+  sound's column is put out of the way of its join: the proofs judge a flag by the merged set.
 - A join never takes in a sound from a column that holds none of the joined parts, as `m - b` would
   over `- u -`. That's proved of each join as it's made, but isn't part of the line-up's claim.
 - A file's table and conflicts are worked out when it's written. If another program writes a file
