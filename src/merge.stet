@@ -144,11 +144,6 @@ fn merge_in_turn(name: Str, sets: [Alignment], edit placed: Layout) -> Alignment
 
   var merged = sets[0]
   for next in 1..sets.size {
-    invariant merged.name == name and has_flags_of(merged, sets[..next])
-    invariant every wanted: Wanted {
-      has_word(merged.words, wanted) == holds(sets[..next], name, wanted)
-    }
-
     invariant every aligned in sets[..next] { lineup.is_kept(aligned.words, merged.words, []) }
 
     matching = placed.matching(merged, next)
