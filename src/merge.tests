@@ -101,6 +101,24 @@ test "a rule reconciles them after the merge too" {
   expect declared.apply(merge_lists(lists, Rules.empty())) == merge_lists(lists, declared)
 }
 
+// Merges the files with no rules, and applies the rules afterwards.
+fn rows_after_later(rules_text: Str, texts: [Str]) -> List<Text> {
+  merged = merge_lists(texts.map(text => notation.parse("set: x\n{text}")), Rules.empty())
+  samples.rows_of(rules.parse(rules_text).apply(merged).alignments[0])
+}
+
+test "a split after the merge puts a sound under the part in brackets" {
+  texts = ["S [Ada]: mb u\nSotho [Ada]: p u", "S [Ben]: m b u"]
+  expect rows_after("split mb = m [b]", texts) == ["m b u", "- p u"]
+  expect rows_after_later("split mb = m [b]", texts) == ["m b u", "- p u"]
+}
+
+test "a split after the merge doesn't move what a researcher has put under one part" {
+  texts = ["S [Ada]: mb a", "S [Ben]: m b a\nK [Ben]: - m a\nL [Ben]: - v a"]
+  expect rows_after("split mb = m b", texts) == ["m b a", "- m a", "- v a"]
+  expect rows_after_later("split mb = m b", texts) == ["m b a", "- m a", "- v a"]
+}
+
 test "a join can't swallow a correspondence from another file" {
   texts = ["S [Ada]: m b a", "S [Ben]: m b a\nK [Ben]: m p a"]
   expect rows_after("join m b = mb", texts) == ["m b a", "m p a", "undone mb"]
