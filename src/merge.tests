@@ -221,6 +221,65 @@ test "in any order, a join is flagged just if the files that divide its sound bl
   }
 }
 
+// Everyone has Swahili's mb, whole or divided. Each other language has one sound there, which those
+// who divide mb put under one of its parts.
+type Lone = m | b | p
+data LoneWord { sound: Lone, is_second: Bool }
+data LoneFile { has_word: [Bool; 4], is_whole: Bool }
+
+fn under_part(sound: Lone, is_second: Bool) -> Text {
+  if is_second { "- {sound.name} a" } else { "{sound.name} - a" }
+}
+
+fn LoneFile.list(self, researcher: Int, words: [LoneWord]) -> WordList {
+  var text = "researcher: R{researcher}\nset: x\nS: {if @is_whole { "mb" } else { "m b" }} a\n"
+  for at, lone in words {
+    cells = if @is_whole { "{lone.sound.name} a" } else { under_part(lone.sound, lone.is_second) }
+    if @has_word[at] { text.add("{at}: {cells}\n") }
+  }
+
+  notation.parse(text)
+}
+
+test "after a merge, a split only places the sounds that no researcher has placed" (
+  words: [LoneWord; 4],
+  files: [LoneFile; 3],
+) {
+  parts = each("m b", "[m] b", "m [b]")
+  merged = merge_lists(List.filled_by(files.size, at => files[at].list(at, words)), Rules.empty())
+  aligned = rules.parse("split mb = {parts}").apply(merged).alignments[0]
+  rows = samples.rows_of(aligned)
+  expect rows[0] == "m b a"
+
+  // A p looks like neither part, so one that's shared with a divided file may hold the others.
+  var has_shared_p = false
+  for at, lone in words {
+    kinds = Set.of(files.filter(file => file.has_word[at]).map(file => file.is_whole))
+    if lone.sound is :p and kinds.size == 2 { has_shared_p = true }
+  }
+
+  for researcher, file in files {
+    var own_ps = Set<Text>()
+    for at, row in aligned.words {
+      if at == 0 or not row.researchers.has("R{researcher}") { continue }
+
+      language = row.language.to_int() else panic("the other languages are numbers")
+      lone = words[language]
+      is_shared = files.any(other => other.has_word[language] and not other.is_whole)
+      if not file.is_whole {
+        expect rows[at] == under_part(lone.sound, lone.is_second)
+      } else if lone.sound is :p {
+        own_ps.add(rows[at])
+        if not has_shared_p { expect rows[at] == under_part(:p, parts == "m [b]") }
+      } else if not is_shared {
+        expect rows[at] == under_part(lone.sound, lone.sound is :b)
+      }
+    }
+
+    expect own_ps.size <= 1
+  }
+}
+
 // Each file is its rows, divided by commas. Returns the flags, which mustn't depend on the order.
 fn flags_after(rules_text: Str, files: [Text]) -> List<Text> {
   declared = rules.parse(rules_text)
