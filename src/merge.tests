@@ -119,6 +119,15 @@ test "a split after the merge doesn't move what a researcher has put under one p
   expect rows_after_later("split mb = m b", texts) == ["m b a", "- m a", "- v a"]
 }
 
+test "a split after the merge keeps a researcher's sounds with one that a shared word holds" {
+  ada = "S [Ada]: mb a\nZ [Ada]: p a\nT [Ada]: f a"
+  ben = "S [Ben]: m b a\nZ [Ben]: - p a"
+  expect rows_after_later("split mb = m b", [ada, ben]) == ["m b a", "- p a", "- f a"]
+
+  texts = ["S [Ada]: mb a", "S [Ben]: m b a\nK [Ben]: m - a", "K [Cy]: m a\nT [Cy]: n a"]
+  expect rows_after_later("split mb = m [b]", texts) == ["m b a", "m - a", "n - a"]
+}
+
 test "a join can't swallow a correspondence from another file" {
   texts = ["S [Ada]: m b a", "S [Ben]: m b a\nK [Ben]: m p a"]
   expect rows_after("join m b = mb", texts) == ["m b a", "m p a", "undone mb"]

@@ -12,8 +12,12 @@ pub fn Split.sound(self) -> Text { @parts.join("") }
 pub type Splits = Map<Text, Split>
 
 // How the split of a column's longest sound, `lead`, is laid out. The columns `start..end` become
-// `count` columns, of which `places` are those of its parts, and `home` is that of other sounds.
-data Layout { lead: Split, start: Size, end: Size, count: Size, places: List<Size>, home: Size }
+// `count` columns, of which `places` are those of its parts.
+data Layout { lead: Split, start: Size, end: Size, count: Size, places: List<Size> }
+
+// The researchers who have the lead whole in its column, and those who have already lined that
+// column's other sounds up with one of the parts.
+data Researchers { whole: Set<Text>, lined_up: Set<Text> }
 
 // Whether some word has a sound in this column that's to be split.
 spec fn has_split_at(rows: [Word], column: Int, splits: Splits) -> Bool {
@@ -48,7 +52,8 @@ pub fn apply(edit aligned: Alignment, splits: Splits) {
     }
 
     layout = existing_columns(aligned, column, lead) else new_columns(column, lead)
-    sizes = aligned.words.map(row => layout.sizes(row.cells, column, splits))
+    researchers = layout.researchers(aligned.words, column, splits)
+    sizes = aligned.words.map(row => layout.sizes(row, column, splits, researchers))
     aligned.redivide(layout.start, layout.end, layout.count, sizes)
     column = layout.start  // A part may have a split of its own.
   }
@@ -67,7 +72,7 @@ fn longest_split(aligned: Alignment, column: Size, splits: Splits) -> Split? {
 fn new_columns(column: Size, lead: Split) -> Layout {
   count = lead.parts.size
   places = List.filled_by(count, at => Size(at))
-  Layout { lead, start: column, end: column + 1, count, places, home: lead.head }
+  Layout { lead, start: column, end: column + 1, count, places }
 }
 
 // If other words have the parts already, as when "mb -" stands over "m b", they share the columns.
@@ -86,7 +91,7 @@ fn existing_columns(aligned: Alignment, column: Size, lead: Split) -> Layout? {
     places = find_parts(aligned, start, high, lead.parts) else continue
     count = places[places.size - 1] + 1
     if places[0] == 0 and column < start + count {
-      return Layout { lead, start, end: start + count, count, places, home: column - start }
+      return Layout { lead, start, end: start + count, count, places }
     }
   }
 
@@ -110,20 +115,65 @@ fn begins(text: Str, cell: Cell) -> Bool {
   not cell.is_empty() and text.starts_with(word.spelling(cell))
 }
 
+// A researcher has lined the column up by having a sound in another of the parts' columns, or by
+// sharing a word with someone who has.
+fn Layout.researchers(self, rows: [Word], column: Size, splits: Splits) -> Researchers {
+  var whole = Set<Text>(), lined_up = Set<Text>()
+  if @end - @start == 1 { return Researchers { whole, lined_up } }
+
+  sound = @lead.sound()
+  for row in rows {
+    if word.spelling(row.cells[column]) == sound { whole.extend(row.researchers) }
+    if @has_other_sounds(row.cells, column) { lined_up.extend(row.researchers) }
+  }
+
+  var known = 0
+  while known < lined_up.size {
+    known = lined_up.size
+    for row in rows {
+      cell = row.cells[column]
+      if cell.is_empty() or not row.researchers.any(name => lined_up.has(name)) { continue }
+
+      // An m that's shared says nothing about which part of mb a p goes with.
+      has_own_place = splits.has(word.spelling(cell)) or @part_like(cell) is not none
+      lined_up.extend(row.researchers.filter(name => not (has_own_place and whole.has(name))))
+    }
+  }
+
+  Researchers { whole, lined_up }
+}
+
+fn Layout.has_other_sounds(self, cells: [Cell], column: Size) -> Bool {
+  cells[@start..@end].sum(cell => cell.size) > cells[column].size
+}
+
 // Returns how many of a word's letters go in each new column, when `column` is split.
-fn Layout.sizes(self, cells: [Cell], column: Size, splits: Splits) -> List<Size> {
-  window = cells[@start..@end]
-  cell = cells[column]
-  has_other_sounds = word.letters_in(window).size > cell.size
-  if has_other_sounds { return window.map(sound => sound.size) }
+fn Layout.sizes(
+  self,
+  row: Word,
+  column: Size,
+  splits: Splits,
+  researchers: Researchers,
+) -> List<Size> {
+  as_it_is: List<Size> = row.cells[@start..@end].map(sound => sound.size)
+  lined_up_by = row.researchers.filter(name => researchers.lined_up.has(name))
+
+  // A split of someone else's sound doesn't change a researcher's line-up.
+  is_bystander = lined_up_by.any(name => not researchers.whole.has(name))
+  if is_bystander or @has_other_sounds(row.cells, column) { return as_it_is }
 
   var sizes = List.filled(@count, Size(0))
+  cell = row.cells[column]
   alike = @part_like(cell)
   if splits.get(word.spelling(cell)) is some(own) and @has_room_for(own, splits) {
     first = (alike else @lead.head - own.head).clamp(0, @places.size - own.parts.size)
     for at, part in own.parts { sizes[@places[first + at]] = part.char_count() }
+  } else if alike is some(part) {
+    sizes[@places[part]] = cell.size
+  } else if lined_up_by.is_empty() {
+    sizes[@places[@lead.head]] = cell.size
   } else {
-    sizes[if alike is some(part) { @places[part] } else { @home }] = cell.size
+    return as_it_is
   }
 
   sizes
