@@ -39,6 +39,15 @@ test "the parts use the columns where other words already have them" {
   expect after("mb w", ["- mbw -", "m b w"]) == ["mb - w", "m b w"]
 }
 
+test "the parts use the columns of a word that divides the sound in another way" {
+  expect after("m b w", ["mbw - a", "mb w a"]) == ["m b w a", "mb - w a"]
+  expect after("m b w", ["- - mbw", "i m bw"]) == ["- m b w", "i m bw -"]
+  expect after("m b w", ["mbw -", "m b"]) == ["m b w", "m b -"]
+  expect after("m b w", ["- mbw", "b w"]) == ["m b w", "- b w"]
+  expect after("mb w", ["mbw -", "m bw"]) == ["mb w", "m bw"]
+  expect after_all([split_of("m b w"), split_of("m b")], ["mbw -", "mb w"]) == ["m b w", "m b w"]
+}
+
 test "a gap that stands for some other sound isn't used" {
   expect after("m b", ["mb -", "mb w"]) == ["m b -", "m b w"]
   expect after("m b", ["mb - -", "a m b"]) == ["m b - -", "a - m b"]
