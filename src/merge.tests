@@ -289,6 +289,30 @@ test "after a merge, a split only places the sounds that no researcher has place
   }
 }
 
+// Returns the letters, with a space wherever there's a cut.
+fn divided(letters: Str, cuts: [Bool]) -> Text {
+  var text = ""
+  for at, letter in letters.char_list() {
+    if at > 0 and cuts[at - 1] { text.add(" ") }
+    text.push_char(letter)
+  }
+
+  text
+}
+
+test "however two researchers divide a word, splitting it into letters makes them agree" {
+  rules_text = ["nd", "dz", "zw", "ndz", "dzw", "ndzw"]
+    .map(sound => "split {sound} = {divided(sound, [true; 3])}")
+    .join("\n")
+  texts = ["Ada", "Ben"].map(name => {
+    cuts = List.filled_by(3, _ => each(false, true))
+    "S [{name}]: i {divided("ndzw", cuts)} a"
+  })
+
+  expect rows_after(rules_text, texts.map(text => text[..])) == ["i n d z w a"]
+  expect rows_after_later(rules_text, texts.map(text => text[..])) == ["i n d z w a"]
+}
+
 // Each file is its rows, divided by commas. Returns the flags, which mustn't depend on the order.
 fn flags_after(rules_text: Str, files: [Text]) -> List<Text> {
   declared = rules.parse(rules_text)
