@@ -66,6 +66,18 @@ test "sounds that correspond are split into the same columns" {
   expect after_all(splits, ["mb -", "nj -", "m b"]) == ["m b", "n j", "m b"]
 }
 
+test "each sound that's split in a column has a say, whichever row it's in" {
+  splits = [split_of("m b"), split_of("n j", head: 1)]
+  expect after_all(splits, ["nj", "mb", "m", "p"]) == ["n j", "m b", "m -", "- p"]
+  expect after_all(splits, ["mb", "nj", "m", "p"]) == ["m b", "n j", "m -", "- p"]
+  expect after_all(splits, ["nj -", "mb -", "m b"]) == ["n j", "m b", "m b"]
+}
+
+test "a shorter sound's parts go under those that they look like" {
+  splits = [split_of("m b w"), split_of("p w"), split_of("m w", head: 1)]
+  expect after_all(splits, ["mbw", "pw", "mw"]) == ["m b w", "p - w", "m - w"]
+}
+
 test "a part is split in its turn" {
   splits = [split_of("m b"), split_of("mb w"), split_of("n j")]
   expect after_all(splits, ["mbw", "mb", "nj"]) == ["m b w", "m b -", "n j -"]
