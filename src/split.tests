@@ -120,3 +120,56 @@ test "a split only moves the sounds in its own column" (drawn: DrawnSet, head: P
 
   expect moved is none
 }
+
+table Reflex | sound: Str | parts: Str {
+  gap        | "-"        | ""
+  m          | "m"        | ""
+  n          | "n"        | ""
+  b          | "b"        | ""
+  w          | "w"        | ""
+  f          | "f"        | ""
+  mb         | "mb"       | "m b"
+  nj         | "nj"       | "n j"
+  pw         | "pw"       | "p w"
+  mw         | "mw"       | "m w"
+  mbw        | "mbw"      | "m b w"
+}
+
+// Any of the rules may have any part in brackets.
+fn reflex_splits(heads: [Position]) -> List<Split> {
+  reflexes = Reflex.all.filter(reflex => not reflex.parts.is_empty())
+  List.filled_by(reflexes.size, at => {
+    split_of(reflexes[at].parts, heads[at] % reflexes[at].parts.words().count())
+  })
+}
+
+test "the order of the rows makes no difference to a split" (
+  words: [[Reflex; 2]; 4],
+  heads: [Position; 5],
+) {
+  rows = words.map(cells => "{cells[0].sound} {cells[1].sound} a")
+  splits = reflex_splits(heads)
+  expect after_all(splits, rows.reversed().map(row => row[..])).reversed()
+    == after_all(splits, rows.map(row => row[..]))
+}
+
+test "a sound or a part goes under a part that's the same, if its column has one" (
+  column: [Reflex; 4],
+  heads: [Position; 5],
+) {
+  rows = column.map(reflex => "{reflex.sound} a")
+  var aligned = samples.set_of(rows.map(row => row[..]))
+  apply(edit aligned, Map.of(reflex_splits(heads), split => (split.sound(), split)))
+
+  for at, row in aligned.words {
+    for place, cell in row.cells {
+      // A part only has to follow a longer sound, since mb and pw take the same two columns.
+      guides = List.filled_by(column.size, other => other).filter(other => {
+        column[other].parts.size > column[at].parts.size and aligned.words[other].cells.has(cell)
+      })
+
+      if cell.is_empty() or guides.is_empty() { continue }
+      expect guides.any(other => aligned.words[other].cells[place] == cell)
+    }
+  }
+}
