@@ -11,7 +11,7 @@ pub fn Split.sound(self) -> Text { @parts.join("") }
 // Each sound that's to be split, with its split.
 pub type Splits = Map<Text, Split>
 
-// How the split of a column's longest sound, `lead`, is laid out. The columns `start..end` become
+// How the split of one of a column's sounds, `lead`, is laid out. The columns `start..end` become
 // `count` columns, of which `places` are those of its parts, and `kept` those that were there.
 data Layout {
   lead: Split,
@@ -21,6 +21,9 @@ data Layout {
   places: List<Size>,
   kept: List<Size>,
 }
+
+// A sound that's split along with the lead, or the lead itself, and the new column of each part.
+data Placement { split: Split, places: List<Size> }
 
 // The researchers who have the lead whole in its column, and those who have already lined that
 // column's other sounds up with one of the parts.
@@ -53,14 +56,16 @@ pub fn apply(edit aligned: Alignment, splits: Splits) {
     invariant every earlier in 0..column { not has_split_at(aligned.words, earlier, splits) }
     invariant has_split(old aligned, splits) or aligned == old aligned
 
-    lead = longest_split(aligned, column, splits) else {
+    found = splits_in(aligned, column, splits)
+    if found.is_empty() {
       column += 1
       continue
     }
 
-    layout = existing_columns(aligned, column, lead) else new_columns(column, lead)
-    researchers = layout.researchers(aligned.words, column, splits)
-    sizes = aligned.words.map(row => layout.sizes(row, column, splits, researchers))
+    layout = lay_out(aligned, column, found)
+    placements = layout.placements(found, splits)
+    researchers = layout.researchers(aligned.words, column, placements)
+    sizes = aligned.words.map(row => layout.sizes(row, column, placements, researchers))
     aligned.redivide(layout.start, layout.end, layout.count, sizes)
     column = layout.start  // A part may have a split of its own.
   }
@@ -69,11 +74,27 @@ pub fn apply(edit aligned: Alignment, splits: Splits) {
   aligned.undone_joins.retain(sound => not splits.has(sound))
 }
 
-fn longest_split(aligned: Alignment, column: Size, splits: Splits) -> Split? {
-  claim (result is not none) == has_split_at(aligned.words, column, splits)
+// Returns the splits of the column's sounds, in an order that doesn't depend on the rows'. The
+// longest come first, and of those, one whose brackets choose a later part.
+fn splits_in(aligned: Alignment, column: Size, splits: Splits) -> List<Split> {
+  claim (result.size > 0) == has_split_at(aligned.words, column, splits)
 
   found: List<Split> = aligned.words.filter_map(row => splits.get(word.spelling(row.cells[column])))
-  found.max_by(split => (split.sound().char_count(), split.parts.size))
+  Set.of(found).keys().sorted_by(split => {
+    (-split.sound().char_count(), -split.parts.size, -split.head, split.sound())
+  })
+}
+
+// The first split leads, unless only another with as many parts can use columns that are there.
+fn lay_out(aligned: Alignment, column: Size, found: [Split]) -> Layout {
+  claim result.start <= column and result.count >= result.end - result.start
+
+  for split in found {
+    if split.parts.size < found[0].parts.size { continue }
+    if existing_columns(aligned, column, split) is some(layout) { return layout }
+  }
+
+  new_columns(column, found[0])
 }
 
 fn new_columns(column: Size, lead: Split) -> Layout {
@@ -111,7 +132,9 @@ fn existing_columns(aligned: Alignment, column: Size, lead: Split) -> Layout? {
     }
   }
 
-  layouts.max_by(layout => (layout.end - layout.start, -layout.count))
+  layouts.max_by(
+    layout => (layout.end - layout.start, -layout.count, layout.start, layout.places[..])
+  )
 }
 
 // Puts each part in the column where this word has its first letter, and adds a column if there's
@@ -172,7 +195,7 @@ fn begins(text: Str, cell: Cell) -> Bool {
 
 // A researcher has lined the column up by having a sound in another of the parts' columns, or by
 // sharing a word with someone who has.
-fn Layout.researchers(self, rows: [Word], column: Size, splits: Splits) -> Researchers {
+fn Layout.researchers(self, rows: [Word], column: Size, placements: [Placement]) -> Researchers {
   var whole = Set<Text>(), lined_up = Set<Text>()
   if @end - @start == 1 { return Researchers { whole, lined_up } }
 
@@ -190,7 +213,7 @@ fn Layout.researchers(self, rows: [Word], column: Size, splits: Splits) -> Resea
       if cell.is_empty() or not row.researchers.any(name => lined_up.has(name)) { continue }
 
       // An m that's shared says nothing about which part of mb a p goes with.
-      has_own_place = splits.has(word.spelling(cell)) or @part_like(cell) is not none
+      has_own_place = place_like(cell, placements) is not none
       lined_up.extend(row.researchers.filter(name => not (has_own_place and whole.has(name))))
     }
   }
@@ -207,7 +230,7 @@ fn Layout.sizes(
   self,
   row: Word,
   column: Size,
-  splits: Splits,
+  placements: [Placement],
   researchers: Researchers,
 ) -> List<Size> {
   var as_it_is = List.filled(@count, Size(0))
@@ -221,12 +244,11 @@ fn Layout.sizes(
 
   var sizes = List.filled(@count, Size(0))
   cell = row.cells[column]
-  alike = @part_like(cell)
-  if splits.get(word.spelling(cell)) is some(own) and @has_room_for(own, splits) {
-    first = (alike else @lead.head - own.head).clamp(0, @places.size - own.parts.size)
-    for at, part in own.parts { sizes[@places[first + at]] = part.char_count() }
-  } else if alike is some(part) {
-    sizes[@places[part]] = cell.size
+  sound = word.spelling(cell)
+  if placements.first_where(placement => placement.split.sound() == sound) is some(own) {
+    for at, part in own.split.parts { sizes[own.places[at]] = part.char_count() }
+  } else if place_like(cell, placements) is some(place) {
+    sizes[place] = cell.size
   } else if lined_up_by.is_empty() {
     sizes[@places[@lead.head]] = cell.size
   } else {
@@ -238,16 +260,51 @@ fn Layout.sizes(
 
 // Sounds that correspond, such as mb and nj, are split into the same columns. But if the lead's
 // parts will be split again, the others wait for that.
-fn Layout.has_room_for(self, own: Split, splits: Splits) -> Bool {
-  own == @lead or (own.parts.size <= @places.size and not @lead.parts.any(part => splits.has(part)))
+fn Layout.placements(self, found: [Split], splits: Splits) -> List<Placement> {
+  var placements: List<Placement> = [Placement { split: @lead, places: @places }]
+  if @lead.parts.any(part => splits.has(part)) { return placements }
+
+  for split in found {
+    if split != @lead and split.parts.size <= @places.size {
+      placements.push(Placement { split, places: @places_for(split) })
+    }
+  }
+
+  placements
 }
 
-// Returns the part from which the lead is spelled like `cell`, and prefers its head.
-fn Layout.part_like(self, cell: Cell) -> Int? {
-  parts = @lead.parts
-  if begins(parts[@lead.head..].join(""), cell) { return @lead.head }
-  for at in 0..parts.size {
-    if begins(parts[at..].join(""), cell) { return at }
+// A part goes under the same part of the lead if there's room. Else the parts stay side by side,
+// where the lead is spelled like them, or with their head under the lead's.
+fn Layout.places_for(self, own: Split) -> List<Size> {
+  spare = @places.size - own.parts.size
+  var shift = (@lead.part_like(own.sound()) else @lead.head - own.head).clamp(0, spare)
+  var least = 0, places = List<Size>()
+  for at, part in own.parts {
+    if @lead.parts[at + shift] != part
+        and @lead.parts[at + least..=at + spare].find(part) is some(n) {
+      shift = least + n
+    }
+
+    places.push(@places[at + shift])
+    least = shift
+  }
+
+  places
+}
+
+// Returns the column from which one of the split sounds is spelled like `cell`.
+fn place_like(cell: Cell, placements: [Placement]) -> Size? {
+  if cell.is_empty() { return none }
+
+  sound = word.spelling(cell)
+  placements.filter_map(placed => placed.places[try placed.split.part_like(sound)]).first()
+}
+
+// Returns the part from which this is spelled like `sound`, and prefers the head.
+fn Split.part_like(self, sound: Str) -> Int? {
+  if @parts[@head..].join("").starts_with(sound) { return @head }
+  for at in 0..@parts.size {
+    if @parts[at..].join("").starts_with(sound) { return at }
   }
 
   none
