@@ -128,6 +128,17 @@ test "a split after the merge keeps a researcher's sounds with one that a shared
   expect rows_after_later("split mb = m [b]", texts) == ["m b a", "m - a", "n - a"]
 }
 
+test "a shared word follows the splits of both researchers' sounds" {
+  splits = "split mbw = m [b] w\nsplit mb = m [b]\nsplit bw = b w\nsplit pw = p w"
+  ada = "S [Ada]: mbw a\nK [Ada]: p a\nZ [Ada]: m a"
+  expect rows_after_later(splits, [ada, "S [Ben]: mb w a\nK [Ben]: p - a\nZ [Ben]: m - a"])
+    == ["m b w a", "- p - a", "m - - a"]
+  expect rows_after_later(splits, [
+    "S [Ada]: mbw a\nK [Ada]: pw a",
+    "S [Ben]: m bw a\nK [Ben]: - pw a",
+  ]) == ["m b w a", "- p w a"]
+}
+
 test "a join can't swallow a correspondence from another file" {
   texts = ["S [Ada]: m b a", "S [Ben]: m b a\nK [Ben]: m p a"]
   expect rows_after("join m b = mb", texts) == ["m b a", "m p a", "undone mb"]

@@ -25,6 +25,9 @@ data Layout {
 // A sound that's split along with the lead, or the lead itself, and the new column of each part.
 data Placement { split: Split, places: List<Size> }
 
+// So many of a sound's letters, and the new column that they go in.
+data Piece { place: Size, size: Size }
+
 // The researchers who have the lead whole in its column, and those who have already lined that
 // column's other sounds up with one of the parts.
 data Researchers { whole: Set<Text>, lined_up: Set<Text> }
@@ -63,9 +66,7 @@ pub fn apply(edit aligned: Alignment, splits: Splits) {
     }
 
     layout = lay_out(aligned, column, found)
-    placements = layout.placements(found, splits)
-    researchers = layout.researchers(aligned.words, column, placements)
-    sizes = aligned.words.map(row => layout.sizes(row, column, placements, researchers))
+    sizes = layout.sizes(aligned.words, column, layout.placements(found, splits))
     aligned.redivide(layout.start, layout.end, layout.count, sizes)
     column = layout.start  // A part may have a split of its own.
   }
@@ -213,7 +214,7 @@ fn Layout.researchers(self, rows: [Word], column: Size, placements: [Placement])
       if cell.is_empty() or not row.researchers.any(name => lined_up.has(name)) { continue }
 
       // An m that's shared says nothing about which part of mb a p goes with.
-      has_own_place = place_like(cell, placements) is not none
+      has_own_place = own_pieces(cell, placements) is not none
       lined_up.extend(row.researchers.filter(name => not (has_own_place and whole.has(name))))
     }
   }
@@ -225,37 +226,43 @@ fn Layout.has_other_sounds(self, cells: [Cell], column: Size) -> Bool {
   cells[@start..@end].sum(cell => cell.size) > cells[column].size
 }
 
-// Returns how many of a word's letters go in each new column, when `column` is split.
-fn Layout.sizes(
-  self,
-  row: Word,
-  column: Size,
-  placements: [Placement],
-  researchers: Researchers,
-) -> List<Size> {
-  var as_it_is = List.filled(@count, Size(0))
-  for at, place in @kept { as_it_is[place] = row.cells[@start + at].size }
+// Returns, for each word, how many of its letters go in each new column when `column` is split.
+fn Layout.sizes(self, rows: [Word], column: Size, placements: [Placement]) -> List<List<Size>> {
+  researchers = @researchers(rows, column, placements)
+  opened = @opened_columns(rows, column, placements)
+  rows.map(row => {
+    var sizes = List.filled(@count, Size(0))
+    for at, place in @kept { sizes[place] = row.cells[@start + at].size }
 
-  lined_up_by = row.researchers.filter(name => researchers.lined_up.has(name))
+    cell = row.cells[column]
+    own = own_pieces(cell, placements)
+    lined_up_by = row.researchers.filter(name => researchers.lined_up.has(name))
 
-  // A split of someone else's sound doesn't change a researcher's line-up.
-  is_bystander = lined_up_by.any(name => not researchers.whole.has(name))
-  if is_bystander or @has_other_sounds(row.cells, column) { return as_it_is }
+    // A split of someone else's sound doesn't change a researcher's line-up.
+    is_held = @has_other_sounds(row.cells, column)
+      or lined_up_by.any(name => own is none or not researchers.whole.has(name))
 
-  var sizes = List.filled(@count, Size(0))
-  cell = row.cells[column]
-  sound = word.spelling(cell)
-  if placements.first_where(placement => placement.split.sound() == sound) is some(own) {
-    for at, part in own.split.parts { sizes[own.places[at]] = part.char_count() }
-  } else if place_like(cell, placements) is some(place) {
-    sizes[place] = cell.size
-  } else if lined_up_by.is_empty() {
-    sizes[@places[@lead.head]] = cell.size
-  } else {
-    return as_it_is
-  }
+    pieces = own else [Piece { place: @places[@lead.head], size: cell.size }]
+    if cell.is_empty() or (is_held and not pieces.all(piece => opened.has(piece.place))) {
+      return sizes
+    }
 
-  sizes
+    sizes[@kept[column - @start]] = 0
+    for piece in pieces { sizes[piece.place] = piece.size }
+    sizes
+  })
+}
+
+// If mbw stands over "mb w" and mb is split too, returns the columns that mb's becomes. Nobody has
+// chosen among those, so any sound of the column may move within them.
+fn Layout.opened_columns(self, rows: [Word], column: Size, placements: [Placement]) -> List<Size> {
+  is_split_too = rows.any(row => {
+    @has_other_sounds(row.cells, column) and placement_of(row.cells[column], placements) is not none
+  })
+
+  first = @kept[column - @start]
+  end = @kept.get(column - @start + 1) else @count
+  if is_split_too { first_columns(end)[first..] } else { [] }
 }
 
 // Sounds that correspond, such as mb and nj, are split into the same columns. But if the lead's
@@ -292,12 +299,23 @@ fn Layout.places_for(self, own: Split) -> List<Size> {
   places
 }
 
-// Returns the column from which one of the split sounds is spelled like `cell`.
-fn place_like(cell: Cell, placements: [Placement]) -> Size? {
+fn placement_of(cell: Cell, placements: [Placement]) -> read Placement? {
+  sound = word.spelling(cell)
+  placements.first_where(placement => placement.split.sound() == sound)
+}
+
+// Returns where a sound goes if it's split, or if it looks like a part of one that is.
+fn own_pieces(cell: Cell, placements: [Placement]) -> List<Piece>? {
   if cell.is_empty() { return none }
+  if placement_of(cell, placements) is some(own) {
+    return List.filled_by(own.places.size, at => {
+      Piece { place: own.places[at], size: own.split.parts[at].char_count() }
+    })
+  }
 
   sound = word.spelling(cell)
-  placements.filter_map(placed => placed.places[try placed.split.part_like(sound)]).first()
+  alike = placements.filter_map(placed => placed.places[try placed.split.part_like(sound)])
+  [Piece { place: try alike.first(), size: cell.size }]
 }
 
 // Returns the part from which this is spelled like `sound`, and prefers the head.
