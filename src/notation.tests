@@ -70,6 +70,11 @@ test "a mistake in the list's outline is reported with its line" {
   expect mistake_in("researcher: Ada, Ben") == `1: "Ada, Ben" can't be a name`
 }
 
+test "a list whose lines end in a carriage return alone isn't taken for one comment" {
+  expect mistake_in("# Notes\rresearcher: Ada\rset: dog\rA: mb w a\r")
+    == "1: a line must end with LF or CR LF, and not with another kind of line break"
+}
+
 test "a mistake in a word is reported with its line" {
   expect mistake_in("set: x\nA [Ada]: a b\nB [Ada]: a") == "3: B has 1 column, but A has 2"
   expect mistake_in("set: x\nA [Ada]: - -") == "2: the word has no sounds"
