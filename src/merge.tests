@@ -139,6 +139,20 @@ test "a shared word follows the splits of both researchers' sounds" {
   ]) == ["m b w a", "- p w a"]
 }
 
+test "the columns that one split makes aren't taken for a researcher's own by the next" {
+  splits = "split mbw = m [b] w\nsplit mb = m [b]\nsplit bw = b w"
+  texts = ["S [Ada]: m bw a\nK [Ada]: - b a", "S [Ben]: mb w a", "S [Cy]: mbw a\nK [Cy]: b a"]
+  expect rows_after_later(splits, texts) == ["m b w a", "- b - a"]
+}
+
+test "a sound doesn't follow a split that's left for a later step" {
+  splits = "split mb = m [b]\nsplit bw = b w\nsplit pw = p w"
+  list = notation.parse(
+    "set: x\nS [Ada]: m bw -\nZ [Ada]: - pw -\nS [Ben]: m b w\nS [Cy]: - mb w\nZ [Cy]: - p w"
+  )
+  expect samples.rows_of(rules.parse(splits).apply(list).alignments[0]) == ["m b w", "- p w"]
+}
+
 test "a join can't swallow a correspondence from another file" {
   texts = ["S [Ada]: m b a", "S [Ben]: m b a\nK [Ben]: m p a"]
   expect rows_after("join m b = mb", texts) == ["m b a", "m p a", "undone mb"]

@@ -52,6 +52,7 @@ pub fn apply(edit aligned: Alignment, splits: Splits) {
       == ((old aligned).undone_joins.has(sound) and not splits.has(sound))
   }
 
+  recorded = copy aligned.words
   var column = 0
   while column < aligned.width {
     invariant aligned.width >= (old aligned).width
@@ -66,7 +67,7 @@ pub fn apply(edit aligned: Alignment, splits: Splits) {
     }
 
     layout = lay_out(aligned, column, found)
-    sizes = layout.sizes(aligned.words, column, layout.placements(found, splits))
+    sizes = layout.sizes(aligned.words, recorded, column, layout.placements(found, splits))
     aligned.redivide(layout.start, layout.end, layout.count, sizes)
     column = layout.start  // A part may have a split of its own.
   }
@@ -195,17 +196,29 @@ fn begins(text: Str, cell: Cell) -> Bool {
 }
 
 // A researcher has lined the column up by having a sound in another of the parts' columns, or by
-// sharing a word with someone who has.
-fn Layout.researchers(self, rows: [Word], column: Size, placements: [Placement]) -> Researchers {
-  var whole = Set<Text>(), lined_up = Set<Text>()
+// sharing a word with someone who has. That doesn't go for one whose sound an earlier split has cut
+// into these columns, as `recorded` shows, which is the rows before any split.
+fn Layout.researchers(
+  self,
+  rows: [Word],
+  recorded: [Word],
+  column: Size,
+  placements: [Placement],
+) -> Researchers {
+  var whole = Set<Text>(), lined_up = Set<Text>(), already_cut = Set<Text>()
   if @end - @start == 1 { return Researchers { whole, lined_up } }
 
   sound = @lead.sound()
-  for row in rows {
+  for at, row in rows {
     if word.spelling(row.cells[column]) == sound { whole.extend(row.researchers) }
-    if @has_other_sounds(row.cells, column) { lined_up.extend(row.researchers) }
+    if not @has_other_sounds(row.cells, column) { continue }
+
+    lined_up.extend(row.researchers)
+    if @has_new_cut(row.cells, recorded[at].cells) { already_cut.extend(row.researchers) }
   }
 
+  lined_up.remove_all(already_cut)
+  whole.add_all(already_cut)
   var known = 0
   while known < lined_up.size {
     known = lined_up.size
@@ -222,29 +235,53 @@ fn Layout.researchers(self, rows: [Word], column: Size, placements: [Placement])
   Researchers { whole, lined_up }
 }
 
+fn Layout.has_new_cut(self, cells: [Cell], recorded: [Cell]) -> Bool {
+  cuts = letters_before_each(cells)[@start..=@end]
+  recorded_cuts = letters_before_each(recorded)
+  cuts.any(cut => cuts[0] < cut < cuts[cuts.size - 1] and not recorded_cuts.has(cut))
+}
+
+// The last item counts all the letters.
+fn letters_before_each(cells: [Cell]) -> List<Int> {
+  var counts: List<Int> = [0]
+  for at, cell in cells { counts.push(counts[at] + cell.size) }
+  counts
+}
+
 fn Layout.has_other_sounds(self, cells: [Cell], column: Size) -> Bool {
   cells[@start..@end].sum(cell => cell.size) > cells[column].size
 }
 
 // Returns, for each word, how many of its letters go in each new column when `column` is split.
-fn Layout.sizes(self, rows: [Word], column: Size, placements: [Placement]) -> List<List<Size>> {
-  researchers = @researchers(rows, column, placements)
-  opened = @opened_columns(rows, column, placements)
-  rows.map(row => {
+fn Layout.sizes(
+  self,
+  rows: [Word],
+  recorded: [Word],
+  column: Size,
+  placements: [Placement],
+) -> List<List<Size>> {
+  researchers = @researchers(rows, recorded, column, placements)
+  is_free = rows.map(row => @is_free(row, column, researchers))
+
+  // A split that no word makes here is no guide for other sounds.
+  free_sounds = Set.of(
+    List
+      .filled_by(rows.size, at => at)
+      .filter(at => is_free[at])
+      .map(at => word.spelling(rows[at].cells[column]))
+  )
+  made = placements.filter(placement => free_sounds.has(placement.split.sound()))
+
+  List.filled_by(rows.size, at => {
+    cells = rows[at].cells
     var sizes = List.filled(@count, Size(0))
-    for at, place in @kept { sizes[place] = row.cells[@start + at].size }
+    for offset, place in @kept { sizes[place] = cells[@start + offset].size }
+    if not is_free[at] { return sizes }
 
-    cell = row.cells[column]
-    own = own_pieces(cell, placements)
-    lined_up_by = row.researchers.filter(name => researchers.lined_up.has(name))
-
-    // A split of someone else's sound doesn't change a researcher's line-up.
-    is_held = @has_other_sounds(row.cells, column)
-      or lined_up_by.any(name => own is none or not researchers.whole.has(name))
-
-    pieces = own else [Piece { place: @places[@lead.head], size: cell.size }]
-    if cell.is_empty() or (is_held and not pieces.all(piece => opened.has(piece.place))) {
-      return sizes
+    var pieces = own_pieces(cells[column], made) else []
+    if pieces.is_empty() {
+      if rows[at].researchers.any(name => researchers.lined_up.has(name)) { return sizes }
+      pieces.push(Piece { place: @places[@lead.head], size: cells[column].size })
     }
 
     sizes[@kept[column - @start]] = 0
@@ -253,16 +290,14 @@ fn Layout.sizes(self, rows: [Word], column: Size, placements: [Placement]) -> Li
   })
 }
 
-// If mbw stands over "mb w" and mb is split too, returns the columns that mb's becomes. Nobody has
-// chosen among those, so any sound of the column may move within them.
-fn Layout.opened_columns(self, rows: [Word], column: Size, placements: [Placement]) -> List<Size> {
-  is_split_too = rows.any(row => {
-    @has_other_sounds(row.cells, column) and placement_of(row.cells[column], placements) is not none
-  })
-
-  first = @kept[column - @start]
-  end = @kept.get(column - @start + 1) else @count
-  if is_split_too { first_columns(end)[first..] } else { [] }
+// Whether the word has a sound in the column that may move or be split. A split of someone else's
+// sound doesn't change a researcher's line-up.
+fn Layout.is_free(self, row: Word, column: Size, researchers: Researchers) -> Bool {
+  not row.cells[column].is_empty()
+    and not @has_other_sounds(row.cells, column)
+    and row.researchers.all(
+      name => researchers.whole.has(name) or not researchers.lined_up.has(name)
+    )
 }
 
 // Sounds that correspond, such as mb and nj, are split into the same columns. But if the lead's
