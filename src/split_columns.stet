@@ -1,0 +1,121 @@
+// Chooses the columns for a split's parts: those where other words have them, or else new ones.
+part of split
+
+// How the split of one of a column's sounds, `lead`, is laid out. The columns `start..end` become
+// `count` columns, of which `places` are those of its parts, and `kept` those that were there.
+data Layout {
+  lead: Split,
+  start: Size,
+  end: Size,
+  count: Size,
+  places: List<Size>,
+  kept: List<Size>,
+}
+
+// The first split leads, unless only another with as many parts can use columns that are there.
+fn lay_out(aligned: Alignment, column: Size, found: [Split]) -> Layout {
+  claim result.start <= column and result.count >= result.end - result.start
+
+  for split in found {
+    if split.parts.size < found[0].parts.size { continue }
+    if existing_columns(aligned, column, split) is some(layout) { return layout }
+  }
+
+  new_columns(column, found[0])
+}
+
+fn new_columns(column: Size, lead: Split) -> Layout {
+  count = lead.parts.size
+  Layout { lead, start: column, end: column + 1, count, places: first_columns(count), kept: [0] }
+}
+
+fn first_columns(count: Size) -> List<Size> { List.filled_by(count, at => Size(at)) }
+
+// If other words have the parts already, as when "mb -" stands over "m b", they share the columns.
+fn existing_columns(aligned: Alignment, column: Size, lead: Split) -> Layout? {
+  claim if result is some(layout) {
+    layout.start <= column and layout.count >= layout.end - layout.start
+  }
+
+  sound = lead.sound()
+  holders = aligned.words.filter(row => word.spelling(row.cells[column]) == sound)
+  var low = column, high = column + 1
+  while low > 0 and holders.all(row => row.cells[low - 1].is_empty()) { low -= 1 }
+  while high < aligned.width and holders.all(row => row.cells[high].is_empty()) { high += 1 }
+
+  for start in reverse low..column + 1 {
+    places = find_parts(aligned, start, high, lead.parts) else continue
+    count = places[places.size - 1] + 1
+    if places[0] == 0 and column < start + count {
+      return Layout { lead, start, end: start + count, count, places, kept: first_columns(count) }
+    }
+  }
+
+  // Failing that, a word may have some of the sound's letters in other parts, as "mb w" has of mbw.
+  var layouts = List<Layout>()
+  for start in low..=column {
+    for end in max(start + 2, column + 1)..=high {
+      layouts.extend(aligned.words.filter_map(row => beside(row.cells, start, end, lead)))
+    }
+  }
+
+  layouts.max_by(
+    layout => (layout.end - layout.start, -layout.count, layout.start, layout.places[..])
+  )
+}
+
+// Puts each part in the column where this word has its first letter, and adds a column if there's
+// none or it's taken. Returns none unless the word's sounds `start..end` all overlap the lead.
+fn beside(cells: [Cell], start: Size, end: Size, lead: Split) -> Layout? {
+  if cells[start].is_empty() or cells[end - 1].is_empty() { return none }
+
+  var reached = try overlap(cells[start..end], lead.sound().char_list())
+  offsets = List.filled_by(lead.parts.size, at => lead.parts[..at].sum(part => part.char_count()))
+  var places = first_columns(offsets.count(offset => offset < reached))
+  var kept = List<Size>(), count = places.size
+  for cell in cells[start..end] {
+    reached += cell.size
+    starting = offsets[places.size..].count(offset => offset < reached)
+    kept.push(count)
+    for at in 0..starting { places.push(count + at) }
+    count += max(starting, 1)
+  }
+
+  while places.size < offsets.size {
+    places.push(count)
+    count += 1
+  }
+
+  Layout { lead, start, end, count, places, kept }
+}
+
+// Returns the letter of `sound` at which the cells begin, if they're spelled like it and the first
+// and last both have some of it. That's negative if they begin before it, as "nd z" does for dz.
+fn overlap(cells: [Cell], sound: [Char]) -> Int? {
+  letters = word.letters_in(cells).map(letter => letter.char)
+  before_last = letters.size - cells[cells.size - 1].size
+  for offset in 1 - cells[0].size..sound.size - before_last {
+    low = max(offset, 0)
+    high = min(offset + letters.size, sound.size)
+    if sound[low..high] == letters[low - offset..high - offset] { return offset }
+  }
+
+  none
+}
+
+// Gives each part in turn the next column in `start..end` that has it, or the beginning of it.
+fn find_parts(aligned: Alignment, start: Size, end: Size, parts: [Text]) -> List<Size>? {
+  var places = List<Size>()
+  for column in start..end {
+    if aligned.words.any(row => begins(parts[places.size], row.cells[column])) {
+      places.push(column - start)
+      if places.size == parts.size { return places }
+    }
+  }
+
+  none
+}
+
+fn begins(text: Str, cell: Cell) -> Bool {
+  not cell.is_empty() and text.starts_with(word.spelling(cell))
+}

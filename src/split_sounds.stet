@@ -1,0 +1,179 @@
+// Chooses where each sound of a column goes, once a split's columns are laid out.
+part of split
+
+// A sound that's split along with the lead, or the lead itself, and the new column of each part.
+data Placement { split: Split, places: List<Size> }
+
+// So many of a sound's letters, and the new column that they go in.
+data Piece { place: Size, size: Size }
+
+// The researchers who have the lead whole in its column, and those who have already lined that
+// column's other sounds up with one of the parts.
+data Researchers { whole: Set<Text>, lined_up: Set<Text> }
+
+// Returns, for each word, how many of its letters go in each new column when `column` is split.
+fn Layout.sizes(
+  self,
+  rows: [Word],
+  recorded: [Word],
+  column: Size,
+  placements: [Placement],
+) -> List<List<Size>> {
+  researchers = @researchers(rows, recorded, column, placements)
+  is_free = rows.map(row => @is_free(row, column, researchers))
+
+  // A split that no word makes here is no guide for other sounds.
+  var free_sounds = Set<Text>()
+  for at, row in rows {
+    if is_free[at] { free_sounds.add(word.spelling(row.cells[column])) }
+  }
+
+  made = placements.filter(placement => free_sounds.has(placement.split.sound()))
+
+  List.filled_by(rows.size, at => {
+    cells = rows[at].cells
+    var sizes = List.filled(@count, Size(0))
+    for offset, place in @kept { sizes[place] = cells[@start + offset].size }
+    if not is_free[at] { return sizes }
+
+    var pieces = own_pieces(cells[column], made) else []
+    if pieces.is_empty() {
+      if rows[at].researchers.any(name => researchers.lined_up.has(name)) { return sizes }
+      pieces.push(Piece { place: @places[@lead.head], size: cells[column].size })
+    }
+
+    sizes[@kept[column - @start]] = 0
+    for piece in pieces { sizes[piece.place] = piece.size }
+    sizes
+  })
+}
+
+// Whether the word has a sound in the column that may move or be split. A split of someone else's
+// sound doesn't change a researcher's line-up.
+fn Layout.is_free(self, row: Word, column: Size, researchers: Researchers) -> Bool {
+  not row.cells[column].is_empty()
+    and not @has_other_sounds(row.cells, column)
+    and row.researchers.all(
+      name => researchers.whole.has(name) or not researchers.lined_up.has(name)
+    )
+}
+
+// A researcher has lined the column up by having a sound in another of the parts' columns, or by
+// sharing a word with someone who has. That doesn't go for one whose sound an earlier split has cut
+// into these columns, as `recorded` shows, which is the rows before any split.
+fn Layout.researchers(
+  self,
+  rows: [Word],
+  recorded: [Word],
+  column: Size,
+  placements: [Placement],
+) -> Researchers {
+  var whole = Set<Text>(), lined_up = Set<Text>(), already_cut = Set<Text>()
+  if @end - @start == 1 { return Researchers { whole, lined_up } }
+
+  sound = @lead.sound()
+  for at, row in rows {
+    if word.spelling(row.cells[column]) == sound { whole.extend(row.researchers) }
+    if not @has_other_sounds(row.cells, column) { continue }
+
+    lined_up.extend(row.researchers)
+    if @has_new_cut(row.cells, recorded[at].cells) { already_cut.extend(row.researchers) }
+  }
+
+  lined_up.remove_all(already_cut)
+  whole.add_all(already_cut)
+  var known = 0
+  while known < lined_up.size {
+    known = lined_up.size
+    for row in rows {
+      cell = row.cells[column]
+      if cell.is_empty() or not row.researchers.any(name => lined_up.has(name)) { continue }
+
+      // An m that's shared says nothing about which part of mb a p goes with.
+      has_own_place = own_pieces(cell, placements) is not none
+      lined_up.extend(row.researchers.filter(name => not (has_own_place and whole.has(name))))
+    }
+  }
+
+  Researchers { whole, lined_up }
+}
+
+fn Layout.has_new_cut(self, cells: [Cell], recorded: [Cell]) -> Bool {
+  cuts = letters_before_each(cells)[@start..=@end]
+  recorded_cuts = letters_before_each(recorded)
+  cuts.any(cut => cuts[0] < cut < cuts[cuts.size - 1] and not recorded_cuts.has(cut))
+}
+
+// The last item counts all the letters.
+fn letters_before_each(cells: [Cell]) -> List<Int> {
+  var counts: List<Int> = [0]
+  for at, cell in cells { counts.push(counts[at] + cell.size) }
+  counts
+}
+
+fn Layout.has_other_sounds(self, cells: [Cell], column: Size) -> Bool {
+  cells[@start..@end].sum(cell => cell.size) > cells[column].size
+}
+
+// Sounds that correspond, such as mb and nj, are split into the same columns. But if the lead's
+// parts will be split again, the others wait for that.
+fn Layout.placements(self, found: [Split], splits: Splits) -> List<Placement> {
+  var placements: List<Placement> = [Placement { split: @lead, places: @places }]
+  if @lead.parts.any(part => splits.has(part)) { return placements }
+
+  for split in found {
+    if split != @lead and split.parts.size <= @places.size {
+      placements.push(Placement { split, places: @places_for(split) })
+    }
+  }
+
+  placements
+}
+
+// A part goes under the same part of the lead if there's room. Else the parts stay side by side,
+// where the lead is spelled like them, or with their head under the lead's.
+fn Layout.places_for(self, own: Split) -> List<Size> {
+  spare = @places.size - own.parts.size
+  var shift = (@lead.part_like(own.sound()) else @lead.head - own.head).clamp(0, spare)
+  var least = 0, places = List<Size>()
+  for at, part in own.parts {
+    if @lead.parts[at + shift] != part
+        and @lead.parts[at + least..=at + spare].find(part) is some(n) {
+      shift = least + n
+    }
+
+    places.push(@places[at + shift])
+    least = shift
+  }
+
+  places
+}
+
+fn placement_of(cell: Cell, placements: [Placement]) -> read Placement? {
+  sound = word.spelling(cell)
+  placements.first_where(placement => placement.split.sound() == sound)
+}
+
+// Returns where a sound goes if it's split, or if it looks like a part of one that is.
+fn own_pieces(cell: Cell, placements: [Placement]) -> List<Piece>? {
+  if cell.is_empty() { return none }
+  if placement_of(cell, placements) is some(own) {
+    return List.filled_by(own.places.size, at => {
+      Piece { place: own.places[at], size: own.split.parts[at].char_count() }
+    })
+  }
+
+  sound = word.spelling(cell)
+  alike = placements.filter_map(placed => placed.places[try placed.split.part_like(sound)])
+  [Piece { place: try alike.first(), size: cell.size }]
+}
+
+// Returns the part from which this is spelled like `sound`, and prefers the head.
+fn Split.part_like(self, sound: Str) -> Int? {
+  if @parts[@head..].join("").starts_with(sound) { return @head }
+  for at in 0..@parts.size {
+    if @parts[at..].join("").starts_with(sound) { return at }
+  }
+
+  none
+}
