@@ -184,9 +184,26 @@ fn Evidence.pair_score(self, i: Int, j: Int) -> Score? {
     return Score { shared_letters, unmoved_letters, likeness: alike.points, word_count }
   }
 
-  is_doubtful = @left[i].has_shared_word or @right[j].has_shared_word
+  is_doubtful = @left[i].has_shared_word
+    or @right[j].has_shared_word
+    or is_beside_whole(@left, i, @right, j)
+    or is_beside_whole(@right, j, @left, i)
   if alike is :unlike or (is_doubtful and alike is not :same_sound) { return none }
   Score { likeness: alike.points }
+}
+
+// Whether column j has half of a sound that's whole beside column i, as "m b" has under "mb w".
+fn is_beside_whole(wholes: [Column], i: Int, halves: [Column], j: Int) -> Bool {
+  (i > 0 and j > 0 and spell_one_of(halves[j - 1], halves[j], wholes[i - 1]))
+    or (i + 1 < wholes.size
+      and j + 1 < halves.size
+      and spell_one_of(halves[j], halves[j + 1], wholes[i + 1]))
+}
+
+fn spell_one_of(first: Column, second: Column, whole: Column) -> Bool {
+  whole.sounds.any(sound => first.sounds.any(half => {
+    sound.strip_prefix(half) is some(rest) and second.sounds.has(rest)
+  }))
 }
 
 fn Evidence.neighbor_score(self, before: (Int, Int), after: (Int, Int)) -> Score {

@@ -4,6 +4,7 @@
 // of the parts. That column is loose, and its place is only settled once every set is in.
 import ./alignment { Alignment }
 import ./column_match { LooseColumn, Matching, Origin, Reading }
+import ./column_order { Chain, Move }
 import ./runs { Finder, Run }
 import ./swallow
 import ./word { Cell }
@@ -46,6 +47,9 @@ pub fn Layout.matching(edit self, merged: Alignment, next: Size) -> Matching {
   if @layers[next].places.is_empty() {
     found = column_match.match_columns(merged, @layers[next].aligned, @loose_columns(next))
     @place(next, found.columns)
+
+    // The sets before it are merged already, so their columns keep their order for now.
+    _ = close_up(edit @layers[..=next], placed => [all_places(placed[..next]), placed[next].places])
     @layers[next].is_guess = found.is_guess
   }
 
@@ -62,6 +66,10 @@ fn Layout.place(edit self, next: Size, origins: [Origin]) {
   for edit layer in @layers[..next] {
     for edit place in layer.places { place = earlier_places[place] }
   }
+}
+
+fn all_places(layers: [Layer]) -> Chain {
+  Set.of(layers.flat_map(layer => layer.places)).keys().sorted()
 }
 
 fn Layout.origins(self, next: Size) -> List<Origin> {
@@ -93,9 +101,48 @@ fn Layout.loose_columns(self, next: Size) -> List<LooseColumn> {
   })
 }
 
+// Mends what was chosen before every set was in, and returns whether any column moved.
+pub fn Layout.settle(edit self) -> Bool {
+  has_moved = @move_loose_columns()
+  if not close_up(edit @layers, own_orders) { return has_moved }
+
+  _ = @move_loose_columns()
+  true
+}
+
+fn own_orders(layers: [Layer]) -> List<Chain> { layers.map(layer => layer.places) }
+
+// Moves columns out from between a sound's parts, unless the chains hold them there, and returns
+// whether any moved. A move is only made if it leaves the divided sounds narrower, so this ends.
+fn close_up(edit layers: [Layer], chains_of: fn([Layer]) -> List<Chain>) -> Bool {
+  var has_moved = false
+  loop {
+    wide = divided_spans(layers).keys().filter(span => span.end - span.start > 2)
+    moves =
+      wide.filter_map(span => column_order.close_up(chains_of(layers), span.start, span.end - 1))
+    move = moves.first_where(move => narrowing(layers, move) > 0) else return has_moved
+    make_move(edit layers, move)
+    has_moved = true
+  }
+}
+
+// Returns how many fewer columns the divided sounds would reach across, in all.
+fn narrowing(layers: [Layer], move: Move) -> Int {
+  layers.sum(layer => layer.runs.sum(run => {
+    (first, last) = (layer.places[run.start], layer.places[run.end - 1])
+    (last - first) - (move.place_of(last) - move.place_of(first))
+  }))
+}
+
+fn make_move(edit layers: [Layer], move: Move) {
+  for edit layer in layers {
+    for edit place in layer.places { place = move.place_of(place) }
+  }
+}
+
 // Moves loose columns out of the way of joins, and returns whether any moved. A column only moves
 // if that leaves fewer joins blocked, so this ends.
-pub fn Layout.settle(edit self) -> Bool {
+fn Layout.move_loose_columns(edit self) -> Bool {
   var has_moved = false, is_changing = true
   while is_changing {
     is_changing = false
