@@ -81,3 +81,10 @@ test "whatever word links the files, columns that only some have don't block a j
     expect onsets.size == 1 and not onsets[0].has_any(Set.of(["i", "w", "a"]))
   }
 }
+
+test "a third file settles two columns that the first two left apart" {
+  files: List<Text> = ["S: - b a, Z: i b a", "S: - b a, K: m b a"]
+  expect samples.rows_of(merged("", files + ["Z: i b a, K: m b a"])) == ["- b a", "i b a", "m b a"]
+  expect samples.rows_of(merged("", files + ["Z: - i b a, K: m - b a"]))
+    == ["- - b a", "- i b a", "m - b a"]
+}
