@@ -88,3 +88,24 @@ test "a third file settles two columns that the first two left apart" {
   expect samples.rows_of(merged("", files + ["Z: - i b a, K: m - b a"]))
     == ["- - b a", "- i b a", "m - b a"]
 }
+
+// Every word has a b or a p, so nothing has to be guessed.
+data Affixed { has_prefix: Bool, has_nasal: Bool, has_glide: Bool }
+
+fn Affixed.stem(self) -> Stem {
+  Stem {
+    has_prefix: @has_prefix,
+    onset: if @has_nasal { :both } else { :other },
+    has_glide: @has_glide,
+  }
+}
+
+test "researchers who agree about every word get one reading of each" (words: [Affixed; 4]) {
+  stems = words.map(affixed => affixed.stem())
+
+  // Each file shares a word with the next, and the last with the first.
+  count = each(3, 4)
+  files = List.filled_by(count, at => file_of(stems, [at, (at + 1) % count], false))
+  expect merged("", files).words.map(row => row.language)
+    == List.filled_by(count, language => "L{language}")
+}
