@@ -26,6 +26,19 @@ pub fn close_up(chains: [Chain], first: Size, last: Size) -> Move? {
   }
 }
 
+// Makes one column of two. Returns none if the chains keep them apart.
+pub fn fuse(chains: [Chain], first: Size, last: Size) -> Move? {
+  later = after(chains, first, last)
+  if later.has(last) { return none }
+
+  // This puts `last` just before `first`.
+  columns = List.filled_by(last - first + 1, at => Size(first + at))
+  order = columns.sorted_by(column => later.has(column))
+  places =
+    columns.map(column => place_in(order, if column == last { first } else { column }, first))
+  Move { first, places }
+}
+
 fn place_in(order: [Size], column: Size, first: Size) -> Size {
   first + (order.find(column) else panic("the order has every column"))
 }

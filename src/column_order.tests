@@ -30,3 +30,22 @@ test "closing up keeps every chain's order, and every column apart" (
   expect List.filled_by(6, column => move.place_of(column)).sorted() == [0, 1, 2, 3, 4, 5]
   expect move.place_of(b) - move.place_of(a) < b - a
 }
+
+test "two columns aren't fused if chains lead from one to the other" {
+  expect fuse([[0, 1], [1, 2]], 0, 2) is none
+  expect fuse([[0, 2], [1, 3]], 0, 3) == Move { first: 0, places: [2, 0, 3, 2] }
+}
+
+test "fusing keeps every chain's order, and brings only the two together" (
+  drawn: [[Bool; 6]; 3],
+  a: Column,
+  b: Column,
+) {
+  if a >= b { return }
+
+  chains = chains_of(drawn)
+  move = fuse(chains, a, b) else return
+  expect chains.all(chain => keeps_order(move, chain))
+  expect move.place_of(a) == move.place_of(b)
+  expect Set.of(List.filled_by(6, column => move.place_of(column))).size == 5
+}

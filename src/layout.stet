@@ -104,7 +104,8 @@ fn Layout.loose_columns(self, next: Size) -> List<LooseColumn> {
 // Mends what was chosen before every set was in, and returns whether any column moved.
 pub fn Layout.settle(edit self) -> Bool {
   has_moved = @move_loose_columns()
-  if not close_up(edit @layers, own_orders) { return has_moved }
+  is_reunited = @reunite()
+  if not close_up(edit @layers, own_orders) and not is_reunited { return has_moved }
 
   _ = @move_loose_columns()
   true
@@ -139,6 +140,55 @@ fn make_move(edit layers: [Layer], move: Move) {
     for edit place in layer.places { place = move.place_of(place) }
   }
 }
+
+// Sets are matched one at a time, so two columns can be left apart before a later set links them.
+// This makes them one, unless that would change someone's line-up, and returns whether it made any.
+fn Layout.reunite(edit self) -> Bool {
+  if @layers.size < 3 { return false }
+
+  var has_moved = false
+  for (a, b) in linked_columns(@layers) {
+    (one, other) = (a.place(@layers), b.place(@layers))
+    if one == other { continue }
+
+    move = column_order.fuse(own_orders(@layers), min(one, other), max(one, other)) else continue
+    make_move(edit @layers, move)
+    has_moved = true
+  }
+
+  has_moved
+}
+
+// Returns pairs of columns that hold the same sound of a shared word.
+fn linked_columns(layers: [Layer]) -> Set<(Member, Member)> {
+  var readings = Map<(Text, Text), List<(Size, Size)>>()
+  for at, layer in layers {
+    for row, reading in layer.aligned.words {
+      readings.get_or_insert(column_match.identity(reading), []).push((at, row))
+    }
+  }
+
+  var pairs = Set<(Member, Member)>()
+  for _, rows in readings {
+    if rows.size == 1 { continue }
+
+    var first_with = Map<(Int, Int), Member>()
+    for (layer, row) in rows {
+      var letters_before = 0
+      for column, cell in layers[layer].aligned.words[row].cells {
+        if cell.is_empty() { continue }
+
+        member = Member { layer, column }
+        pairs.add((first_with.get_or_insert((letters_before, cell.size), member), member))
+        letters_before += cell.size
+      }
+    }
+  }
+
+  pairs
+}
+
+fn Member.place(self, layers: [Layer]) -> Size { layers[@layer].places[@column] }
 
 // Moves loose columns out of the way of joins, and returns whether any moved. A column only moves
 // if that leaves fewer joins blocked, so this ends.
