@@ -48,7 +48,7 @@ pub fn apply(edit aligned: Alignment, splits: Splits) {
     }
 
     layout = lay_out(aligned, column, found)
-    sizes = layout.sizes(aligned.words, recorded, column, layout.placements(found, splits))
+    sizes = layout.sizes(aligned.words, recorded, layout.placements(found, splits))
     aligned.redivide(layout.start, layout.end, layout.count, sizes)
     column = layout.start  // A part may have a split of its own.
   }
@@ -63,7 +63,11 @@ fn splits_in(aligned: Alignment, column: Size, splits: Splits) -> List<Split> {
   claim (result.size > 0) == has_split_at(aligned.words, column, splits)
 
   found: List<Split> = aligned.words.filter_map(row => splits.get(word.spelling(row.cells[column])))
-  Set.of(found).keys().sorted_by(split => {
+  prove (found.size > 0) == has_split_at(aligned.words, column, splits)
+  distinct = Set.of(found).keys()
+  prove if found.size > 0 { distinct.has(found[0]) }
+  prove if distinct.size > 0 { found.has(distinct[0]) }
+  distinct.sorted_by(split => {
     (-split.sound().char_count(), -split.parts.size, -split.head, split.sound())
   })
 }

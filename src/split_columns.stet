@@ -1,20 +1,21 @@
 // Chooses the columns for a split's parts: those where other words have them, or else new ones.
 part of split
 
-// How the split of one of a column's sounds, `lead`, is laid out. The columns `start..end` become
+// How the split of one of `column`'s sounds, `lead`, is laid out. The columns `start..end` become
 // `count` columns, of which `places` are those of its parts, and `kept` those that were there.
 data Layout {
   lead: Split,
+  column: Size,
   start: Size,
   end: Size,
   count: Size,
   places: List<Size>,
   kept: List<Size>,
-}
+} where start <= column < end, end - start <= count
 
 // The first split leads, unless only another with as many parts can use columns that are there.
 fn lay_out(aligned: Alignment, column: Size, found: [Split]) -> Layout {
-  claim result.start <= column and result.count >= result.end - result.start
+  claim result.column == column
 
   for split in found {
     if split.parts.size < found[0].parts.size { continue }
@@ -26,16 +27,22 @@ fn lay_out(aligned: Alignment, column: Size, found: [Split]) -> Layout {
 
 fn new_columns(column: Size, lead: Split) -> Layout {
   count = lead.parts.size
-  Layout { lead, start: column, end: column + 1, count, places: first_columns(count), kept: [0] }
+  Layout {
+    lead,
+    column,
+    start: column,
+    end: column + 1,
+    count,
+    places: first_columns(count),
+    kept: [0],
+  }
 }
 
 fn first_columns(count: Size) -> List<Size> { List.filled_by(count, at => Size(at)) }
 
 // If other words have the parts already, as when "mb -" stands over "m b", they share the columns.
 fn existing_columns(aligned: Alignment, column: Size, lead: Split) -> Layout? {
-  claim if result is some(layout) {
-    layout.start <= column and layout.count >= layout.end - layout.start
-  }
+  claim if result is some(layout) { layout.column == column }
 
   sound = lead.sound()
   holders = aligned.words.filter(row => word.spelling(row.cells[column]) == sound)
@@ -47,26 +54,41 @@ fn existing_columns(aligned: Alignment, column: Size, lead: Split) -> Layout? {
     places = find_parts(aligned, start, high, lead.parts) else continue
     count = places[places.size - 1] + 1
     if places[0] == 0 and column < start + count {
-      return Layout { lead, start, end: start + count, count, places, kept: first_columns(count) }
+      return Layout {
+        lead,
+        column,
+        start,
+        end: start + count,
+        count,
+        places,
+        kept: first_columns(count),
+      }
     }
   }
 
   // Failing that, a word may have some of the sound's letters in other parts, as "mb w" has of mbw.
-  var layouts = List<Layout>()
+  var best: Layout? = none
   for start in low..=column {
     for end in max(start + 2, column + 1)..=high {
-      layouts.extend(aligned.words.filter_map(row => beside(row.cells, start, end, lead)))
+      for row in aligned.words {
+        layout = beside(row.cells, column, start, end, lead) else continue
+        if best is some(other) and other.rank() >= layout.rank() { continue }
+        best = layout
+      }
     }
   }
 
-  layouts.max_by(
-    layout => (layout.end - layout.start, -layout.count, layout.start, layout.places[..])
-  )
+  best
 }
+
+// The more columns it shares and the fewer it adds, the better. The rest only breaks ties.
+fn Layout.rank(self) -> (Int, Int, Size, List<Size>) { (@end - @start, -@count, @start, @places) }
 
 // Puts each part in the column where this word has its first letter, and adds a column if there's
 // none or it's taken. Returns none unless the word's sounds `start..end` all overlap the lead.
-fn beside(cells: [Cell], start: Size, end: Size, lead: Split) -> Layout? {
+fn beside(cells: [Cell], column: Size, start: Size, end: Size, lead: Split) -> Layout? {
+  claim if result is some(layout) { layout.column == column }
+
   if cells[start].is_empty() or cells[end - 1].is_empty() { return none }
 
   var reached = try overlap(cells[start..end], lead.sound().char_list())
@@ -86,7 +108,7 @@ fn beside(cells: [Cell], start: Size, end: Size, lead: Split) -> Layout? {
     count += 1
   }
 
-  Layout { lead, start, end, count, places, kept }
+  Layout { lead, column, start, end, count, places, kept }
 }
 
 // Returns the letter of `sound` at which the cells begin, if they're spelled like it and the first

@@ -11,21 +11,15 @@ data Piece { place: Size, size: Size }
 // column's other sounds up with one of the parts.
 data Researchers { whole: Set<Text>, lined_up: Set<Text> }
 
-// Returns, for each word, how many of its letters go in each new column when `column` is split.
-fn Layout.sizes(
-  self,
-  rows: [Word],
-  recorded: [Word],
-  column: Size,
-  placements: [Placement],
-) -> List<List<Size>> {
-  researchers = @researchers(rows, recorded, column, placements)
-  is_free = rows.map(row => @is_free(row, column, researchers))
+// Returns, for each word, how many of its letters go in each new column when the column is split.
+fn Layout.sizes(self, rows: [Word], recorded: [Word], placements: [Placement]) -> List<List<Size>> {
+  researchers = @researchers(rows, recorded, placements)
+  is_free = rows.map(row => @is_free(row, researchers))
 
   // A split that no word makes here is no guide for other sounds.
   var free_sounds = Set<Text>()
   for at, row in rows {
-    if is_free[at] { free_sounds.add(word.spelling(row.cells[column])) }
+    if is_free[at] { free_sounds.add(word.spelling(row.cells[@column])) }
   }
 
   made = placements.filter(placement => free_sounds.has(placement.split.sound()))
@@ -36,13 +30,13 @@ fn Layout.sizes(
     for offset, place in @kept { sizes[place] = cells[@start + offset].size }
     if not is_free[at] { return sizes }
 
-    var pieces = own_pieces(cells[column], made) else []
+    var pieces = own_pieces(cells[@column], made) else []
     if pieces.is_empty() {
       if rows[at].researchers.any(name => researchers.lined_up.has(name)) { return sizes }
-      pieces.push(Piece { place: @places[@lead.head], size: cells[column].size })
+      pieces.push(Piece { place: @places[@lead.head], size: cells[@column].size })
     }
 
-    sizes[@kept[column - @start]] = 0
+    sizes[@kept[@column - @start]] = 0
     for piece in pieces { sizes[piece.place] = piece.size }
     sizes
   })
@@ -50,9 +44,9 @@ fn Layout.sizes(
 
 // Whether the word has a sound in the column that may move or be split. A split of someone else's
 // sound doesn't change a researcher's line-up.
-fn Layout.is_free(self, row: Word, column: Size, researchers: Researchers) -> Bool {
-  not row.cells[column].is_empty()
-    and not @has_other_sounds(row.cells, column)
+fn Layout.is_free(self, row: Word, researchers: Researchers) -> Bool {
+  not row.cells[@column].is_empty()
+    and not @has_other_sounds(row.cells)
     and row.researchers.all(
       name => researchers.whole.has(name) or not researchers.lined_up.has(name)
     )
@@ -65,7 +59,6 @@ fn Layout.researchers(
   self,
   rows: [Word],
   recorded: [Word],
-  column: Size,
   placements: [Placement],
 ) -> Researchers {
   var whole = Set<Text>(), lined_up = Set<Text>(), already_cut = Set<Text>()
@@ -73,8 +66,8 @@ fn Layout.researchers(
 
   sound = @lead.sound()
   for at, row in rows {
-    if word.spelling(row.cells[column]) == sound { whole.extend(row.researchers) }
-    if not @has_other_sounds(row.cells, column) { continue }
+    if word.spelling(row.cells[@column]) == sound { whole.extend(row.researchers) }
+    if not @has_other_sounds(row.cells) { continue }
 
     lined_up.extend(row.researchers)
     if @has_new_cut(row.cells, recorded[at].cells) { already_cut.extend(row.researchers) }
@@ -86,7 +79,7 @@ fn Layout.researchers(
   while known < lined_up.size {
     known = lined_up.size
     for row in rows {
-      cell = row.cells[column]
+      cell = row.cells[@column]
       if cell.is_empty() or not row.researchers.any(name => lined_up.has(name)) { continue }
 
       // An m that's shared says nothing about which part of mb a p goes with.
@@ -111,8 +104,8 @@ fn letters_before_each(cells: [Cell]) -> List<Int> {
   counts
 }
 
-fn Layout.has_other_sounds(self, cells: [Cell], column: Size) -> Bool {
-  cells[@start..@end].sum(cell => cell.size) > cells[column].size
+fn Layout.has_other_sounds(self, cells: [Cell]) -> Bool {
+  cells[@start..@end].sum(cell => cell.size) > cells[@column].size
 }
 
 // Sounds that correspond, such as mb and nj, are split into the same columns. But if the lead's
