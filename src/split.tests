@@ -48,6 +48,11 @@ test "the parts use the columns of a word that divides the sound in another way"
   expect after_all([split_of("m b w"), split_of("m b")], ["mbw -", "mb w"]) == ["m b w", "m b w"]
 }
 
+test "if two words offer their columns, the order of the rows doesn't choose between them" {
+  expect after("m b w", ["m b", "mb w", "mbw -"]) == ["m - b", "mb - w", "m b w"]
+  expect after("m b w", ["mb w", "m b", "mbw -"]) == ["mb - w", "m - b", "m b w"]
+}
+
 test "a gap that stands for some other sound isn't used" {
   expect after("m b", ["mb -", "mb w"]) == ["m b -", "m b w"]
   expect after("m b", ["mb - -", "a m b"]) == ["m b - -", "a - m b"]

@@ -82,7 +82,9 @@ fn existing_columns(aligned: Alignment, column: Size, lead: Split) -> Layout? {
 }
 
 // The more columns it shares and the fewer it adds, the better. The rest only breaks ties.
-fn Layout.rank(self) -> (Int, Int, Size, List<Size>) { (@end - @start, -@count, @start, @places) }
+fn Layout.rank(self) -> (Int, Int, Size, List<Size>) {
+  (@end - @start, -@count, @start, @places + @kept)
+}
 
 // Puts each part in the column where this word has its first letter, and adds a column if there's
 // none or it's taken. Returns none unless the word's sounds `start..end` all overlap the lead.
