@@ -3,14 +3,23 @@
 ## Open questions
 These were decided here. The owner may want them otherwise.
 
+- **How do two different clusters line up, if only a whole sound links them?** As the whole sound
+  happens to stand, and with no conflict. Say Ada has `m b` over `m -`, Cy `n d` over `- p`, and Ben
+  has `mb`, that `m` and that `p` in one column. Cy's `d` can land under Ada's `m`, and both joins
+  are then made. Lined up part for part, they'd be flagged. It could be listed as a guess.
+- **Should a guess also make way for a join?** It doesn't. If no shared word places a whole `ŋg`, a
+  guess can put it under the `n` of `n d`, over `- p`. The join of `nd` is then flagged, despite
+  rule 10, and so is the guess. A guess also stands, and stays listed, whatever a later file says.
+- **Is it a guess to leave two columns apart?** It isn't listed as one. If Ada's Zulu has `l` and
+  Ben's Kongo `i` where their shared word has a gap, each gets a column of its own.
+- **Should a split that's given to a merge look at the other files?** It doesn't. With
+  `split mb = m b`, Ada's `p` goes under `m`, though Ben has that word as `- p`, which gives a
+  columns conflict. Brackets avoid that, and so does applying the split after the merge.
 - **What if a researcher's own line-up puts a whole sound in the way?** The line-up wins. If Ada has
   `mb -` over `- p`, and Ben has the same two words as `m b` over `- p`, the join is flagged.
 - **May a whole sound block the join of a different sound?** A merge moves `mbw` out of the way of
   `m b` if it's given that rule. Without the rule it only makes way for `mbw`, since one place can't
   suit every later join.
-- **Should a merge also keep other columns from between a sound's parts?** It only does so where a
-  shared word has the sound whole and divided. If Ada has `nd y` and Ben `n d`, and they only share
-  a third word's `r`, her `y` can land between his `n` and `d`, and the join is then flagged.
 
 ## What must always hold
 1. Every word keeps exactly its original transcription.
@@ -48,6 +57,11 @@ These were decided here. The owner may want them otherwise.
   isn't shared. It doesn't move if its own file divides the sound there too.
 - Two files that divide a sound, and are only linked through a third that has it whole, are lined up
   part for part. That isn't listed as a guess.
+- A merge keeps another file's column from between a sound's parts, unless some researcher has it
+  there. That goes for a sound that's whole somewhere in the set, or whose join the merge is given.
+- Two columns that hold the same sound of a shared word become one, whichever files link them, unless
+  a researcher's line-up or a guess keeps them apart.
+- Lines end with LF or CR LF. Any other line break within a line is refused, even in a comment.
 - Names and sounds are compared exactly. Nothing is normalized, so `ã` as one character and as two
   are different sounds, and a conflict between two such readings says so.
 - A sound can't be `-`, contain a bracket or start with a combining mark. The name of a language or
@@ -58,8 +72,13 @@ These were decided here. The owner may want them otherwise.
   language are a conflict, even if one researcher wrote both.
 - A rules file has at most one rule for a sound. The parts of a split may be split in their turn.
 - A split takes its sound out of the inventory, and withdraws the flag on a join of that sound.
-- A split uses neighboring gaps if other words already have its parts there, and else adds columns.
-  Another sound of its column can then move into such a gap, and so line up with what's there.
+- A split uses neighboring gaps if other words have its parts there, or divide its letters in some
+  other way, and else adds columns.
+- In such gaps, a split doesn't move the sounds of a researcher who has the parts and not the whole.
+  For one who has both, it only moves those that look like a part. A shared word holds a
+  researcher's other sounds too: if Ada has `p` and `f` under `mb`, and shares Ben's `- p`, both stay.
+- If a column has several sounds to split, another sound may look like a part of any of them. Else
+  it follows the rule of the longest. Between equally long ones, brackets on a later part win.
 - A join covers any division of its sound, and reaches across gaps: `join mb w = mbw` also joins
   `m - b w`. Where joins overlap, the leftmost that can be made wins, and then the longest.
 - A join is left undone only in the places where it's blocked. A merge judges that on the merged

@@ -59,8 +59,10 @@ sound is refused as a typing mistake.
 
 A rule applies to every language, and its two sides must have the same letters. When a sound is
 split, another language's sound goes under the part that it looks like, or else under the part in
-brackets, or else under the first. Splits are made before joins. A join is left undone if it would
-bring together sounds of the other words, which include any word that has a declared sound whole.
+brackets, or else under the first. A sound that a researcher has already put under one of the parts
+normally stays there, and NOTES.md has the exact rule. Splits are made before joins. A join is left
+undone if it would bring together sounds of the other words, which include any word that has a
+declared sound whole.
 
 ## Merging and conflicts
 Sets with the same name are merged. Their columns are lined up through the words that both
@@ -73,6 +75,12 @@ the files that divide the sound block the join, alone or between them, it's flag
 A merged file keeps its line-up, like any other. So if you merge in steps without the rule, an early
 step can leave `mb` under `m`, a later file can bring `- p`, and the join is then flagged. To avoid
 that, merge all the original files at once, or give the rule at every step.
+
+Two cases can give a wrong line-up with no conflict to show it:
+- Researchers cut one cluster in different places, as `mb w` and `m bw`, and you split it after the
+  merge. Give those splits to the merge instead.
+- Two files divide different clusters in one place, as `m b` and `n d`, and only a third file's whole
+  sound links them. Check such sets by eye.
 
 | Conflict | Meaning | To settle it |
 |-|-|-|
@@ -109,7 +117,8 @@ Where the proofs stop:
 - Where a split puts its parts, and the other sounds of its column, is only tested. So is that it
   cuts and moves nothing else. In a set that has a split, the line-up is proved from there on.
 - Which of one researcher's columns a merge pairs with another's is only tested. So is that a whole
-  sound's column is put out of the way of its join: the proofs judge a flag by the merged set.
+  sound's column, or any other, is put out of the way of a join: the proofs judge a flag by the
+  merged set.
 - A join never takes in a sound from a column that holds none of the joined parts, as `m - b` would
   over `- u -`. That's proved of each join as it's made, but isn't part of the line-up's claim.
 - A file's table and conflicts are worked out when it's written. If another program writes a file
@@ -118,7 +127,7 @@ Where the proofs stop:
 **Checked on every save:** the bytes that are written read back as the same contents.
 
 **Only tested:** reading and printing text lists, and reading rules; the exit codes; the inventory;
-the table; the other kinds of conflict, and that none is listed without cause; that rows which agree
-become one, and no extra row appears; which of two overlapping joins is made; that valid input is
-accepted, and a damaged file refused; and that a crash leaves the old output or the new one. A merge
-of 100,000 words takes about 2 seconds and 290 MB.
+the table; the other kinds of conflict, and that files which agree get none unless there's a guess;
+that rows which agree become one, and no extra row appears; which of two overlapping joins is made;
+that valid input is accepted, and a damaged file refused; and that a crash leaves the old output or
+the new one. A merge of 100,000 words takes about 2 seconds and 290 MB.
