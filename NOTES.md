@@ -59,8 +59,8 @@ These were decided here. The owner may want them otherwise.
   part for part. That isn't listed as a guess.
 - A merge keeps another file's column from between a sound's parts, unless some researcher has it
   there. That goes for a sound that's whole somewhere in the set, or whose join the merge is given.
-- Two columns that hold the same sound of a shared word become one, whichever files link them, unless
-  a researcher's line-up or a guess keeps them apart.
+- Two columns that hold the same sound of a shared word become one, whichever files link them,
+  unless a researcher's line-up or a guess keeps them apart.
 - Lines end with LF or CR LF. Any other line break within a line is refused, even in a comment.
 - Names and sounds are compared exactly. Nothing is normalized, so `ã` as one character and as two
   are different sounds, and a conflict between two such readings says so.
@@ -76,7 +76,8 @@ These were decided here. The owner may want them otherwise.
   other way, and else adds columns.
 - In such gaps, a split doesn't move the sounds of a researcher who has the parts and not the whole.
   For one who has both, it only moves those that look like a part. A shared word holds a
-  researcher's other sounds too: if Ada has `p` and `f` under `mb`, and shares Ben's `- p`, both stay.
+  researcher's other sounds too: if Ada has `p` and `f` under `mb`, and shares Ben's `- p`, both
+  stay.
 - If a column has several sounds to split, another sound may look like a part of any of them. Else
   it follows the rule of the longest. Between equally long ones, brackets on a later part win.
 - A join covers any division of its sound, and reaches across gaps: `join mb w = mbw` also joins

@@ -79,8 +79,8 @@ that, merge all the original files at once, or give the rule at every step.
 Two cases can give a wrong line-up with no conflict to show it:
 - Researchers cut one cluster in different places, as `mb w` and `m bw`, and you split it after the
   merge. Give those splits to the merge instead.
-- Two files divide different clusters in one place, as `m b` and `n d`, and only a third file's whole
-  sound links them. Check such sets by eye.
+- Two files divide different clusters in one place, as `m b` and `n d`, and only a third file's
+  whole sound links them. Check such sets by eye.
 
 | Conflict | Meaning | To settle it |
 |-|-|-|
