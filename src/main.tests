@@ -206,6 +206,87 @@ test "three files merge in any order, and only a real difference is flagged" wit
   })
 }
 
+// Ada and Cy share a word only in "tree". Nobody has the whole cluster of "sing", "wife" or "tree",
+// but Ben's mb covers that of "goat", and Ada's "mb w" that of "dog".
+const chained_lists = [
+  """
+    researcher: Ada
+    set: sing
+      Swahili: i m b a
+      Kamba:   i m - a
+    set: goat
+      Swahili: m b u z i
+    set: dog
+      Swahili: mb - a
+      Yao:     mb w a
+    set: wife
+      Swahili: - k e
+      Kamba:   ŋ k e
+    set: tree
+      Swahili: - t i
+      Kamba:   n t i
+    """,
+  """
+    researcher: Ben
+    set: sing
+      Swahili: i mb a
+      Makua:   i p  a
+    set: goat
+      Swahili: mb u z i
+      Zulu:    nd u z i
+    set: dog
+      Swahili: mb a
+      Zulu:    mb a
+    set: wife
+      Swahili: k e
+      Makua:   k e
+    set: tree
+      Swahili: t i
+    """,
+  """
+    researcher: Cy
+    set: sing
+      Makua:   i - p a
+      Zulu:    i n d a
+    set: goat
+      Zulu:    n d u z i
+    set: dog
+      Zulu:    m b a
+    set: wife
+      Makua:   k - e
+      Zulu:    k w e
+    set: tree
+      Swahili: t - i
+      Zulu:    t w i
+    """,
+]
+
+test "a cluster that's pieced together from files that share no word is a guess" with scenarios {
+  files = each("0 1 2", "1 0 2", "1 2 0", "0 2 1", "2 0 1", "2 1 0")
+  with_lists(() => {
+    for at, text in chained_lists {
+      write_file("list", text)
+      expect run_command("build list -o {at}") == CommandResult {}
+    }
+
+    write_file("joins", "join m b = mb\njoin n d = nd")
+    write_file("splits", "split mb = m [b]\nsplit nd = n [d]")
+    detail = "some columns were lined up by their sounds, with no shared word to go by"
+    listed = "guess: sing: {detail}\nguess: wife: {detail}\n"
+    for rules_file in ["joins", "splits"] {
+      expect run_command("merge {files} --rules {rules_file} -o out") == flagged("2 conflicts")
+      expect run_command("conflicts out") == CommandResult { exit_code: 1, stdout: listed }
+    }
+
+    // Once it's settled, it stays so, even beside the files that it came from.
+    write_file("list", run_command("show out").stdout.replace("columns: guessed", ""))
+    expect run_command("build list -o settled") == CommandResult {}
+    expect run_command("merge settled {files} --rules splits -o out") == CommandResult {}
+
+    expect run_command("merge 0 1 --rules joins -o out") == CommandResult {}
+  })
+}
+
 test "a merged file has a table of correspondences" with scenarios {
   with_lists(() => {
     write_file("rules", "join m b = mb")
