@@ -2,6 +2,7 @@ import ./binary
 import ./contents { Contents }
 import ./notation
 import ./samples { DrawnSet, Position }
+import ./word { Word }
 
 fn merge_two(left: Alignment, right: Alignment) -> Alignment {
   merge_all("x", [left, right], Finder.new([]))
@@ -439,6 +440,137 @@ test "a third file links two that share no word" {
   expect samples.rows_of(aligned) == ["t a - -", "- - t a"]
   expect not aligned.is_guessed
 }
+
+// A word such as "i m b w a n d a". Each of its two clusters has at least a stop.
+type Nasal = m | n
+type Stop = b | d
+data Cluster { nasal: Nasal?, stop: Stop, has_glide: Bool }
+
+// Where a researcher cuts a cluster such as mbw.
+table Cuts | after_nasal: Str | after_stop: Str {
+  m_b_w    | " "              | " "
+  mb_w     | ""               | " "
+  m_bw     | " "              | ""
+  mbw      | ""               | ""
+}
+
+fn Cluster.written(self, cuts: Cuts) -> Text {
+  glide = if @has_glide { "w" } else { "" }
+  text = "{@nasal?.name else ""}{cuts.after_nasal}{@stop.name}{cuts.after_stop}{glide}"
+  text.split(' ').map(sound => if sound.is_empty() { "-" } else { sound }).join(" ")
+}
+
+type Language = Int where 0 <= it < 5
+
+// One file of a chain. It shares a word with the next, and may have one more of any language.
+data Link { cuts: Cuts, extra: Language?, keeps_empty_columns: Bool }
+
+fn Link.alignment(self, at: Int, words: [[Cluster; 2]]) -> Alignment {
+  languages = Set.of([at, at + 1, @extra else at]).keys()
+  rows = languages.map(language => {
+    "L{language}: i {words[language].map(cluster => cluster.written(@cuts)).join(" a ")}"
+  })
+
+  var aligned = samples.set_of(rows.map(row => row[..]), "R{at}")
+  for column in reverse 0..aligned.width {
+    if not @keeps_empty_columns and aligned.sounds_in(column).is_empty() {
+      aligned.redivide(column, column + 1, 0, List.filled(rows.size, []))
+    }
+  }
+
+  aligned
+}
+
+// A slow model of the rule for clusters. It only reads the merged set, so each file needs a
+// researcher of its own.
+fn is_pieced_together(aligned: Alignment) -> Bool {
+  names = Set.of(aligned.words.flat_map(row => row.researchers)).keys()
+  files = names.map(name => aligned.words.filter(row => row.researchers.has(name)))
+  clusters_in(aligned).any(cluster => {
+    not files.any(own => cluster.all(column => has_column(own, column, aligned.words)))
+  }) and files.any(one => files.any(other => not have_same_word(one, other)))
+}
+
+fn have_same_word(one: [Word], other: [Word]) -> Bool {
+  one.any(a => other.any(b => a.language == b.language and a.spelling() == b.spelling()))
+}
+
+fn clusters_in(aligned: Alignment) -> List<List<Int>> {
+  var found: List<List<Int>> = [[]]
+  for column in 0..aligned.width {
+    sounds = aligned.sounds_in(column)
+    if sounds.has("a") or sounds.has("i") {
+      found.push([])
+    } else if not sounds.is_empty() {
+      found[found.size - 1].push(column)
+    }
+  }
+
+  found
+}
+
+fn has_column(own: [Word], column: Int, all_words: [Word]) -> Bool {
+  if own.any(row => not row.cells[column].is_empty()) { return true }
+
+  for divided in all_words.filter(row => not row.cells[column].is_empty()) {
+    for first in 0..=column {
+      for last in column..divided.cells.size {
+        if divided.cells[first].is_empty() or divided.cells[last].is_empty() { continue }
+
+        sound = word.spelling(word.letters_in(divided.cells[first..=last]))
+        if own.any(row => row.cells[first..=last].any(cell => word.spelling(cell) == sound)) {
+          return true
+        }
+      }
+    }
+  }
+
+  false
+}
+
+// Whether matching the sets one at a time has to guess, whatever their clusters.
+fn is_matched_by_guess(sets: [Alignment], joins: Finder) -> Bool {
+  linked = in_linked_order(sets)
+  var placed = Layout.new(linked, joins)
+  merge_in_turn("x", linked, edit placed).is_guessed
+}
+
+test "a set is a guess just if its matching was, or a cluster is pieced together" (
+  words: [[Cluster; 2]; 5],
+  links: [Link; 4],
+) {
+  set_time_limit(120s)
+  sets = List.filled_by(each(2, 3, 4), at => links[at].alignment(at, words))
+  joins = Finder.new(each([], ["mb", "nd"]))
+  for order in [sets, sets.reversed(), sets[1..] + sets[..1]] {
+    aligned = merge_all("x", order, joins)
+    expect aligned.is_guessed == (is_matched_by_guess(order, joins) or is_pieced_together(aligned))
+  }
+}
+
+test "unless it's listed as a guess, a nasal stands under a nasal and a stop under a stop" {
+  // Ben links Ada and Cy, and is the only one who has clusters whole.
+  ada_shared = each("m b", "m -", "- p")
+  cy_shared = each("m b", "n d", "n -", "- t")
+  (ada_own, cy_own) = (each("m b", "m p"), each("m b", "n d"))
+  lists = [
+    "K [Ada]: i {ada_own} a\nS [Ada]: i {ada_shared} a",
+    "S [Ben]: i {as_one_sound(ada_shared)} a\nM [Ben]: i {as_one_sound(cy_shared)} a",
+    "M [Cy]: i {cy_shared} a\nZ [Cy]: i {cy_own} a",
+  ].map(text => notation.parse("set: x\n{text}"))
+
+  for order in orders_of(lists) {
+    aligned = merge_lists(order, Rules.empty()).alignments[0]
+    shapes = ["K", "Z"].map(language => {
+      at = aligned.words.find_where(row => row.language == language) else panic("a word is lost")
+      aligned.words[at].cells.map(cell => cell.size)
+    })
+
+    expect aligned.is_guessed or shapes[0] == shapes[1]
+  }
+}
+
+fn as_one_sound(parts: Str) -> Text { parts.replace("-", "").replace(" ", "") }
 
 test "sets and sounds that only one file has are kept" {
   ada = notation.parse("sounds: a z\nset: y\nS [Ada]: a\nset: x\nS [Ada]: a")
