@@ -7,7 +7,7 @@ pub type Alignment {
   pub readonly words: List<Word>,
   // The sounds whose joins were declared, and left undone somewhere in this set.
   pub undone_joins: List<Text> = [],
-  // Whether a merge lined some columns up by their sounds alone.
+  // Whether a merge lined some columns up with no shared word to go by.
   pub is_guessed: Bool = false,
 }
   // All rows have the same number of columns.

@@ -133,6 +133,8 @@ fn kind_of(sound: Str) -> Kind {
   if vowels.chars.any(vowel => plain.chars.first() == vowel) { :vowel } else { :consonant }
 }
 
+pub fn is_vowel(sound: Str) -> Bool { kind_of(sound) is :vowel }
+
 // Two columns that are all gaps claim nothing.
 fn Evidence.is_guess(self, i: Int, j: Int) -> Bool {
   not @shared_letters.has((i, j)) and not @left[i].sounds.is_empty()

@@ -2,6 +2,8 @@
 //
 // If one set has a sound whole and another divides it, the whole sound's column could go under any
 // of the parts. That column is loose, and its place is only settled once every set is in.
+part layout_clusters
+
 import ./alignment { Alignment }
 import ./column_match { LooseColumn, Matching, Origin, Reading }
 import ./column_order { Chain, Move }

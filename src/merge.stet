@@ -131,8 +131,10 @@ fn merge_all(name: Str, namesakes: [Alignment], joins: Finder) -> Alignment {
 
   sets = in_linked_order(namesakes)
   var placed = Layout.new(sets, joins)
-  draft = merge_in_turn(name, sets, edit placed)
-  if placed.settle() { merge_in_turn(name, sets, edit placed) } else { draft }
+  var merged = merge_in_turn(name, sets, edit placed)
+  if placed.settle() { merged = merge_in_turn(name, sets, edit placed) }
+  merged.is_guessed = merged.is_guessed or placed.has_pieced_cluster()
+  merged
 }
 
 fn merge_in_turn(name: Str, sets: [Alignment], edit placed: Layout) -> Alignment {

@@ -339,10 +339,15 @@ test "however two researchers divide a word, splitting it into letters makes the
   expect rows_after_later(rules_text, texts.map(text => text[..])) == ["i n d z w a"]
 }
 
-// Each file is its rows, divided by commas. Returns the flags, which mustn't depend on the order.
+// Each file is its rows, divided by commas. All have the same researcher.
+fn lists_of(files: [Text]) -> List<WordList> {
+  files.map(rows => notation.parse("researcher: Ada\nset: x\n{rows.replace(",", "\n")}"))
+}
+
+// Returns the flags, which mustn't depend on the order.
 fn flags_after(rules_text: Str, files: [Text]) -> List<Text> {
   declared = rules.parse(rules_text)
-  lists = files.map(rows => notation.parse("researcher: Ada\nset: x\n{rows.replace(",", "\n")}"))
+  lists = lists_of(files)
   flags = orders_of(lists).map(order => merge_lists(order, declared).alignments[0].undone_joins)
   expect flags.all(found => found == flags[0])
   flags[0]
@@ -439,6 +444,73 @@ test "a third file links two that share no word" {
   aligned = merge_lists(lists, Rules.empty()).alignments[0]
   expect samples.rows_of(aligned) == ["t a - -", "- - t a"]
   expect not aligned.is_guessed
+}
+
+// Returns whether the set is a guess, which mustn't depend on the order.
+fn is_guess(files: [Text], rules_text: Str = "") -> Bool {
+  declared = rules.parse(rules_text)
+  found =
+    orders_of(lists_of(files)).map(order => merge_lists(order, declared).alignments[0].is_guessed)
+  expect found.all(is_guessed => is_guessed == found[0])
+  found[0]
+}
+
+const nasal_end = "K: ŋ k e, S: - k e"
+const middle = "S: k e, M: k e"
+const glide_end = "M: k - e, Z: k w e"
+
+test "a cluster is only a guess if two of the set's files share no word, whatever its tones" {
+  expect is_guess([nasal_end, middle, glide_end])
+  expect not is_guess([nasal_end, middle, "{glide_end}, S: k - e[H]"])
+  expect is_guess([nasal_end, middle, "{glide_end}, S: k - i"])
+
+  // A file without the set isn't one of its files.
+  lists = lists_of([nasal_end, "S: k - e, Z: k w e"]) + [notation.parse("set: y\nT [Cy]: a")]
+  expect not merge_lists(lists, Rules.empty()).alignments[0].is_guessed
+}
+
+test "one file has to have all of a cluster, though each cluster may have its own" {
+  expect not is_guess([nasal_end, "K: ŋ k - e, Z: - k w e", glide_end])
+  expect not is_guess(["K: ŋ k a t, S: - k a t", "S: k a t, M: k a t", "M: k a t -, Z: k a t w"])
+}
+
+test "a vowel in any word ends a cluster" {
+  vowel = each("u", "Ũ", "ɔ[H]", "ua")
+  expect not is_guess([nasal_end, middle, "{glide_end}, T: k {vowel} e"])
+  expect is_guess([nasal_end, middle, "{glide_end}, T: k {each("y", "wu")} e"])
+}
+
+test "a column of gaps doesn't end a cluster, and isn't one that a file has or needs" {
+  expect is_guess(["K: ŋ - k e, S: - - k e", middle, glide_end])
+  expect not is_guess([nasal_end, middle, "M: k - e, Z: k - e"])
+  expect is_guess(["K: ŋ k - e, S: - k - e", middle, glide_end])
+}
+
+test "a whole sound counts for the columns of its parts, where some word has it divided" {
+  ends: List<Text> = ["K: m b a, S: - b a", "M: b w a"]
+  linking = "S: b - a, M: b w a"
+  expect not is_guess(ends + ["{linking}, T: m[H]b w a"])
+  expect is_guess(ends + ["{linking}, T: nd w a"])
+
+  // It doesn't count from beside them, nor for another word's column between them.
+  expect is_guess(ends + ["{linking}, T: b mb a"])
+  expect is_guess(["K: m - b a, S: - - b a, Z: - h b a", ends[1], "{linking}, T: mb w a"])
+}
+
+test "a cluster is judged after the splits, and before the joins" {
+  expect is_guess([nasal_end, middle, glide_end], "join ŋ k = ŋk\njoin k w = kw")
+
+  files: List<Text> = ["K: ŋk e, S: k e", middle, "M: k e, Z: kw e"]
+  expect not is_guess(files)
+  expect is_guess(files, "split ŋk = ŋ [k]\nsplit kw = [k] w")
+}
+
+test "a file that was merged earlier counts as one, so merging in steps can hide a guess" {
+  lists = lists_of([nasal_end, "S: k - e, M: k - e, T: k w e", "M: k e, Z: k e"])
+  expect merge_lists(lists, Rules.empty()).alignments[0].is_guessed
+
+  first = merge_lists(lists[..2], Rules.empty())
+  expect not merge_lists([first, lists[2]], Rules.empty()).alignments[0].is_guessed
 }
 
 // A word such as "i m b w a n d a". Each of its two clusters has at least a stop.
