@@ -3,23 +3,14 @@
 ## Open questions
 These were decided here. The owner may want them otherwise.
 
-- **How do two different clusters line up, if only a whole sound links them?** As the whole sound
-  happens to stand, and with no conflict. Say Ada has `m b` over `m -`, Cy `n d` over `- p`, and Ben
-  has `mb`, that `m` and that `p` in one column. Cy's `d` can land under Ada's `m`, and both joins
-  are then made. Lined up part for part, they'd be flagged. It could be listed as a guess.
-- **Should a guess also make way for a join?** It doesn't. If no shared word places a whole `ŋg`, a
-  guess can put it under the `n` of `n d`, over `- p`. The join of `nd` is then flagged, despite
-  rule 10, and so is the guess. A guess also stands, and stays listed, whatever a later file says.
-- **Is it a guess to leave two columns apart?** It isn't listed as one. If Ada's Zulu has `l` and
-  Ben's Kongo `i` where their shared word has a gap, each gets a column of its own.
-- **Should a split that's given to a merge look at the other files?** It doesn't. With
-  `split mb = m b`, Ada's `p` goes under `m`, though Ben has that word as `- p`, which gives a
-  columns conflict. Brackets avoid that, and so does applying the split after the merge.
-- **What if a researcher's own line-up puts a whole sound in the way?** The line-up wins. If Ada has
-  `mb -` over `- p`, and Ben has the same two words as `m b` over `- p`, the join is flagged.
-- **May a whole sound block the join of a different sound?** A merge moves `mbw` out of the way of
-  `m b` if it's given that rule. Without the rule it only makes way for `mbw`, since one place can't
-  suit every later join.
+- **Should two whole sounds count together, if their parts are in different columns?** They do, as
+  rule 11 is worded. Say Ada has `m b` over `m -`, Cy `n d` over `- p`, and Ben has `mb`, that `p`
+  and also an `nd` in one column. Cy's `d` can land under Ada's `m`, and Ben then has all three
+  columns, so no guess is listed. Without his `nd`, it's listed.
+- **Where must a whole sound stand, to count for the columns of its parts?** In one of them, or
+  between them. An `mb` that's beside `m b` in the same cluster doesn't count, since those two were
+  left apart. Nor does it count for another word's column between `m` and `b`. Both choices list
+  more guesses, and not fewer.
 
 ## What must always hold
 1. Every word keeps exactly its original transcription.
@@ -34,7 +25,10 @@ These were decided here. The owner may want them otherwise.
 9. A declared join that would swallow nothing is made.
 10. A merge never flags a join only because of where it put the column of a researcher's whole
     sound. That goes for any number of files in any order, and for a join of that sound that's
-    applied later to a file that was merged without rules.
+    applied later to a file that was merged without rules. It doesn't cover a set that's listed as
+    a guess, or files that have different clusters in one place.
+11. If two of a set's files share no word in it, a cluster that no one file has in full is listed as
+    a guess. README.md defines the terms.
 
 ## Other rules
 - The command has its own binary format, which it builds from a text list. It can't read other
@@ -51,12 +45,28 @@ These were decided here. The owner may want them otherwise.
   parts. With `mb` and `bw` declared, `m b w` over `n t -` becomes `m bw` over `n t`, with no flag.
 - When researchers disagree about a word, both readings are kept, and listed as a conflict.
 - Words that no researcher has compared are lined up by a guess from their sounds, which is listed
-  as a conflict.
+  as a conflict. A guess stands, and stays listed, whatever a later file says.
+- A guess doesn't make way for a join. If no shared word places a whole `ŋg`, a guess can put it
+  under the `n` of `n d`, over `- p`. The join of `nd` is then flagged, and so is the guess.
+- Leaving two columns apart isn't a guess, except by rule 11. If Ada's Zulu has `l` and Ben's Kongo
+  `i` where their shared word has a gap, each gets a column of its own.
+- Two different clusters that only a whole sound links are lined up as that sound happens to stand,
+  so the `d` of `n d` can land under the `m` of `m b`. The joins are then made or flagged on
+  that line-up, whether or not it's listed as a guess.
+- Two files share a word if its language and its letters are the same, whatever its tones and its
+  division. A sound is a vowel if its first letter is one, whatever its case or accent. `y` isn't.
+- A split that's given to a merge doesn't look at the other files. With `split mb = m b`, Ada's `p`
+  goes under `m`, though Ben has that word as `- p`, which gives a columns conflict. Brackets avoid
+  that, and so does applying the split after the merge.
+- A researcher's own line-up wins, even if it puts a whole sound in the way. If Ada has `mb -` over
+  `- p`, and Ben has the same two words as `m b` over `- p`, the join is flagged.
+- A whole sound may block the join of a different sound. A merge moves `mbw` out of the way of `m b`
+  if it's given that rule. Without the rule, it only makes way for `mbw`.
 - A whole sound's column moves to another part only if that leaves fewer joins blocked. It takes
   along another file's column that has a sound in common with it, and it can move even if the word
   isn't shared. It doesn't move if its own file divides the sound there too.
 - Two files that divide a sound, and are only linked through a third that has it whole, are lined up
-  part for part. That isn't listed as a guess.
+  part for part. That isn't listed as a guess, except by rule 11.
 - A merge keeps another file's column from between a sound's parts, unless some researcher has it
   there. That goes for a sound that's whole somewhere in the set, or whose join the merge is given.
 - Two columns that hold the same sound of a shared word become one, whichever files link them,

@@ -70,17 +70,36 @@ researchers have. Where they disagree, both readings are kept.
 
 If one file has `mb` whole and another has `m b`, the whole sound's column goes under whichever part
 leaves the way clear for the join, whatever the order of the files, and with or without the rule. If
-the files that divide the sound block the join, alone or between them, it's flagged.
+the files that divide the sound block the join, alone or between them, it's flagged. This doesn't
+cover a set that's listed as a guess, or files that have different clusters in one place, such as
+`m b` and `n d`. There a flag can depend on the order of the files.
 
 A merged file keeps its line-up, like any other. So if you merge in steps without the rule, an early
 step can leave `mb` under `m`, a later file can bring `- p`, and the join is then flagged. To avoid
 that, merge all the original files at once, or give the rule at every step.
 
-Two cases can give a wrong line-up with no conflict to show it:
+Files can be linked through a chain of shared words, and still not say how the consonants at one end
+go with those at the other. So **a merged set is a guess if two of its files share no word in it,
+and it has a cluster of which no one file has every column.** That's judged after the splits and
+before the joins, and changes no column. Some right line-ups are listed too, such as a nasal from
+one end of the chain and a glide from the other.
+- A cluster is a run of neighboring columns in which no word has a vowel. Columns with only gaps are
+  passed over.
+- A file has a column if one of its words has a sound in it. A whole sound also counts for each
+  column of its parts, where some word has it divided there, as `mb` does over `m b`.
+
+These cases can give a wrong line-up with no conflict to show it:
+- A file that was merged earlier counts as one file, so merging in steps can hide such a guess.
+  Merge all the original files at once instead.
+- A whole sound's column can stand under the wrong part, as when `mb` and the `p` below it go under
+  the `m` of `m b`. Give the merge a split with brackets, such as `split mb = m [b]`.
+- Two files divide different clusters in one place, as `m b` and `n d`, and the file that links them
+  has both `mb` and `nd` whole there. It then counts as having every column, even if `d` stands
+  under `m`. Splits with brackets are the remedy here too.
 - Researchers cut one cluster in different places, as `mb w` and `m bw`, and you split it after the
   merge. Give those splits to the merge instead.
-- Two files divide different clusters in one place, as `m b` and `n d`, and only a third file's
-  whole sound links them. Check such sets by eye.
+- A split that's applied after the merge can't tell apart two files with the same researcher, so it
+  can move or leave the wrong sounds. Give that split to the merge instead.
 
 | Conflict | Meaning | To settle it |
 |-|-|-|
@@ -119,6 +138,8 @@ Where the proofs stop:
 - Which of one researcher's columns a merge pairs with another's is only tested. So is that a whole
   sound's column, or any other, is put out of the way of a join: the proofs judge a flag by the
   merged set.
+- Which sets are listed as a guess is only tested. The rule for clusters is compared with a slow
+  model, on drawn chains of files.
 - A join never takes in a sound from a column that holds none of the joined parts, as `m - b` would
   over `- u -`. That's proved of each join as it's made, but isn't part of the line-up's claim.
 - A file's table and conflicts are worked out when it's written. If another program writes a file

@@ -621,7 +621,7 @@ test "a set is a guess just if its matching was, or a cluster is pieced together
 }
 
 test "unless it's listed as a guess, a nasal stands under a nasal and a stop under a stop" {
-  // Ben links Ada and Cy, and is the only one who has clusters whole.
+  // Ben has only the two words that link Ada and Cy. README.md says what one more can hide.
   ada_shared = each("m b", "m -", "- p")
   cy_shared = each("m b", "n d", "n -", "- t")
   (ada_own, cy_own) = (each("m b", "m p"), each("m b", "n d"))
