@@ -3,14 +3,10 @@
 ## Open questions
 These were decided here. The owner may want them otherwise.
 
-- **Should two whole sounds count together, if their parts are in different columns?** They do, as
-  rule 11 is worded. Say Ada has `m b` over `m -`, Cy `n d` over `- p`, and Ben has `mb`, that `p`
-  and also an `nd` in one column. Cy's `d` can land under Ada's `m`, and Ben then has all three
-  columns, so no guess is listed. Without his `nd`, it's listed.
-- **Where must a whole sound stand, to count for the columns of its parts?** In one of them, or
-  between them. An `mb` that's beside `m b` in the same cluster doesn't count, since those two were
-  left apart. Nor does it count for another word's column between `m` and `b`. Both choices list
-  more guesses, and not fewer.
+- **Is `ú[H]` refused when `á=H` is declared?** It is, though its two tones agree, just as `u[H][H]`
+  is. So is a letter that has one declared accent twice.
+- **Is a letter with two declared accents refused on a `sounds:` or `undone:` line?** No, both are
+  dropped, since those lines hold no tones. A word that has the letter is refused on its own line.
 
 ## What must always hold
 1. Every word keeps exactly its original transcription.
@@ -29,12 +25,25 @@ These were decided here. The owner may want them otherwise.
     a guess, or files that have different clusters in one place.
 11. If two of a set's files share no word in it, a cluster that no one file has in full is listed as
     a guess. README.md defines the terms.
+12. A list builds the same file, byte for byte, whether its tones are written as declared accents or
+    in brackets.
+13. Whatever `show --accents` prints builds back to the same list, with the same letters and each
+    tone on the same one.
 
 ## Other rules
 - The command has its own binary format, which it builds from a text list. It can't read other
   tools' files.
 - A tone is written after a letter, as in `m[H]b`, and stays on that letter through a split. An
-  accented letter such as `ú` is a letter of its own, and not `u` with a tone.
+  accented letter such as `ú` is a letter of its own, unless its list declares that accent on an
+  `accents:` line. Then it's `u` with a tone, and the file stores only the tone.
+- A declared accent is found wherever it stands among a letter's marks, and in any form that Unicode
+  takes for the same mark. A character that held it keeps its other marks as one character, so `ệ`
+  is `ẹ[HL]`. Marks that were typed apart stay apart.
+- A tone in brackets belongs to the whole letter, even if it's typed before one of the letter's
+  marks. So a bare `a` adds no tone to that letter, and `show --accents` leaves it in brackets.
+- An item's tone is all that follows its first `=`.
+- `show --accents` refuses a list for a sound that's only in the inventory or on an `undone:` line,
+  if building would drop one of its accents.
 - A join would swallow a separate correspondence if the other words have sounds in more than one of
   its columns, or in a column between its parts. So `m b` isn't joined over `m p`, nor over `m -`
   and `- b` together, but it is over `- b` alone.
@@ -53,6 +62,13 @@ These were decided here. The owner may want them otherwise.
 - Two different clusters that only a whole sound links are lined up as that sound happens to stand,
   so the `d` of `n d` can land under the `m` of `m b`. The joins are then made or flagged on
   that line-up, whether or not it's listed as a guess.
+- Under rule 11, two whole sounds of one file count together, even if their parts are in different
+  columns. Say Ada has `m b` over `m -`, Cy `n d` over `- p`, and Ben has `mb`, that `p` and also an
+  `nd` in one column. Cy's `d` can land under Ada's `m`, and Ben then has all three columns, so no
+  guess is listed. Without his `nd`, it's listed.
+- A whole sound only counts for the columns of its parts if it stands in one of them, or between
+  them. An `mb` that's beside `m b` in the same cluster doesn't count. Nor does it count for another
+  word's column between `m` and `b`.
 - Two files share a word if its language and its letters are the same, whatever its tones and its
   division. A sound is a vowel if its first letter is one, whatever its case or accent. `y` isn't.
 - A split that's given to a merge doesn't look at the other files. With `split mb = m b`, Ada's `p`
@@ -72,11 +88,11 @@ These were decided here. The owner may want them otherwise.
 - Two columns that hold the same sound of a shared word become one, whichever files link them,
   unless a researcher's line-up or a guess keeps them apart.
 - Lines end with LF or CR LF. Any other line break within a line is refused, even in a comment.
-- Names and sounds are compared exactly. Nothing is normalized, so `ã` as one character and as two
-  are different sounds, and a conflict between two such readings says so.
+- Names and sounds are compared exactly. Only declared accents are normalized, so an undeclared `ã`
+  as one character and as two are different sounds, and a conflict between such readings says so.
 - A sound can't be `-`, contain a bracket or start with a combining mark. The name of a language or
   a researcher can't contain a bracket, a colon or a comma, or start with `#`.
-- A language whose name is a keyword, such as `set`, needs its researchers in brackets.
+- A language whose name is a keyword, such as `set` or `accents`, needs its researchers in brackets.
 - A set needs a word, a word needs a sound, and a list can't have two sets with one name.
 - Rows of a set that agree in language and in every column become one. Any other two rows of one
   language are a conflict, even if one researcher wrote both.
