@@ -1,5 +1,6 @@
 // A word list as text, which is what a researcher writes and reads. README.md describes it.
 import unicode
+import ./accents { Accents }
 import ./alignment { Alignment }
 import ./lines { Line, Mistake }
 import ./word { Cell, Letter, Word }
@@ -16,6 +17,7 @@ data Draft {
 
 type Reader {
   researcher: Text? = none,
+  accents: Accents? = none,
   inventory: Set<Text> = Set(),
   drafts: List<Draft> = [],
   line_of_set: Map<Text, Int> = Map(),
@@ -34,12 +36,29 @@ fn Reader.read(edit self, line: Line) {
   value = unicode.trim(rest)
   match unicode.trim(head) {
     "researcher" => @researcher = parse_name(line, value)
+    "accents" => @declare_accents(line, value)
     "sounds" => @declare_sounds(line, value)
     "set" => @start_set(line, value)
-    "undone" => @current_draft(line).undone_joins.extend(parse_sounds(line, value))
+    "undone" => @current_draft(line).undone_joins.extend(@sounds(line, value))
     "columns" => @flag_guess(line, value)
     else => @add_word(line, head, value)
   }
+}
+
+fn Reader.declare_accents(edit self, line: Line, items: Str) {
+  if not @drafts.is_empty() {
+    fail line.mistake("the accents must come before the first set")
+  }
+
+  if @accents is not none {
+    fail line.mistake("a list may have only one \"accents:\" line")
+  }
+
+  declared = accents.parse(items) catch bad { fail line.mistake(bad.message) }
+
+  // The sounds may have come first.
+  @inventory = Set.of(@inventory.map(sound => declared.drop_from(sound)))
+  @accents = declared
 }
 
 fn Reader.declare_sounds(edit self, line: Line, sounds: Str) {
@@ -47,7 +66,7 @@ fn Reader.declare_sounds(edit self, line: Line, sounds: Str) {
     fail line.mistake("the sounds must come before the first set")
   }
 
-  @inventory.extend(parse_sounds(line, sounds))
+  @inventory.extend(@sounds(line, sounds))
 }
 
 fn Reader.start_set(edit self, line: Line, name: Str) {
@@ -103,9 +122,15 @@ fn Reader.researchers(self, line: Line, credits: Str?) -> List<Text> {
 fn Reader.cell(self, line: Line, token: Str) -> Cell {
   if token == word.gap_mark { return [] }
 
-  letters = parse_letters(token) else fail line.mistake(
+  var letters = parse_letters(token) else fail line.mistake(
     "can't read \"{token}\": a letter may have one tone after it, as in a[H]"
   )
+
+  if @accents is some(declared) {
+    letters = declared.read(letters) else fail line.mistake(
+      "can't read \"{token}\": a letter has a declared accent and another tone too"
+    )
+  }
 
   sound = line.sound(word.spelling(letters))
   if not @inventory.is_empty() and not @inventory.has(sound) {
@@ -131,8 +156,9 @@ fn parse_letters(token: Str) -> Cell? {
   letters
 }
 
-fn parse_sounds(line: Line, text: Str) -> List<Text> {
-  unicode.words(text).map(sound => line.sound(sound))
+fn Reader.sounds(self, line: Line, text: Str) -> List<Text> {
+  typed = unicode.words(text).map(sound => line.sound(sound))
+  if @accents is some(declared) { typed.map(sound => declared.drop_from(sound)) } else { typed }
 }
 
 fn parse_name(line: Line, text: Str) -> Text {

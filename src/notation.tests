@@ -86,3 +86,38 @@ test "a mistake in a word is reported with its line" {
   expect mistake_in("set: x\nA [Ada]: a[H")
     == `2: can't read "a[H": a letter may have one tone after it, as in a[H]`
 }
+
+test "declared accents are dropped from the sounds, whichever line comes first" {
+  head = each(
+    "accents: á=H â=HL a=L\nsounds: ḿb mb â\nsounds: m b ć ṹ ấ",
+    "sounds: ḿb mb â\naccents: á=H â=HL a=L\nsounds: m b ć ṹ ấ",
+    "sounds: ḿb mb â\nsounds: m b ć ṹ ấ\naccents: á=H â=HL a=L",
+  )
+
+  expect parse("{head}\nset: x\nA [Ada]: ḿ b á\nundone: ḿb mb ća")
+    == parse("sounds: mb a m b ć ũ\nset: x\nA [Ada]: m[H] b a[H]\nundone: mb ća")
+}
+
+test "names keep their accents, and so does a list that declares none" {
+  expect print(parse("accents: á=H a=L\nresearcher: Adá\nset: búa\nLingála: á")) == """
+    sounds: a
+
+    set: búa
+      Lingála [Adá]:  a[H]
+
+    """
+  expect parse("set: x\naccents [Ada]: ú").inventory == ["ú"]
+}
+
+test "a mistake with accents is reported with its line" {
+  expect mistake_in("\naccents:") == `2: expected accents such as "á=H a=L"`
+  expect mistake_in("accents: á=H e=L")
+    == `1: can't read "e=L": expected an a with one accent or none, then = and a tone`
+  expect mistake_in("accents: á=H\naccents: à=L") == `2: a list may have only one "accents:" line`
+  expect mistake_in("set: x\naccents: á=H") == "2: the accents must come before the first set"
+  expect mistake_in("accents: á=H\nset: x\nA [Ada]: mb ú[L]")
+    == `3: can't read "ú[L]": a letter has a declared accent and another tone too`
+  expect mistake_in("accents: á=H\nsounds: á\nset: x\nA [Ada]: é")
+    == `4: "e" isn't among the declared sounds`
+  expect mistake_in("accents: á=H\nset: x\nA [Ada]: a \u{301}") == "3: \"\u{301}\" can't be a sound"
+}

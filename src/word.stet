@@ -137,6 +137,6 @@ pub fn is_label(text: Str) -> Bool {
     and not text.chars.any(char => char.is_unsafe_to_print())
 }
 
-fn is_combining(char: Char) -> Bool {
+pub fn is_combining(char: Char) -> Bool {
   unicode.category(char) is :nonspacing_mark | :spacing_mark | :enclosing_mark
 }

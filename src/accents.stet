@@ -1,0 +1,120 @@
+// A list's convention for writing tones as accents. It turns letters as they're typed into the
+// letters and tones that are stored.
+import unicode
+import ./column_match
+import ./word { Cell, Letter }
+
+// Each declared mark's tone, in the order of the items. A bare `a` has no mark.
+pub type Accents { tones: Map<Char?, Text> }
+
+pub data BadItems { message: Text }
+
+// The consonants that can carry a tone as an accent.
+const sonorants = "mnɲŋlr"
+
+// Reads items such as "á=H a=L".
+pub fn parse(text: Str) -> Accents {
+  items = unicode.words(text)
+  if items.is_empty() {
+    fail BadItems { message: "expected accents such as \"á=H a=L\"" }
+  }
+
+  var tones = Map<Char?, Text>()
+  for item in items {
+    (mark, tone) = parse_item(item) else fail BadItems {
+      message: "can't read \"{item}\": expected an a with one accent or none, then = and a tone",
+    }
+
+    if tones.get(mark) is some(earlier) {
+      fail BadItems { message: "\"{item}\" repeats an item that already gives the tone {earlier}" }
+    }
+
+    tones[mark] = tone
+  }
+
+  Accents { tones }
+}
+
+fn parse_item(item: Str) -> (Char?, Text)? {
+  (letter, some(tone)) = item.cut('=') else return none
+  if not word.is_tone(tone) { return none }
+
+  match unicode.nfd(letter).char_list() {
+    ['a'] => (none, tone)
+    ['a', mark] if word.is_combining(mark) => (mark, tone)
+    else => none
+  }
+}
+
+// Returns none if a letter has a declared accent and another tone too.
+pub fn Accents.read(self, typed: [Letter]) -> Cell? {
+  var cell = Cell()
+  for letter in marked_letters(typed) { cell.append(try @read_letter(letter)) }
+  cell
+}
+
+fn Accents.read_letter(self, typed: [Letter]) -> Cell? {
+  var (letter, tones) = @take_accents(typed)
+  bracket_count = typed.count(part => part.tone is not none)
+  if not tones.is_empty() {
+    if tones.size + bracket_count > 1 { return none }
+    letter[letter.size - 1].tone = tones[0]
+  } else if bracket_count == 0 and is_vowel(typed[0].char) and @tones.get(none) is some(bare) {
+    letter[letter.size - 1].tone = bare
+  }
+
+  letter
+}
+
+// Returns the sound without the accents that would be tones in a word.
+pub fn Accents.drop_from(self, sound: Str) -> Text {
+  typed = sound.chars.map(char => Letter { char })
+  word.spelling(marked_letters(typed).flat_map(letter => @take_accents(letter).0))
+}
+
+// Returns the letter without the accents that are tones on it, and those tones. Each character is
+// taken apart by itself, so that the other marks stay as they were typed.
+fn Accents.take_accents(self, typed: [Letter]) -> (Cell, List<Text>) {
+  if not takes_accents(typed[0].char) { return (typed, []) }
+
+  var letter = Cell(), tones = List<Text>()
+  for part in typed {
+    var rest = "", is_changed = false
+    for char in unicode.nfd("{part.char}").chars {
+      if @tones.get(char) is some(tone) {
+        tones.push(tone)
+        is_changed = true
+      } else {
+        rest.push_char(char)
+      }
+    }
+
+    if is_changed {
+      for char in unicode.nfc(rest).chars { letter.push(Letter { char }) }
+    } else {
+      letter.push(part)
+    }
+  }
+
+  (letter, tones)
+}
+
+// Divides a sound into letters as a reader sees them: a character, and the marks that follow it.
+fn marked_letters(cell: [Letter]) -> List<[Letter]> {
+  var letters = List<[Letter]>(), start = 0
+  for end in 1..=cell.size {
+    if end == cell.size or not word.is_combining(cell[end].char) {
+      letters.push(cell[start..end])
+      start = end
+    }
+  }
+
+  letters
+}
+
+fn takes_accents(char: Char) -> Bool {
+  plain = unicode.nfd(unicode.lower("{char}")).chars.first()
+  is_vowel(char) or sonorants.chars.any(sonorant => plain == sonorant)
+}
+
+fn is_vowel(char: Char) -> Bool { column_match.is_vowel("{char}") }
