@@ -1,11 +1,15 @@
 // A list's convention for writing tones as accents. It turns letters as they're typed into the
-// letters and tones that are stored.
+// letters and tones that are stored, and back.
 import unicode
 import ./column_match
 import ./word { Cell, Letter }
 
-// Each declared mark's tone, in the order of the items. A bare `a` has no mark.
-pub type Accents { tones: Map<Char?, Text> }
+pub type Accents {
+  // The items as they were given, with single spaces between them.
+  pub readonly items: Text,
+  // Each declared mark's tone, in the order of the items. A bare `a` has no mark.
+  tones: Map<Char?, Text>,
+}
 
 pub data BadItems { message: Text }
 
@@ -32,7 +36,7 @@ pub fn parse(text: Str) -> Accents {
     tones[mark] = tone
   }
 
-  Accents { tones }
+  Accents { items: items.join(" "), tones }
 }
 
 fn parse_item(item: Str) -> (Char?, Text)? {
@@ -64,6 +68,36 @@ fn Accents.read_letter(self, typed: [Letter]) -> Cell? {
   }
 
   letter
+}
+
+// Returns the letters as they're typed. A tone that no item can write is left for brackets.
+pub fn Accents.write(self, cell: [Letter]) -> Cell {
+  marked_letters(cell).flat_map(letter => @write_letter(letter))
+}
+
+fn Accents.write_letter(self, letter: [Letter]) -> Cell {
+  for mark, tone in @tones {
+    if letter[letter.size - 1].tone != tone { continue }
+
+    typed = with_accent(letter, mark)
+    if @read_letter(typed) is some(read_back) and read_back == letter { return typed }
+  }
+
+  letter
+}
+
+// Returns the letter with this mark, if any, in place of its last character's tone.
+fn with_accent(letter: [Letter], mark: Char?) -> Cell {
+  last = letter[letter.size - 1].char
+  ending = if mark is some(accent) { composed(last, accent) } else { "{last}" }
+  letter[..letter.size - 1] + ending.chars.map(char => Letter { char })
+}
+
+// Where Unicode has no one character for the two, normalizing could move the letter's other marks.
+fn composed(char: Char, accent: Char) -> Text {
+  apart = "{char}{accent}"
+  together = unicode.nfc(apart)
+  if together.char_count() == 1 { together } else { apart }
 }
 
 // Returns the sound without the accents that would be tones in a word.

@@ -143,3 +143,73 @@ test "accents and brackets build the same file" (rows: List<DrawnRow>, has_bare:
   expect file_of("accents: {items}\n" + typed_list(rows, letter => letter.in_its_style(has_bare)))
     == file_of(typed_list(rows, letter => letter.in_brackets(has_bare)))
 }
+
+// Takes a row with its tones in brackets.
+fn written_row(items: Str, row: Str) -> Text {
+  declared = parse(items)
+  cells = samples.set_of([row]).words[0].cells
+  cells.map(cell => word.written(declared.write(cell))).join(" ")
+}
+
+test "a tone is written by the first item that reads back as it" {
+  expect written_row("a=L à=L", "a[L] m[L]") == "a m\u{300}"
+  expect written_row("à=L a=L ā=L", "a[L] m[L]") == "à m\u{300}"
+  expect written_row("á=H a=L", "m[H]b - u[H]u[L]") == "ḿb - úu"
+}
+
+test "a tone that no item can write stays in brackets" {
+  row = each("a[HL] a[h]", "n[L]", "b[H] y[H] č[H]", "u[H]\u{303}", "u[L]\u{303}[H]", "\u{212b}[H]")
+  expect written_row("á=H a=L", row) == row
+}
+
+test "an accent and the character before it become one, if Unicode has one" {
+  expect written_row("á=H", "u[H] \u{169}[H] Ɔ[H]") == "\u{fa} \u{1e79} Ɔ\u{301}"
+  expect written_row("á=H", "u\u{303}[H] u\u{308}[H]") == "u\u{303}\u{301} u\u{308}\u{301}"
+  expect written_row("ạ=X", "\u{ea}[X] \u{f3}[X]") == "\u{1ec7} \u{f3}\u{323}"
+}
+
+// Any characters, among them marks that are out of order or that Unicode would rewrite.
+const odd_bases = "aɔmbúṹệč\u{212b}".char_list()
+const odd_marks = "\u{301}\u{300}\u{303}\u{323}\u{341}\u{344}".char_list()
+const odd_items = ["á=H", "à=L", "a=L", "ã=H", "ạ=LH", "â=HL"]
+
+type BaseNumber = Int where 0 <= it < 9
+type MarkNumber = Int where 0 <= it < 6
+type ItemNumber = Int where 0 <= it < 6
+data OddLetter { base: BaseNumber, tone: Tone?, marks: [(MarkNumber, Tone?)?; 2] }
+
+fn OddLetter.parts(self) -> List<(Char, Tone?)> {
+  marks = @marks.filter_map(mark => mark).map(((at, tone)) => (odd_marks[at], tone))
+  [(odd_bases[@base], @tone)] + marks
+}
+
+fn OddLetter.in_brackets(self) -> Text {
+  word.written(@parts().map(((char, tone)) => Letter { char, tone: tone.map(it => "{it.label}") }))
+}
+
+// The ticket's two reasons: a declared accent that's part of a letter, or a vowel with no tone.
+fn OddLetter.is_unprintable(self, items: [Text]) -> Bool {
+  if odd_bases[@base] is 'b' | 'č' { return false }
+
+  chars = unicode.nfd(@parts().map(((char, _)) => "{char}").join("")).char_list()
+  marks = items.flat_map(item => unicode.nfd(item.cut('=').0).char_list()[1..])
+  has_no_tone = @parts().all(((_, tone)) => tone is none)
+  marks.any(mark => chars.has(mark)) or (items.has("a=L") and has_no_tone and chars[0] != 'm')
+}
+
+test "a list is printed so that it builds the same file, or else refused for a reason" (
+  first: OddLetter,
+  second: OddLetter?,
+  numbers: [ItemNumber; 3],
+) {
+  letters = [first] + [second].filter_map(letter => letter)
+  items = Set.of(numbers.map(at => "{odd_items[at]}")).keys()
+  text = "set: x\nA [Ada]: {letters.map(letter => letter.in_brackets()).join("")}"
+  list = notation.parse(text)
+  declared = parse(items.join(" "))
+  if letters.any(letter => letter.is_unprintable(items)) {
+    expect notation.print_with_accents(list, declared) fails notation.Unprintable { .. }
+  } else {
+    expect file_of(notation.print_with_accents(list, declared)) == file_of(text)
+  }
+}

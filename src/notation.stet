@@ -6,6 +6,9 @@ import ./lines { Line, Mistake }
 import ./word { Cell, Letter, Word }
 import ./word_list { WordList }
 
+// What would be read as something else, if a list were printed with some accents.
+pub data Unprintable { subject: Text }
+
 // A set whose words are still being read.
 data Draft {
   line_number: Int,
@@ -181,12 +184,45 @@ fn Draft.finish(self) -> Alignment {
 }
 
 // Returns text that `parse` reads as the same list.
-pub fn print(list: WordList) -> Text {
+pub fn print(list: WordList) -> Text { print_with(list, cell => word.written(cell)) }
+
+// Reads the text back before returning it, so that a bug here can't spoil a researcher's data.
+pub fn print_with_accents(list: WordList, declared: Accents) -> Text {
+  claim if succeeds { parse(result) == list }
+
+  check_printable(list, declared)
+  text =
+    "accents: {declared.items}\n" + print_with(list, cell => word.written(declared.write(cell)))
+  read_back = parse(text) catch mistake { panic("a printed list can't be read: {mistake.message}") }
+  if read_back != list { panic("a printed list reads back differently") }
+  text
+}
+
+// Fails at the first word that would read back differently, or else at the first such sound.
+fn check_printable(list: WordList, declared: Accents) {
+  for aligned in list.alignments {
+    for row in aligned.words {
+      for cell in row.cells {
+        if declared.read(declared.write(cell)) != cell {
+          fail Unprintable {
+            subject: "\"{word.written(cell)}\" in the {row.language} word of the set \"{aligned.name}\"",
+          }
+        }
+      }
+    }
+  }
+
+  for sound in list.inventory + list.alignments.flat_map(aligned => aligned.undone_joins) {
+    if declared.drop_from(sound) != sound { fail Unprintable { subject: "the sound \"{sound}\"" } }
+  }
+}
+
+fn print_with(list: WordList, written: fn(Cell) -> Text) -> Text {
   var text = ""
   if not list.inventory.is_empty() { text.add("sounds: {list.inventory.join(" ")}\n") }
   for aligned in list.alignments {
     text.add("\nset: {aligned.name}\n")
-    text.add(unicode.format_table(aligned.words.map(printed_row), []))
+    text.add(unicode.format_table(aligned.words.map(row => printed_row(row, written)), []))
     if aligned.is_guessed { text.add("  columns: guessed\n") }
     if not aligned.undone_joins.is_empty() {
       text.add("  undone: {aligned.undone_joins.join(" ")}\n")
@@ -196,7 +232,7 @@ pub fn print(list: WordList) -> Text {
   text
 }
 
-fn printed_row(row: Word) -> List<Text> {
+fn printed_row(row: Word, written: fn(Cell) -> Text) -> List<Text> {
   label = "  {row.language} [{row.researchers.join(", ")}]:"
-  [label] + row.cells.map(cell => word.written(cell))
+  [label] + row.cells.map(written)
 }

@@ -121,3 +121,33 @@ test "a mistake with accents is reported with its line" {
     == `4: "e" isn't among the declared sounds`
   expect mistake_in("accents: á=H\nset: x\nA [Ada]: a \u{301}") == "3: \"\u{301}\" can't be a sound"
 }
+
+fn with_accents(items: Str, text: Str) -> Text {
+  list = parse(text)
+  declared = accents.parse(items)
+  print_with_accents(list, declared) catch unprintable { unprintable.subject }
+}
+
+test "a list is printed with its accents declared, and its columns lined up" {
+  expect with_accents(" a\u{301}=H \t â=HL ", sample) == """
+    accents: a\u{301}=H â=HL
+    sounds: a i l m mb u v ŋ
+
+    set: rain, a shower
+      Swahili [Ada]:            -  ḿb  û  -  a
+      Southern Zulu [Ben, Cy]:  i  m   u  l  a[L]
+      columns: guessed
+      undone: ul
+
+    """
+  expect with_accents("a=L", "") == "accents: a=L\n"
+}
+
+test "the first word that wouldn't read back is named, or else the first sound" {
+  first_set = "sounds: a b é ú\nset: x\nA [Ada]: a[H]\nundone: ḿb\n"
+  words = "{first_set}set: y\nA [Ada]: b\nB [Ada]: a\nC [Ada]: ú[L]\nset: z\nA [Ada]: ú"
+  expect with_accents("á=H", words) == `"ú[L]" in the C word of the set "y"`
+  expect with_accents("á=H a=L", words) == `"a" in the B word of the set "y"`
+  expect with_accents("á=H", first_set) == `the sound "é"`
+  expect with_accents("á=H", "set: x\nA [Ada]: m b\nundone: ḿb") == `the sound "ḿb"`
+}
