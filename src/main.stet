@@ -2,6 +2,7 @@
 import cli
 import io
 import system
+import ./accents
 import ./binary
 import ./conflicts { Conflict }
 import ./contents { Contents }
@@ -16,7 +17,7 @@ import ./word_list { WordList }
 // Builds and merges files of related words, lined up sound by sound.
 type Command =
   | build(list: cli.File, Output)                   // make a binary file from a text list
-  | show(file: cli.File)                            // print a binary file as a text list
+  | show(file: cli.File, ShowOptions)               // print a binary file as a text list
   | apply(rules: cli.File, file: cli.File, Output)  // make the declared splits and joins
   | merge(files: Files, MergeOptions)               // merge binary files into one
   | table(file: cli.File, languages: Languages)     // print the sound correspondences
@@ -24,6 +25,10 @@ type Command =
 
 data Output {
   out: cli.File,  // the binary file to write
+}
+
+data ShowOptions {
+  accents: Text?,  // write tones as accents, such as "á=H a=L"
 }
 
 data MergeOptions {
@@ -37,6 +42,7 @@ type Languages = List<Text> where Set.of(it).size != 1, "name at least two, or n
 Command is cli.Cli
 MergeOptions is cli.Cli { out as "-o --out FILE", rules as "-r --rules FILE" }
 Output is cli.Cli { out as "-o --out FILE" }
+ShowOptions is cli.Cli { accents as "--accents ITEMS" }
 
 type Refusal { message: Text }
 
@@ -111,8 +117,13 @@ fn run(command: Command) -> u8 {
       list = parse_file(source, text => notation.parse(text))
       save(list, output.out, [source])
     }
-    :show(file) => {
-      print(notation.print(load(file).list))
+    :show(file, options) => {
+      if options.accents is some(items) {
+        show_with_accents(file, items)
+      } else {
+        print(notation.print(load(file).list))
+      }
+
       exit_done
     }
     :apply(rules_file, file, output) => {
@@ -125,6 +136,20 @@ fn run(command: Command) -> u8 {
     }
     :conflicts(file) => print_conflicts(load(file).conflicts)
   }
+}
+
+fn show_with_accents(file: cli.File, items: Str) {
+  // Nothing is printed but text that builds back to the file's list.
+  claim before print(text) { notation.parse(text) returns read and is_loaded(read, file) }
+
+  declared = accents.parse(items) catch bad { fail Refusal { message: "--accents: {bad.message}" } }
+  list = load(file).list
+  text = notation.print_with_accents(list, declared) catch unprintable {
+    reason = "with these accents, {unprintable.subject} would read back differently"
+    fail Refusal { message: "{file.text()}: {reason}" }
+  }
+
+  print(text)
 }
 
 fn merge_files(files: [cli.File], options: MergeOptions) -> u8 {

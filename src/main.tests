@@ -305,6 +305,109 @@ test "a merged file has a table of correspondences" with scenarios {
   })
 }
 
+const accented_lists = [
+  """
+    researcher: Ada
+    sounds: a â i ḿb nč r s ú uu ũ w
+    accents: á=H â=HL ǎ=LH a=L
+    set: *-búà
+    Lingala: ḿb w â
+    Tswana: nč - ǎ
+    set: goat
+    Kikuyu: mb ṹ r i
+    Yao: mb úu s i
+    """,
+  """
+    accents: à=L á=H
+    researcher: Ben
+    set: *-búà
+    Lingala: ḿ b w a[HL]
+    Zulu: ǹ j - á
+    set: goat
+    Kikuyu: m b ũ[H] r ì
+    Duala: m b ɔ́ d ì
+    """,
+]
+
+test "lists that write tones differently merge with no conflict, and print either way"
+    with scenarios {
+  with_lists(() => {
+    for at, text in accented_lists {
+      write_file("list", text)
+      expect run_command("build list -o {at}") == CommandResult {}
+    }
+
+    write_file("rules", "split mb = m b\nsplit nč = n č")
+    expect run_command("merge 0 1 --rules rules -o out") == CommandResult {}
+    in_brackets = """
+      sounds: a b d i j m n r s u uu w č ũ ɔ
+
+      set: *-búà
+        Lingala [Ada, Ben]:  m[H]  b  w  a[HL]
+        Tswana [Ada]:        n     č  -  a[LH]
+        Zulu [Ben]:          n[L]  j  -  a[H]
+
+      set: goat
+        Kikuyu [Ada, Ben]:  m  b  ũ[H]      r  i[L]
+        Yao [Ada]:          m  b  u[H]u[L]  s  i[L]
+        Duala [Ben]:        m  b  ɔ[H]      d  i[L]
+
+      """
+    expect run_command("show out") == CommandResult { stdout: in_brackets }
+
+    in_accents = """
+      accents: á=H a=L ǎ=LH
+      sounds: a b d i j m n r s u uu w č ũ ɔ
+
+      set: *-búà
+        Lingala [Ada, Ben]:  ḿ     b  w  a[HL]
+        Tswana [Ada]:        n     č  -  ǎ
+        Zulu [Ben]:          n[L]  j  -  á
+
+      set: goat
+        Kikuyu [Ada, Ben]:  m  b  ṹ   r  i
+        Yao [Ada]:          m  b  úu  s  i
+        Duala [Ben]:        m  b  ɔ́   d  i
+
+      """
+    expect run_command("show out --accents 'á=H a=L ǎ=LH'") == CommandResult { stdout: in_accents }
+
+    for shown in [in_brackets, in_accents] {
+      write_file("list", shown)
+      expect run_command("build list -o again") == CommandResult {}
+      expect read_file_bytes("again") == read_file_bytes("out")
+    }
+  })
+}
+
+test "an older file's accents aren't shown as tones until it's converted" with scenarios {
+  with_lists(() => {
+    write_file("list", "researcher: Ada\nset: dog\nZulu: n j a[H]\nset: goat\nYao: mb ú s i")
+    expect run_command("build list -o old") == CommandResult {}
+    expect run_command("show old --accents á=H") == refused(
+      `old: with these accents, "ú" in the Yao word of the set "goat" would read back differently`
+    )
+
+    write_file("list", "accents: á=H\n" + run_command("show old").stdout)
+    expect run_command("build list -o new") == CommandResult {}
+    expect run_command("show new").stdout.contains("Yao [Ada]:  mb  u[H]  s  i")
+    expect run_command("show new --accents á=H").stdout.contains("Yao [Ada]:  mb  ú  s  i")
+  })
+}
+
+test "bad accents are refused, in a list or as an option" with scenarios {
+  with_lists(() => {
+    write_file("bad.txt", "researcher: Ada\naccents: á=H\nset: goat\nYao: mb ú[L] s i")
+    expect run_command("build bad.txt -o out") == refused(
+      `bad.txt:4: can't read "ú[L]": a letter has a declared accent and another tone too`
+    )
+    expect run_command("show ada.awl --accents ''")
+      == refused(`--accents: expected accents such as "á=H a=L"`)
+    expect run_command("show ada.awl --accents 'á=H á=L'")
+      == refused(`--accents: "á=L" repeats an item that already gives the tone H`)
+  })
+}
+
 test "bad input is named, and nothing is written" with scenarios {
   with_lists(() => {
     write_file("bad.txt", "\nset: x")
