@@ -1,9 +1,11 @@
 #!/usr/bin/env python3
 """Merges three researchers' lists of 500 languages and 200 sets, about the size of the largest
 Bantu surveys, and checks the result against the words that were generated."""
+import filecmp
 import os
 import random
 import subprocess
+import unicodedata
 
 LANGUAGES, SETS = 500, 200
 CLUSTERS = [("m", "b"), ("n", "d"), ("ŋ", "g"), ("m", "p")]
@@ -34,9 +36,15 @@ def joined(cells):
     return [cell for a, b, vowel in syllables for cell in (a.strip("-") + b, vowel)]
 
 
-def rows_in(name):
+def accented(cells):
+    """Returns the word with its high tones as acute accents, and its low tones as grave ones."""
+    marked = [cell.replace("[H]", "\u0301").replace("[L]", "\u0300") for cell in cells]
+    return [unicodedata.normalize("NFC", cell) for cell in marked]
+
+
+def rows_in(*arguments):
     rows = {}
-    for line in awl("show", name).splitlines():
+    for line in awl("show", *arguments).splitlines():
         head, _, rest = line.strip().partition(": ")
         if head == "set":
             number = int(rest)
@@ -73,6 +81,13 @@ assert rows_in("split") == {key: [cells] for key, cells in words.items()}
 write("joins", [f"join {a} {b} = {a}{b}" for a, b in CLUSTERS])
 awl("merge", "Ada", "Cy", "Ben", "--rules", "joins", "-o", "joined")
 assert rows_in("joined") == {key: [joined(cells)] for key, cells in words.items()}
+
+# The tones can be shown as accents, and that builds the same file.
+accents = ["--accents", "á=H à=L"]
+assert rows_in("split", *accents) == {key: [accented(cells)] for key, cells in words.items()}
+write("list.txt", [awl("show", "split", *accents)])
+awl("build", "list.txt", "-o", "again")
+assert filecmp.cmp("again", "split", shallow=False)
 
 # The table counts each of the six columns of each set.
 table = awl("table", "joined", "L0", "L499").splitlines()[1:]
