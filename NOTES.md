@@ -37,8 +37,8 @@ These were decided here. The owner may want them otherwise.
   accented letter such as `ú` is a letter of its own, unless its list declares that accent on an
   `accents:` line. Then it's `u` with a tone, and the file stores only the tone.
 - A declared accent is found wherever it stands among a letter's marks, and in any form that Unicode
-  takes for the same mark. A character that held it keeps its other marks as one character, so `ệ`
-  is `ẹ[HL]`. Marks that were typed apart stay apart.
+  takes for the same mark. A character that held it keeps its other marks in one character, where
+  Unicode has one, so `ệ` is `ẹ[HL]` under `â=HL`. Marks that were typed apart stay apart.
 - A tone in brackets belongs to the whole letter, even if it's typed before one of the letter's
   marks. So a bare `a` adds no tone to that letter, and `show --accents` leaves it in brackets.
 - An item's tone is all that follows its first `=`.

@@ -6,7 +6,7 @@ columns, and merges researchers' files even when one writes `mb` as one sound an
 Build it with `stet build -o tmp/awl`, and put that file on your PATH.
 
     awl build LIST -o FILE                    make a binary file from a text list
-    awl show FILE                             print it as a text list, to read, or to edit and build
+    awl show FILE [--accents ITEMS]           print it as a text list, to read, or to edit and build
     awl apply RULES FILE -o OUT               make the declared splits and joins
     awl merge FILE... [--rules RULES] -o OUT  merge two or more files
     awl table FILE [LANGUAGE...]              print the sound correspondences
@@ -52,6 +52,56 @@ A row is one word. Spaces divide its sounds, and `-` is a gap. A tone is any lab
 after the letter that carries it, so `m[H]b` is one sound with a high tone on its m. A row belongs
 to the last `researcher:`, unless it names its own. `sounds:` is optional. If it's there, any other
 sound is refused as a typing mistake.
+
+## Tones as accents
+A list may declare how it writes tones, in one line anywhere before its first set. Each item is `a`
+with one accent or none, then `=` and a tone. Two items may give the same tone.
+
+    $ cat cy.txt
+    researcher: Cy
+    accents: á=H â=HL a=L
+
+    set: dog
+      Lingala:  ḿb  w  â
+      Tswana:   nč  -  a[LH]
+    $ awl build cy.txt -o cy.awl
+    $ awl show cy.awl
+    sounds: a mb nč w
+
+    set: dog
+      Lingala [Cy]:  m[H]b  w  a[HL]
+      Tswana [Cy]:   nč     -  a[LH]
+
+- A declared accent is a tone on a vowel, or on `m`, `n`, `ɲ`, `ŋ`, `l` or `r`, capital or small.
+  **A tone on any other letter needs brackets,** even on `y` or `w`. There an accent is part of the
+  sound, as in `č`.
+- A letter's other marks stay as typed, and the tone goes after them, so `ṹ` is `ũ[H]`.
+- A bare `a=L` gives that tone to each vowel that has none, so `áa` is `a[H]a[L]`.
+- Brackets still work, but a letter can't have a declared accent and another tone too.
+- On `sounds:` and `undone:` lines, accents that would be tones are dropped. Names keep theirs.
+
+The file stores the tones and not the declaration, so lists in different styles can be merged, and
+rules name their sounds without tones: `split mb = m b` splits `ḿb` too. Any style can be printed.
+
+    $ awl show cy.awl --accents "á=H ǎ=LH"
+    accents: á=H ǎ=LH
+    sounds: a mb nč w
+
+    set: dog
+      Lingala [Cy]:  ḿb  w  a[HL]
+      Tswana [Cy]:   nč  -  ǎ
+
+Each tone is written by the first item that would read back as it, or else in brackets. If the list
+wouldn't build back the same, nothing is printed, and the first word or sound at fault is named.
+That happens if the file has `ú` as a letter of its own and `á` is declared, or if it has a vowel
+with no tone and a bare `a` is declared.
+
+In a list with no `accents:` line, `ú` is a letter of its own. **To convert an older file** that was
+built that way, show it, add the line, and build it again:
+
+    echo 'accents: á=H â=HL' > list.txt
+    awl show old.awl >> list.txt
+    awl build list.txt -o new.awl
 
 ## Rules
     split mb = m [b]
@@ -147,8 +197,12 @@ Where the proofs stop:
 
 **Checked on every save:** the bytes that are written read back as the same contents.
 
-**Only tested:** reading and printing text lists, and reading rules; the exit codes; the inventory;
-the table; the other kinds of conflict, and that files which agree get none unless there's a guess;
-that rows which agree become one, and no extra row appears; which of two overlapping joins is made;
-that valid input is accepted, and a damaged file refused; and that a crash leaves the old output or
-the new one. A merge of 100,000 words takes about 2 seconds and 290 MB.
+**Checked on every `show --accents`:** the text that's printed reads back as the file's list.
+
+**Only tested:** reading and printing text lists, and reading rules; that accents and brackets build
+the same file; which accent is written, and which lists `show --accents` refuses; the exit codes;
+the inventory; the table; the other kinds of conflict, and that files which agree get none unless
+there's a guess; that rows which agree become one, and no extra row appears; which of two
+overlapping joins is made; that valid input is accepted, and a damaged file refused; and that a
+crash leaves the old output or the new one. A merge of 100,000 words takes about 2 seconds and
+290 MB.

@@ -10,7 +10,7 @@ project = pathlib.Path(__file__).resolve().parent.parent
 shutil.copytree(project / "example", ".", dirs_exist_ok=True)
 readme = (project / "README.md").read_text(encoding="utf-8")
 
-steps = re.findall(r"^    \$ (.*)\n((?:    [^$].*\n)*)", readme, re.MULTILINE)
+steps = re.findall(r"^    \$ (.*)\n((?:\n?    [^$].*\n)*)", readme, re.MULTILINE)
 assert steps
 for command, expected in steps:
     script = f'awl() {{ "$PROGRAM" "$@"; }}; {command} 2>&1'
