@@ -204,9 +204,8 @@ fn check_printable(list: WordList, declared: Accents) {
     for row in aligned.words {
       for cell in row.cells {
         if declared.read(declared.write(cell)) != cell {
-          fail Unprintable {
-            subject: "\"{word.written(cell)}\" in the {row.language} word of the set \"{aligned.name}\"",
-          }
+          place = "the {row.language} word of the set \"{aligned.name}\""
+          fail Unprintable { subject: "\"{word.written(cell)}\" in {place}" }
         }
       }
     }
