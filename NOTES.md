@@ -3,10 +3,10 @@
 ## Open questions
 These were decided here. The owner may want them otherwise.
 
-- **Is `ú[H]` refused when `á=H` is declared?** It is, though its two tones agree, just as `u[H][H]`
-  is. So is a letter that has one declared accent twice.
-- **Is a letter with two declared accents refused on a `sounds:` or `undone:` line?** No, both are
-  dropped, since those lines hold no tones. A word that has the letter is refused on its own line.
+- **What if renaming would give two sets of one file the same name?** That happens if Ben's file has
+  both `Goat` and `goat` under `rename Goat = goat`. Both `apply` and `merge` refuse it with exit 2,
+  naming the rule's line, the file and the two sets. They aren't merged, since a list that was typed
+  with the new names would be refused too (rule 14).
 
 ## What must always hold
 1. Every word keeps exactly its original transcription.
@@ -29,6 +29,8 @@ These were decided here. The owner may want them otherwise.
     in brackets.
 13. Whatever `show --accents` prints builds back to the same list, with the same letters and each
     tone on the same one.
+14. Renaming sets by a rule gives the same file, byte for byte, as starting from lists that were
+    built with the new names.
 
 ## Other rules
 - The command has its own binary format, which it builds from a text list. It can't read other
@@ -41,6 +43,10 @@ These were decided here. The owner may want them otherwise.
   Unicode has one, so `ệ` is `ẹ[HL]` under `â=HL`. Marks that were typed apart stay apart.
 - A tone in brackets belongs to the whole letter, even if it's typed before one of the letter's
   marks. So a bare `a` adds no tone to that letter, and `show --accents` leaves it in brackets.
+- `ú[H]` is refused when `á=H` is declared, though its two tones agree, just as `u[H][H]` is. So is
+  a letter that has one declared accent twice.
+- On a `sounds:` or `undone:` line, a letter with two declared accents has both dropped. A word that
+  has the letter is refused on its own line.
 - An item's tone is all that follows its first `=`.
 - `show --accents` refuses a list for a sound that's only in the inventory or on an `undone:` line,
   if building would drop one of its accents.
@@ -97,6 +103,10 @@ These were decided here. The owner may want them otherwise.
 - Rows of a set that agree in language and in every column become one. Any other two rows of one
   language are a conflict, even if one researcher wrote both.
 - A rules file has at most one rule for a sound. The parts of a split may be split in their turn.
+- A second rename of one old name is refused even if it repeats the first. A set may be renamed to
+  the name that it has, and may share its name with a sound that has a rule.
+- Rules that only rename are applied like any others, so they too drop an `undone:` flag whose sound
+  no word has in parts.
 - A split takes its sound out of the inventory, and withdraws the flag on a join of that sound.
 - A split uses neighboring gaps if other words have its parts there, or divide its letters in some
   other way, and else adds columns.
