@@ -20,6 +20,8 @@ pub fn Alignment.of(name: Str, take words: List<Word>) -> Alignment? {
   Alignment { name, width, words }
 }
 
+pub fn Alignment.rename(edit self, name: Str) { @name = name }
+
 pub fn Alignment.sounds_in(self, column: Size) -> Set<Text> {
   var sounds = Set<Text>()
   for row in @words {

@@ -41,3 +41,5 @@ pub fn WordList.new(declared_sounds: [Text], take alignments: List<Alignment>) -
 
   WordList { inventory: sounds.keys().sorted(), alignments }
 }
+
+pub fn WordList.rename_set(edit self, at: Size, name: Str) { @alignments[at].rename(name) }
