@@ -34,3 +34,8 @@ pub fn Line.sound(self, text: Str) -> Text {
   if not word.is_sound(text) { fail @mistake("\"{text}\" can't be a sound") }
   text
 }
+
+pub fn Line.set_name(self, text: Str) -> Text {
+  if not word.is_label(text) { fail @mistake("\"{text}\" can't be the name of a set") }
+  text
+}

@@ -10,6 +10,7 @@ import ./correspondences { Table }
 import ./lines { Mistake }
 import ./merge
 import ./notation
+import ./rename
 import ./rules { Rules }
 import ./runs
 import ./word_list { WordList }
@@ -18,7 +19,7 @@ import ./word_list { WordList }
 type Command =
   | build(list: cli.File, Output)                   // make a binary file from a text list
   | show(file: cli.File, ShowOptions)               // print a binary file as a text list
-  | apply(rules: cli.File, file: cli.File, Output)  // make the declared splits and joins
+  | apply(rules: cli.File, file: cli.File, Output)  // make the declared renames, splits and joins
   | merge(files: Files, MergeOptions)               // merge binary files into one
   | table(file: cli.File, languages: Languages)     // print the sound correspondences
   | conflicts(file: cli.File)                       // list what's still to be settled
@@ -33,7 +34,7 @@ data ShowOptions {
 
 data MergeOptions {
   out: cli.File,     // the binary file to write
-  rules: cli.File?,  // the splits and joins to make
+  rules: cli.File?,  // the renames, splits and joins to make
 }
 
 type Files = List<cli.File> where it.size >= 2, "at least two files are needed"
@@ -127,7 +128,9 @@ fn run(command: Command) -> u8 {
       exit_done
     }
     :apply(rules_file, file, output) => {
-      save(load_rules(rules_file).apply(load(file).list), output.out, [rules_file, file])
+      declared = load_rules(rules_file)
+      list = load_renamed(file, declared, rules_file)
+      save(declared.apply(list), output.out, [rules_file, file])
     }
     :merge(files, options) => merge_files(files, options)
     :table(file, languages) => {
@@ -164,7 +167,11 @@ fn merge_files(files: [cli.File], options: MergeOptions) -> u8 {
     invariant lists.size == at
       and every earlier in 0..at { is_loaded(lists[earlier], files[earlier]) }
 
-    lists.push(load(file).list)
+    if options.rules is some(rules_file) {
+      lists.push(load_renamed(file, declared, rules_file))
+    } else {
+      lists.push(load(file).list)
+    }
   }
 
   save(merge.merge_lists(lists, declared), options.out, inputs)
@@ -195,6 +202,14 @@ fn table_for(file: cli.File, languages: [Text]) -> Table {
 }
 
 fn load_rules(file: cli.File) -> Rules { parse_file(file, text => rules.parse(text)) }
+
+fn load_renamed(file: cli.File, declared: Rules, rules_file: cli.File) -> WordList {
+  list = load(file).list
+  rename.apply(list, declared.renames) catch clash {
+    place = "{rules_file.text()}:{clash.line_number}"
+    fail Refusal { message: "{place}: in {file.text()}, {clash.message}" }
+  }
+}
 
 fn parse_file<T: Owned>(file: cli.File, parse: fn(Str) -> T fails Mistake) -> T {
   text = io.read_text(file.path())

@@ -305,6 +305,125 @@ test "a merged file has a table of correspondences" with scenarios {
   })
 }
 
+const differently_named = [
+  """
+    researcher: Ada
+    set: dog
+      Swahili:  -     mb  w  a
+      Ganda:    e[H]  mb  w  a
+    set: goat
+      Swahili:  -  mb  u     z  i
+      Ganda:    e  mb  u[H]  z  i
+    """,
+  """
+    researcher: Ben
+    set: Goat
+      Swahili:  m  b  u     z  i
+      Shona:    m  b  u[H]  dz  i
+    set: chien domestique
+      Swahili:  m  b  w  a
+      Lingala:  m  b  w  a[H]
+    set: pluie
+      Lingala:  m  b  u[H]  l  a
+      Shona:    m  v  u[H]  r  a
+      columns: guessed
+    """,
+]
+
+// Runs a test's commands on a machine where ada.awl and ben.awl name their sets differently.
+fn with_different_names(scene: fn()) {
+  files = [("ada.txt", differently_named[0]), ("ben.txt", differently_named[1])]
+  scenarios.run(main, autostart: false, files: files.map(x => (x.0, x.1.bytes)), () => {
+    expect run_command("build ada.txt -o ada.awl") == CommandResult {}
+    expect run_command("build ben.txt -o ben.awl").exit_code == 1
+    scene()
+  })
+}
+
+test "a merge renames each file's sets first" with scenarios {
+  with_different_names(() => {
+    write_file(
+      "rules",
+      """
+        split mb = m [b]
+        rename chien domestique = dog
+        rename Goat = goat
+        rename Dog = dog
+        """,
+    )
+    expect run_command("merge ada.awl ben.awl --rules rules -o out") == flagged("1 conflict")
+    expect run_command("show out").stdout == """
+      sounds: a b dz e i l m r u v w z
+
+      set: dog
+        Swahili [Ada, Ben]:  -     m  b  w  a
+        Ganda [Ada]:         e[H]  m  b  w  a
+        Lingala [Ben]:       -     m  b  w  a[H]
+
+      set: goat
+        Swahili [Ada, Ben]:  -  m  b  u     z   i
+        Ganda [Ada]:         e  m  b  u[H]  z   i
+        Shona [Ben]:         -  m  b  u[H]  dz  i
+
+      set: pluie
+        Lingala [Ben]:  m  b  u[H]  l  a
+        Shona [Ben]:    m  v  u[H]  r  a
+        columns: guessed
+
+      """
+    expect run_command("table out Ganda Shona").stdout.contains("z      dz     1      goat\n")
+  })
+}
+
+test "apply renames each set once, in its place" with scenarios {
+  with_different_names(() => {
+    write_file(
+      "rules",
+      """
+        rename chien domestique = hound
+        rename hound = dog
+        rename   pluie   =   heavy rain
+        rename goat = chèvre
+        """,
+    )
+    expect run_command("apply rules ben.awl -o out") == flagged("1 conflict")
+    expect run_command("show out").stdout == """
+      sounds: a b dz i l m r u v w z
+
+      set: Goat
+        Swahili [Ben]:  m  b  u     z   i
+        Shona [Ben]:    m  b  u[H]  dz  i
+
+      set: hound
+        Swahili [Ben]:  m  b  w  a
+        Lingala [Ben]:  m  b  w  a[H]
+
+      set: heavy rain
+        Lingala [Ben]:  m  b  u[H]  l  a
+        Shona [Ben]:    m  v  u[H]  r  a
+        columns: guessed
+
+      """
+    expect run_command("conflicts out").stdout.starts_with("guess: heavy rain: ")
+  })
+}
+
+test "a bad rename is refused with its line, and nothing is written" with scenarios {
+  command = each("apply rules ben.awl -o out", "merge ada.awl ben.awl --rules rules -o out")
+  with_different_names(() => {
+    write_file("rules", "rename Goat = goat\nrename pluie = rain\nrename Goat = kid\n")
+    expect run_command(command) == refused(`rules:3: line 1 already renames "Goat"`)
+
+    write_file("rules", "# The new name is missing.\nrename Goat =\n")
+    expect run_command(command) == refused(`rules:2: "" can't be the name of a set`)
+
+    write_file("rules", "rename Dog = dog\nrename pluie = Goat\n")
+    expect run_command(command)
+      == refused(`rules:2: in ben.awl, the sets "Goat" and "pluie" would both be named "Goat"`)
+    expect read_file("out") is none
+  })
+}
+
 const accented_lists = [
   """
     researcher: Ada

@@ -72,8 +72,8 @@ fn Reader.declare_sounds(edit self, line: Line, sounds: Str) {
   @inventory.extend(@sounds(line, sounds))
 }
 
-fn Reader.start_set(edit self, line: Line, name: Str) {
-  if not word.is_label(name) { fail line.mistake("\"{name}\" can't be the name of a set") }
+fn Reader.start_set(edit self, line: Line, text: Str) {
+  name = line.set_name(text)
   if @line_of_set.get(name) is some(earlier) {
     fail line.mistake("the set \"{name}\" is already on line {earlier}")
   }

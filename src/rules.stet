@@ -1,20 +1,30 @@
-// A file of declared splits and joins, and what it does to a word list.
+// A file of declared renames, splits and joins, and what it does to a word list.
 import unicode
 import ./alignment { Alignment, has_word, Wanted }
 import ./join
 import ./lines { Line }
 import ./lineup
+import ./rename { Rename, Renames }
 import ./runs { Finder }
 import ./split { Split, Splits }
 import ./word_list { WordList, holds_lineup, is_flagged, same_words }
 
-pub type Rules { pub readonly splits: Splits = Map(), pub readonly joins: List<Text> = [] }
+pub type Rules {
+  pub readonly renames: Renames = Map(),
+  pub readonly splits: Splits = Map(),
+  pub readonly joins: List<Text> = [],
+}
 
 pub fn Rules.empty() -> Rules { Rules {} }
 
 pub fn parse(text: Str) -> Rules {
   var rules = Rules {}, line_of_sound = Map<Text, Int>()
   for line in lines.meaningful(text) {
+    if unicode.words(line.text) is ["rename", ..] {
+      rules.add_rename(line)
+      continue
+    }
+
     sound = rules.add(line)
     if line_of_sound.get(sound) is some(earlier) {
       fail line.mistake("line {earlier} already has a rule for \"{sound}\"")
@@ -26,7 +36,20 @@ pub fn parse(text: Str) -> Rules {
   rules
 }
 
-// Returns the sound that the rule is about.
+fn Rules.add_rename(edit self, line: Line) {
+  [left, right] = line.text.trim_prefix("rename").split('=').list()
+    else fail line.mistake("a rename needs exactly one \"=\", as in \"rename Goat = goat\"")
+
+  old_name = line.set_name(unicode.trim(left))
+  new_name = line.set_name(unicode.trim(right))
+  if @renames.get(old_name) is some(earlier) {
+    fail line.mistake("line {earlier.line_number} already renames \"{old_name}\"")
+  }
+
+  @renames[old_name] = Rename { new_name, line_number: line.number }
+}
+
+// Returns the sound that the split or join is about.
 fn Rules.add(edit self, line: Line) -> Text {
   tokens = unicode.words(line.text)
   match tokens {
@@ -80,6 +103,7 @@ pub spec fn Rules.needs_flag(self, aligned: Alignment, sound: Text, was_flagged:
     and (@joins.has(sound) or (was_flagged and not @splits.has(sound)))
 }
 
+// Makes the splits and joins, in a list whose sets have been renamed already.
 pub fn Rules.apply(self, list: WordList) -> WordList {
   claim same_words(list.alignments, result.alignments)
   claim @are_joins_made_or_flagged(result.alignments)

@@ -70,3 +70,28 @@ test "readings that a rule makes alike become one, under all their researchers' 
   expect rules.apply(list).alignments[0].words.map(row => row.researchers.join("+"))
     == ["Ada+Ben+Cy", "Dee"]
 }
+
+test "a rename's names keep the spaces inside them, and lose those at their ends" {
+  text = "rename   old  dog \t=\u{a0}heavy rain \nrename\trename=#1: [a], b\nrename mb = split"
+  expect parse(text).renames.map((old_name, rule) => "{old_name}|{rule.new_name}")
+    == ["old  dog|heavy rain", "rename|#1: [a], b", "mb|split"]
+}
+
+test "a set and a sound with one name may each have a rule" {
+  rules = parse(each("rename mb = x\nsplit mb = m b", "split mb = m b\nrename mb = x"))
+  expect rules.renames.has("mb") and rules.splits.has("mb")
+}
+
+test "a mistake in a rename is reported with its line" {
+  expect mistake_in(each("rename", "rename a b", "rename a == b", "rename a = b = c"))
+    == `1: a rename needs exactly one "=", as in "rename Goat = goat"`
+  expect mistake_in(each("rename =", "rename = b", "rename a =", "rename \u{a0} = b"))
+    == `1: "" can't be the name of a set`
+
+  name = each("a\tb", "a\u{7}", "\u{202e}a")
+  expect mistake_in(each("rename {name} = b", "rename b = {name}"))
+    == "1: \"{name}\" can't be the name of a set"
+  expect mistake_in("rename a = b\n\nrename  a  = {each("b", "c")}")
+    == `3: line 1 already renames "a"`
+  expect mistake_in(each("renamed = b", "Rename a = b")).starts_with("1: expected")
+}
