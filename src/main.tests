@@ -3,6 +3,7 @@ import server/scenarios {
   CommandResult, check_all_or_nothing, check_concurrent, read_file, read_file_bytes, run_command,
   start_command, write_file,
 }
+import ./samples { DrawnSet, Position }
 
 const ada = """
   researcher: Ada
@@ -421,6 +422,69 @@ test "a bad rename is refused with its line, and nothing is written" with scenar
     expect run_command(command)
       == refused(`rules:2: in ben.awl, the sets "Goat" and "pluie" would both be named "Goat"`)
     expect read_file("out") is none
+  })
+}
+
+// There are few, so that drawn files share sets, and drawn renames chain and clash.
+table SetName | spelling: Str {
+  dog         | "dog"
+  capital_dog | "Dog"
+  old_dog     | "old dog"
+  goat        | "goat"
+  mb          | "mb"
+}
+
+data NamedSet { name: SetName, drawn: DrawnSet, is_guessed: Bool }
+
+// Returns a list of each name's first set, typed under its new name if it has one.
+fn typed(sets: [NamedSet], researcher: Str, new_names: [SetName?]) -> Text {
+  var text = ""
+  for name, namesakes in sets.group_by(set => set.name) {
+    var aligned =
+      namesakes[0].drawn.alignment((new_names[Int(name)] else name).spelling, researcher)
+    aligned.is_guessed = namesakes[0].is_guessed
+    text.add(notation.print(WordList.new([], [aligned])).cut('\n').1 else "")
+  }
+
+  text
+}
+
+test "renaming by a rule gives the same bytes as typing the new names, or both are refused" (
+  files: [[NamedSet; 2]; 2],
+  new_names: [SetName?; 5],
+  rule: Position,
+  is_reversed: Bool,
+) with scenarios {
+  sound_rule = ["", "split mb = m [b]", "join m b = mb"][rule]
+  var rule_lines: List<Text> = [sound_rule]
+  for name in SetName.all {
+    if new_names[Int(name)] is some(new_name) {
+      rule_lines.push("rename {name.spelling} = {new_name.spelling}")
+    }
+  }
+
+  if is_reversed { rule_lines.reverse() }
+
+  scenarios.run(main, autostart: false, () => {
+    write_file("with_renames", rule_lines.join("\n"))
+    write_file("without", sound_rule)
+    for at, sets in files {
+      write_file("list", typed(sets, "R{at}", [none; 5]))
+      expect run_command("build list -o old{at}").exit_code < 2
+
+      // This writes nothing if two sets have one name.
+      write_file("list", typed(sets, "R{at}", new_names))
+      _ = run_command("build list -o new{at}")
+    }
+
+    for at, (by_rule, by_hand) in [
+      ("apply with_renames old0", "apply without new0"),
+      ("merge old0 old1 -r with_renames", "merge new0 new1 -r without"),
+    ] {
+      expect run_command("{by_rule} -o renamed{at}").exit_code
+        == run_command("{by_hand} -o retyped{at}").exit_code
+      expect read_file_bytes("renamed{at}") == read_file_bytes("retyped{at}")
+    }
   })
 }
 

@@ -71,11 +71,24 @@ for name, languages, divide in [
         lines += [f"L{at}: {' '.join(divide(words[number, at]))}" for at in languages]
     write("list.txt", lines)
     awl("build", "list.txt", "-o", name)
+    write("list.txt", [line.replace("set: ", f"set: {name}'s ") for line in lines])
+    awl("build", "list.txt", "-o", f"{name}.own")
 
 # With splits, everyone's words end up as Ben would have written them.
-write("splits", [f"split {a}{b} = {a} [{b}]" for a, b in CLUSTERS])
+splits = [f"split {a}{b} = {a} [{b}]" for a, b in CLUSTERS]
+write("splits", splits)
 awl("merge", "Ada", "Cy", "Ben", "--rules", "splits", "-o", "split")
 assert rows_in("split") == {key: [cells] for key, cells in words.items()}
+
+# If each of them has their own names for the sets, renames give that same file.
+owners = ["Ada", "Cy", "Ben"]
+renames = [f"rename {name}'s {number} = {number}" for name in owners for number in range(SETS)]
+write("renames", renames + splits)
+awl("merge", *[f"{name}.own" for name in owners], "--rules", "renames", "-o", "renamed")
+assert filecmp.cmp("renamed", "split", shallow=False)
+write("renames", renames)
+awl("apply", "renames", "Ben.own", "-o", "renamed")
+assert filecmp.cmp("renamed", "Ben", shallow=False)
 
 # With joins, they end up as Ada would have.
 write("joins", [f"join {a} {b} = {a}{b}" for a, b in CLUSTERS])
