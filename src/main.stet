@@ -74,9 +74,17 @@ spec fn are_loaded(declared: Rules, file: cli.File) -> Bool {
   any load_rules(named) returned loaded { named == file and identical(loaded, declared) }
 }
 
+spec fn is_loaded_and_renamed(list: WordList, file: cli.File, declared: Rules) -> Bool {
+  any load(named) returned loaded {
+    named == file and rename.is_renamed(loaded.list, list, declared.renames)
+  }
+}
+
 spec fn is_applied(list: WordList, rules_file: cli.File, file: cli.File) -> Bool {
   any Rules.apply(declared, input) returned applied {
-    applied == list and are_loaded(declared, rules_file) and is_loaded(input, file)
+    applied == list
+      and are_loaded(declared, rules_file)
+      and is_loaded_and_renamed(input, file, declared)
   }
 }
 
@@ -86,10 +94,10 @@ spec fn is_merged(list: WordList, files: [cli.File], rules_file: cli.File?) -> B
       and (if rules_file is some(file) {
         are_loaded(declared, file)
       } else {
-        declared.splits.size == 0 and declared.joins.size == 0
+        declared.renames.size == 0 and declared.splits.size == 0 and declared.joins.size == 0
       })
       and lists.size == files.size
-      and every at in 0..files.size { is_loaded(lists[at], files[at]) }
+      and every at in 0..files.size { is_loaded_and_renamed(lists[at], files[at], declared) }
   }
 }
 
@@ -164,8 +172,9 @@ fn merge_files(files: [cli.File], options: MergeOptions) -> u8 {
 
   var lists = List<WordList>()
   for at, file in files {
-    invariant lists.size == at
-      and every earlier in 0..at { is_loaded(lists[earlier], files[earlier]) }
+    invariant lists.size == at and every earlier in 0..at {
+      is_loaded_and_renamed(lists[earlier], files[earlier], declared)
+    }
 
     if options.rules is some(rules_file) {
       lists.push(load_renamed(file, declared, rules_file))
