@@ -7,7 +7,7 @@ Build it with `stet build -o tmp/awl`, and put that file on your PATH.
 
     awl build LIST -o FILE                    make a binary file from a text list
     awl show FILE [--accents ITEMS]           print it as a text list, to read, or to edit and build
-    awl apply RULES FILE -o OUT               make the declared splits and joins
+    awl apply RULES FILE -o OUT               make the declared renames, splits and joins
     awl merge FILE... [--rules RULES] -o OUT  merge two or more files
     awl table FILE [LANGUAGE...]              print the sound correspondences
     awl conflicts FILE                        list what's still to be settled
@@ -106,13 +106,35 @@ built that way, show it, add the line, and build it again:
 ## Rules
     split mb = m [b]
     join n g = ng
+    rename chien domestique = dog
 
-A rule applies to every language, and its two sides must have the same letters. When a sound is
-split, another language's sound goes under the part that it looks like, or else under the part in
-brackets, or else under the first. A sound that a researcher has already put under one of the parts
-normally stays there, and NOTES.md has the exact rule. Splits are made before joins. A join is left
-undone if it would bring together sounds of the other words, which include any word that has a
-declared sound whole.
+A split or a join applies to every language, and its two sides must have the same letters. When a
+sound is split, another language's sound goes under the part that it looks like, or else under the
+part in brackets, or else under the first. A sound that a researcher has already put under one of
+the parts normally stays there, and NOTES.md has the exact rule. Splits are made before joins. A
+join is left undone if it would bring together sounds of the other words, which include any word
+that has a declared sound whole.
+
+A rename gives the set that's named on the left the name on the right. Each file's sets are renamed
+before anything else is done, so Dee's `chien domestique` is merged with Ada's `dog`.
+
+    $ awl build dee.txt -o dee.awl
+    $ echo 'rename chien domestique = dog' > names.txt
+    $ awl merge ada.awl dee.awl --rules names.txt -o both.awl
+    $ awl table both.awl Ganda Shona
+    Ganda  Shona  count  sets
+    a      a      1      dog
+    e      -      1      dog
+    mb     mb     1      dog
+    w      w      1      dog
+
+- Names are compared exactly, apart from spaces at their ends. **A rename can't take a name with `=`
+  in it,** on either side. To rename such a set, edit the shown list.
+- A set is renamed only once, by the name that it has in its input file, so the order of the lines
+  doesn't matter. An old name may have only one rename, and one that matches no set is passed over.
+- Several renames may give the same new name. But if two sets of one file would then have the same
+  name, the command is refused.
+- Languages, researchers and sounds aren't renamed.
 
 ## Merging and conflicts
 Sets with the same name are merged. Their columns are lined up through the words that both
@@ -166,6 +188,9 @@ table and the conflicts. src/binary.stet gives the layout.
 ## What's proved
 These hold for every input, whenever the operation finishes. They cover `apply` and `merge` from
 the lists and rules that were read to the list that's saved.
+- **Renames.** Each file's sets are renamed first, each by the name that it had in that file, and
+  nothing else in the list changes. That step is refused just when two sets of one file would share
+  a name. The rest of this list goes by the new names.
 - **Columns.** All rows in an alignment have the same number of columns.
 - **Words.** Splits, joins and merges keep every word in its set, under its language, with exactly
   its letters, with each tone on the same letter, and with its researchers' names. They add no word,
@@ -200,9 +225,9 @@ Where the proofs stop:
 **Checked on every `show --accents`:** the text that's printed reads back as the file's list.
 
 **Only tested:** reading and printing text lists, and reading rules; that accents and brackets build
-the same file; which accent is written, and which lists `show --accents` refuses; the exit codes;
-the inventory; the table; the other kinds of conflict, and that files which agree get none unless
-there's a guess; that rows which agree become one, and no extra row appears; which of two
-overlapping joins is made; that valid input is accepted, and a damaged file refused; and that a
-crash leaves the old output or the new one. A merge of 100,000 words takes about 2 seconds and
-290 MB.
+the same file, and that renaming gives the same bytes as typing the new names; which accent is
+written, and which lists `show --accents` refuses; the exit codes; the inventory; the table; the
+other kinds of conflict, and that files which agree get none unless there's a guess; that rows which
+agree become one, and no extra row appears; which of two overlapping joins is made; that valid input
+is accepted, and a damaged file refused; and that a crash leaves the old output or the new one. A
+merge of 100,000 words takes about 2 seconds and 290 MB.
