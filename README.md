@@ -195,28 +195,30 @@ the lists and rules that were read to the list that's saved.
 - **Words.** Splits, joins and merges keep every word in its set, under its language, with exactly
   its letters, with each tone on the same letter, and with its researchers' names. They add no word,
   and give nobody a word that they didn't have. A merge leaves one set of each name.
-- **Line-up.** Once a set's splits are made, any two of its words stay lined up as they were. Sounds
-  that shared a column still do. Sounds that didn't stay apart and in order, unless one of the two
-  is itself fused. No sound is cut, or fused into anything but a sound whose join was declared.
+- **Line-up.** Joins and merges keep any two words of one file's set lined up as they were. Sounds
+  that shared a column still do. Sounds in different columns stay apart and in order, unless a join
+  makes one of them part of a longer sound. Only a declared join fuses sounds, and none is cut.
 - **Splits.** Splitting leaves no sound that was declared split, and never leaves a set with fewer
   columns. A set with nothing to split keeps its line-up.
-- **Joins.** Wherever a word still has a declared sound in parts, joining them would swallow a
-  correspondence, as NOTES.md defines that, and the join is flagged. An earlier flag stays while
-  its sound is in parts, unless that sound is declared split. There are no other flags.
+- **Joins.** A declared join is left undone only where it would swallow a correspondence, as
+  NOTES.md defines that, and it's then flagged. An earlier flag stays while its sound is in parts,
+  unless that sound is declared split. No other join is flagged.
 - **Conflicts.** Each place where a flagged join is undone is saved as a conflict that names the
   set, the sound and the columns. `awl conflicts` prints each conflict that a file holds.
 - **Inputs.** The output is only written after the system has said that it isn't one of the inputs.
 
 Where the proofs stop:
-- Where a split puts its parts, and the other sounds of its column, is only tested. So is that it
-  cuts and moves nothing else. In a set that has a split, the line-up is proved from there on.
-- Which of one researcher's columns a merge pairs with another's is only tested. So is that a whole
-  sound's column, or any other, is put out of the way of a join: the proofs judge a flag by the
-  merged set.
+- **A split isn't proved to keep a set's line-up.** It's only tested that a sound is cut into the
+  parts that its rule gives, that those parts and the column's other sounds go in the right columns,
+  and that nothing else is cut or moved. In a set that has a split, the line-up is proved only from
+  after the splits.
+- Which of one file's columns a merge pairs with another's is only tested. So a flagged join is
+  proved to be blocked in the merged set, but it's only tested that the merge didn't put a column in
+  its way.
 - Which sets are listed as a guess is only tested. The rule for clusters is compared with a slow
   model, on drawn chains of files.
-- A join never takes in a sound from a column that holds none of the joined parts, as `m - b` would
-  over `- u -`. That's proved of each join as it's made, but isn't part of the line-up's claim.
+- A join never takes in another word's sound from between its parts, as `m - b` would over `- u -`.
+  That's proved of each join as it's made, but not of the saved list as a whole.
 - A file's table and conflicts are worked out when it's written. If another program writes a file
   with a correct checksum, they aren't compared with its words.
 
