@@ -20,6 +20,17 @@ test "a join that would swallow another language's correspondence is flagged and
   expect after(["mb"], ["m b", "m -", "- b"]) == ["m b", "m -", "- b", "undone mb"]
 }
 
+test "sounds that lie wholly between a join's parts block it, even if they're joined too" {
+  expect after(["mb", "uu"], ["m - - b a", "- u u - a"]) == ["m - b a", "- uu - a", "undone mb"]
+  expect after(["aa", "nd"], ["t a - - a", "t - n d -"]) == ["t a - a", "t - nd -", "undone aa"]
+  expect after(["mb"], ["m - - b", "- m b -"]) == ["m - b", "- mb -", "undone mb"]
+}
+
+test "sounds that share a column with a join's parts don't lie wholly between them" {
+  expect after(["mb", "nd"], ["m - b u", "- n d u"]) == ["mb u", "nd u"]
+  expect after(["mbw"], ["m b w", "- p -"]) == ["mbw", "p"]
+}
+
 test "a rule that changes no word doesn't clear the way for a join" {
   rows = ["m b a", "nd - a", "- t a"]
   expect after(["mb"], rows) == ["m b a", "nd - a", "- t a", "undone mb"]
