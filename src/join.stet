@@ -97,6 +97,7 @@ fn join_columns(edit aligned: Alignment, start: Size, end: Size, joins: Finder) 
 
   claim keeps_rows(old aligned, aligned) and fuses_only(old aligned, aligned, joins.sounds)
   claim lineup.is_kept((old aligned).words, aligned.words, joins.sounds)
+  claim not lineup.takes_from_between((old aligned).words, start, end)
   claim aligned.undone_joins == (old aligned).undone_joins
 
   prove every at in 0..aligned.words.size {

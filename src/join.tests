@@ -134,3 +134,44 @@ test "a join is flagged exactly if it's left undone, and a second try changes no
   apply(edit again, Finder.new(["mb", "bw"]))
   expect again == aligned
 }
+
+// Returns each row of five columns that has these sounds in order, and otherwise gaps.
+fn spreads(sounds: Str, width: Int = 5) -> List<Text> {
+  if sounds.is_empty() { return ["- ".repeat(width)] }
+  if width == 0 { return [] }
+
+  (first, rest) = sounds.cut(' ')
+  spreads(rest else "", width - 1).map(row => "{first} {row}")
+    + spreads(sounds, width - 1).map(row => "- {row}")
+}
+
+// Returns the columns that the letters of the word's sound in `column` had before.
+fn sources(before: Word, after: Word, column: Int) -> List<Int> {
+  start = after.cells[..column].sum(cell => cell.size)
+  samples.places(before)[start..start + after.cells[column].size].map(place => place.0)
+}
+
+fn lie_between(inner: [Int], parts: [Int]) -> Bool {
+  not inner.is_empty() and inner.all(column => {
+    not parts.has(column) and parts.any(part => part < column) and parts.any(part => part > column)
+  })
+}
+
+test "no series of joins takes in a sound that lay wholly between the parts of another" {
+  set_time_limit(120s)
+  joins = Finder.new(["mb", "bw", "mbw", "nd", "uu"])
+  outer = each(spreads("m b") + spreads("m b w"))
+  for inner in spreads("u") + spreads("mb") + spreads("u u") + spreads("m b") {
+    for third in [inner] + spreads("n d") + spreads("m b") {
+      before = samples.set_of([outer, inner, third])
+      var aligned = copy before
+      apply(edit aligned, joins)
+      for column in 0..aligned.width {
+        found = List.filled_by(3, at => sources(before.words[at], aligned.words[at], column))
+        if found.any(parts => found.any(other => lie_between(other, parts))) {
+          panic("{samples.rows_of(before)} became {samples.rows_of(aligned)}")
+        }
+      }
+    }
+  }
+}

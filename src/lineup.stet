@@ -74,3 +74,25 @@ pub spec fn is_kept(before: [Word], after: [Word], joins: [Text]) -> Bool {
     every b in before { has_pair(after, a, b, joins) }
   }
 }
+
+// Whether the word has a gap in this column, and sounds on both sides of it in `start..end`.
+spec fn is_gap_between(cells: [Cell], column: Int, start: Int, end: Int) -> Bool {
+  0 <= start <= column < end <= cells.size
+    and cells[column].size == 0
+    and (any left in start..column { cells[left].size > 0 })
+    and any right in column + 1..end { cells[right].size > 0 }
+}
+
+// Whether making one column of `start..end` would take in a word's sounds that lie wholly between
+// another word's, and share no column with them.
+pub spec fn takes_from_between(rows: [Word], start: Int, end: Int) -> Bool {
+  any outer in rows {
+    any inner in rows {
+      0 <= start <= end <= inner.cells.size
+        and (any column in start..end { inner.cells[column].size > 0 })
+        and every column in start..end {
+          inner.cells[column].size == 0 or is_gap_between(outer.cells, column, start, end)
+        }
+    }
+  }
+}

@@ -69,7 +69,7 @@ pub fn rows_of(aligned: Alignment) -> List<Text> {
 }
 
 // Returns the column of each of a word's letters, and the size of the sound that it's in.
-fn places(row: Word) -> List<(Int, Int)> {
+pub fn places(row: Word) -> List<(Int, Int)> {
   var found = List<(Int, Int)>()
   for column, cell in row.cells { found.grow_by(cell.size, (column, cell.size)) }
   found
