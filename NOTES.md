@@ -7,6 +7,9 @@ These were decided here. The owner may want them otherwise.
   both `Goat` and `goat` under `rename Goat = goat`. Both `apply` and `merge` refuse it with exit 2,
   naming the rule's line, the file and the two sets. They aren't merged, since a list that was typed
   with the new names would be refused too (rule 14).
+- **Can a third word clear the way past sounds that lie between a join's parts?** Not here: rule 15
+  is judged for each word by itself. So `m - b` isn't joined over `- u -`, or even over `- mb -`,
+  though a third word has `m b -`.
 
 ## What must always hold
 1. Every word keeps exactly its original transcription.
@@ -31,6 +34,8 @@ These were decided here. The owner may want them otherwise.
     tone on the same one.
 14. Renaming sets by a rule gives the same file, byte for byte, as starting from lists that were
     built with the new names.
+15. A join never takes in sounds of another word that lie wholly between its parts and share no
+    column with them, whether or not those are joined too.
 
 ## Other rules
 - The command has its own binary format, which it builds from a text list. It can't read other
@@ -56,6 +61,9 @@ These were decided here. The owner may want them otherwise.
 - The other words are all those that the join doesn't change there, including one that has the sound
   whole. So `m b` isn't joined over `nd -` and `- t`, whether or not `nd` is declared, and nor over
   `mb -` and `- t` in one file.
+- If sounds lie wholly between the parts of a declared sound, no other join may bring them under one
+  of those parts. With `mb`, `uu` and `nd` declared, `- n - d` under `m - - b` and `- u u -` is
+  flagged.
 - If an overlapping join is made, a blocked one is only flagged if some word still has its sound in
   parts. With `mb` and `bw` declared, `m b w` over `n t -` becomes `m bw` over `n t`, with no flag.
 - When researchers disagree about a word, both readings are kept, and listed as a conflict.

@@ -113,7 +113,9 @@ sound is split, another language's sound goes under the part that it looks like,
 part in brackets, or else under the first. A sound that a researcher has already put under one of
 the parts normally stays there, and NOTES.md has the exact rule. Splits are made before joins. A
 join is left undone if it would bring together sounds of the other words, which include any word
-that has a declared sound whole.
+that has a declared sound whole. It's also left undone if another word's sounds lie wholly between
+its parts and share no column with them, even if those are joined too. So `m - - b` isn't joined
+over `- u u -`, but `m - b` is over `- n d`, if `nd` is declared.
 
 A rename gives the set that's named on the left the name on the right. Each file's sets are renamed
 before anything else is done, so Dee's `chien domestique` is merged with Ada's `dog`.
@@ -217,8 +219,9 @@ Where the proofs stop:
   its way.
 - Which sets are listed as a guess is only tested. The rule for clusters is compared with a slow
   model, on drawn chains of files.
-- A join never takes in another word's sound from between its parts, as `m - b` would over `- u -`.
-  That's proved of each join as it's made, but not of the saved list as a whole.
+- No join takes in another word's sounds that lie wholly between its parts and share no column with
+  them, whether or not they're joined too. That's proved of each join, on the line-up that it finds.
+  It's only tested that several joins in a row can't do it between them.
 - A file's table and conflicts are worked out when it's written. If another program writes a file
   with a correct checksum, they aren't compared with its words.
 

@@ -106,6 +106,8 @@ fn join_columns(edit aligned: Alignment, start: Size, end: Size, joins: Finder) 
     nothing_else_is_fused(aligned, at, start, end, joins.sounds)
   }
 
+  proof lineup.nothing_is_taken_from_between(aligned, start, end, joins.sounds)
+
   sizes: List<List<Size>> = aligned.words.map(row => [word.letters_in(row.cells[start..end]).size])
   aligned.redivide(start, end, 1, sizes)
   proof lineup.joining_keeps_it(old aligned, aligned, start, end, joins.sounds)

@@ -11,7 +11,7 @@ fn after(sounds: [Text], rows: [Str]) -> List<Text> {
 test "a join takes a column from every row, and keeps the tones on their letters" {
   expect after(["mb"], ["m[H] b a m b[L]", "m b a - p[H]"]) == ["m[H]b a mb[L]", "mb a p[H]"]
   expect after(["aa"], ["a[H] a[L] a"]) == ["a[H]a[L] a"]
-  expect after(["mb"], ["m - b", "- mb -", "m b -"]) == ["mb", "mb", "mb"]
+  expect after(["mb"], ["m - b", "- - mb", "m b -"]) == ["mb", "mb", "mb"]
 }
 
 test "a join that would swallow another language's correspondence is flagged and left undone" {
@@ -24,6 +24,16 @@ test "sounds that lie wholly between a join's parts block it, even if they're jo
   expect after(["mb", "uu"], ["m - - b a", "- u u - a"]) == ["m - b a", "- uu - a", "undone mb"]
   expect after(["aa", "nd"], ["t a - - a", "t - n d -"]) == ["t a - a", "t - nd -", "undone aa"]
   expect after(["mb"], ["m - - b", "- m b -"]) == ["m - b", "- mb -", "undone mb"]
+}
+
+test "a third word doesn't clear the way past sounds that lie between a word's parts" {
+  expect after(["mb"], ["m - b", "- mb -", "m b -"]) == ["m - b", "- mb -", "m b -", "undone mb"]
+  expect after(["mb", "nd"], ["m b -", "- u -", "n - d"])
+    == ["m b -", "- u -", "n - d", "undone mb", "undone nd"]
+
+  // Joining nd would put uu under b, and mb would then take it in.
+  expect after(["mb", "nd", "uu"], ["m - - b", "- u u -", "- n - d"])
+    == ["m - b", "- uu -", "- n d", "undone mb", "undone nd"]
 }
 
 test "sounds that share a column with a join's parts don't lie wholly between them" {
@@ -157,21 +167,23 @@ fn lie_between(inner: [Int], parts: [Int]) -> Bool {
   })
 }
 
+fn takes_in_from_between(rows: [Str], joins: Finder) -> Bool {
+  before = samples.set_of(rows)
+  var aligned = copy before
+  apply(edit aligned, joins)
+  for column in 0..aligned.width {
+    found = List.filled_by(rows.size, at => sources(before.words[at], aligned.words[at], column))
+    if found.any(parts => found.any(other => lie_between(other, parts))) { return true }
+  }
+
+  false
+}
+
 test "no series of joins takes in a sound that lay wholly between the parts of another" {
   set_time_limit(120s)
   joins = Finder.new(["mb", "bw", "mbw", "nd", "uu"])
   outer = each(spreads("m b") + spreads("m b w"))
-  for inner in spreads("u") + spreads("mb") + spreads("u u") + spreads("m b") {
-    for third in [inner] + spreads("n d") + spreads("m b") {
-      before = samples.set_of([outer, inner, third])
-      var aligned = copy before
-      apply(edit aligned, joins)
-      for column in 0..aligned.width {
-        found = List.filled_by(3, at => sources(before.words[at], aligned.words[at], column))
-        if found.any(parts => found.any(other => lie_between(other, parts))) {
-          panic("{samples.rows_of(before)} became {samples.rows_of(aligned)}")
-        }
-      }
-    }
-  }
+  inner = each(spreads("u") + spreads("mb") + spreads("u u") + spreads("m b"))
+  thirds = [inner] + spreads("n d") + spreads("m b")
+  expect thirds.filter(third => takes_in_from_between([outer, inner, third], joins)) == []
 }

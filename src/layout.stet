@@ -259,8 +259,33 @@ fn is_blocked(layers: [Layer], span: Span, is_joined: fn([Cell]) -> Bool) -> Boo
     }
   }
 
-  others.size > 1 or not parts.has_all(others)
+  if others.size > 1 or not parts.has_all(others) { return true }
+
+  // It takes three columns to hold two parts and a gap.
+  span.end - span.start > 2
+    and others.any(place => layers.any(layer => layer.is_between_parts(span, place, is_joined)))
 }
+
+// Whether a word with a sound in the span has a gap at `place`, between parts that would be joined.
+fn Layer.is_between_parts(self, span: Span, place: Size, is_joined: fn([Cell]) -> Bool) -> Bool {
+  (start, end) = @columns_in(span)
+  (before, after) = @columns_in(Span { start: place, end: place + 1 })
+  reaches = (@runs.map(run => (run.start, run.end)) + [(start, end)]).filter(
+    ((from, to)) => from < before and after < to
+  )
+
+  @aligned.words.any(row => {
+    has_sound(row.cells[start..end])
+      and not has_sound(row.cells[before..after])
+      and reaches.any(((from, to)) => {
+        has_sound(row.cells[from..before])
+          and has_sound(row.cells[after..to])
+          and is_joined(row.cells[from..to])
+      })
+  })
+}
+
+fn has_sound(cells: [Cell]) -> Bool { cells.any(cell => not cell.is_empty()) }
 
 // Returns each span in which a set divides a sound, with those sounds.
 fn divided_spans(layers: [Layer]) -> Map<Span, Set<Text>> {

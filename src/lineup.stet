@@ -4,8 +4,8 @@
 part proofs/lineup
 
 import ./alignment { Alignment, is_kept_as }
-import ./runs { spells_one_of }
-import ./swallow { has_other_sound, is_being_joined, swallows_nothing }
+import ./runs { Run, is_run_of, spells, spells_one_of }
+import ./swallow { has_other_sound, is_being_joined, lies_between, swallows_nothing }
 import ./word { Cell, Letter, Word, joined, transcription }
 
 // The column that holds a word's letter. Letters are numbered from 0, however the word is divided.
@@ -83,16 +83,18 @@ spec fn is_gap_between(cells: [Cell], column: Int, start: Int, end: Int) -> Bool
     and any right in column + 1..end { cells[right].size > 0 }
 }
 
+spec fn is_wholly_between(inner: [Cell], outer: [Cell], start: Int, end: Int) -> Bool {
+  0 <= start <= end <= inner.size
+    and (any column in start..end { inner[column].size > 0 })
+    and every column in start..end {
+      inner[column].size == 0 or is_gap_between(outer, column, start, end)
+    }
+}
+
 // Whether making one column of `start..end` would take in a word's sounds that lie wholly between
 // another word's, and share no column with them.
 pub spec fn takes_from_between(rows: [Word], start: Int, end: Int) -> Bool {
   any outer in rows {
-    any inner in rows {
-      0 <= start <= end <= inner.cells.size
-        and (any column in start..end { inner.cells[column].size > 0 })
-        and every column in start..end {
-          inner.cells[column].size == 0 or is_gap_between(outer.cells, column, start, end)
-        }
-    }
+    any inner in rows { is_wholly_between(inner.cells, outer.cells, start, end) }
   }
 }

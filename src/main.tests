@@ -108,6 +108,34 @@ test "a join that's left undone is saved with its conflict, and listed" with sce
   })
 }
 
+test "a join is flagged if it would take in another word's joined sounds" with scenarios {
+  with_lists(() => {
+    write_file("rules", "join m b = mb\njoin u u = uu\njoin n d = nd\njoin a a = aa")
+    write_file(
+      "list",
+      """
+        researcher: Ada
+        set: dog
+          Swahili: m - - b a
+          Kamba:   - u u - a
+        set: lamp
+          Swahili: t a - - a
+          Kamba:   t - n d -
+        set: two
+          Swahili: m b i
+          Kamba:   n d i
+        """,
+    )
+    expect run_command("build list -o in") == CommandResult {}
+    expect run_command("apply rules in -o out") == flagged("2 conflicts")
+    expect run_command("conflicts out").stdout == """
+      join: dog: mb is left undone in columns 1-3, which have "m - b" (Swahili) and "- uu -" (Kamba)
+      join: lamp: aa is left undone in columns 2-4, which have "a - a" (Swahili) and "- nd -" (Kamba)
+
+      """
+  })
+}
+
 test "merge reconciles two researchers' divisions" with scenarios {
   with_lists(() => {
     write_file("rules", "join m b = mb")

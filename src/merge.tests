@@ -370,6 +370,14 @@ test "a file that's linked to a whole sound's column goes with it" {
   expect flags_after("join m b = mb", files) == []
 }
 
+test "a whole sound doesn't stay between one word's parts, though another has a part there" {
+  files: List<Text> = ["S: mb a", "S: m b - a, K: m - b a, G: - m b a, Z: - m b a"]
+  expect flags_after("join m b = mb", files) == []
+
+  plain = merge_lists(lists_of(each(files, files.reversed())), Rules.empty())
+  expect rules.parse("join m b = mb").apply(plain).alignments[0].undone_joins == []
+}
+
 test "a whole sound follows the others through three parts" {
   files: List<Text> = ["S: mbw a", "S: mb w a, Z: p - a", "S: m b w a", "S: m b w a, K: - v - a"]
   expect flags_after("join m b w = mbw", files) == []

@@ -1,10 +1,14 @@
 // Decides whether joining the columns `start..end` would swallow a separate correspondence.
 import ./alignment
-import ./runs { Finder, spells_one_of }
+import ./runs { Finder, Run, is_run_of, spells_one_of }
 import ./word { Cell, Word, transcription }
 
-// The other words may have sounds in only one of the columns, and it has to hold one of the parts.
 pub spec fn swallows_nothing(rows: [Word], start: Int, end: Int, joins: [Text]) -> Bool {
+  others_fit(rows, start, end, joins) and not closes_a_gap(rows, start, end, joins)
+}
+
+// The other words may have sounds in only one of the columns, and it has to hold one of the parts.
+spec fn others_fit(rows: [Word], start: Int, end: Int, joins: [Text]) -> Bool {
   every column in start..end {
     if has_other_sound(rows, column, start, end, joins) {
       has_part(rows, column, start, end, joins)
@@ -42,8 +46,67 @@ pub spec fn is_being_joined(window: [Cell], joins: [Text]) -> Bool {
   word.has_several_sounds(window) and spells_one_of(transcription(window), joins)
 }
 
+// Whether a word's sounds lie wholly between the parts of a declared sound, and would come into one
+// column with any of those parts. The sound may reach past `start..end`, since nothing would be
+// left to block its own join afterwards.
+spec fn closes_a_gap(rows: [Word], start: Int, end: Int, joins: [Text]) -> Bool {
+  any outer in rows { closes_gap_of(outer.cells, rows, start, end, joins) }
+}
+
+spec fn closes_gap_of(outer: [Cell], rows: [Word], start: Int, end: Int, joins: [Text]) -> Bool {
+  has_sound_in(outer, start, end) and any run: Run {
+    joins.has(run.sound)
+      and is_run_of(run, outer)
+      and any inner in rows { lies_between(inner.cells, outer, run, start, end) }
+  }
+}
+
+spec fn has_sound_in(cells: [Cell], start: Int, end: Int) -> Bool {
+  0 <= start <= end <= cells.size and any column in start..end { cells[column].size > 0 }
+}
+
+pub spec fn lies_between(inner: [Cell], outer: [Cell], run: Run, start: Int, end: Int) -> Bool {
+  has_sound_in(inner, start, end) and end <= outer.size and every column in start..end {
+    inner[column].size == 0 or (run.start < column < run.end and outer[column].size == 0)
+  }
+}
+
 pub fn would_swallow(rows: [Word], start: Size, end: Size, joins: Finder) -> Bool {
   claim result == not swallows_nothing(rows, start, end, joins.sounds)
+
+  would_swallow_others(rows, start, end, joins)
+    or rows.any(outer => would_close_gap(outer.cells, rows, start, end, joins))
+}
+
+fn would_close_gap(outer: [Cell], rows: [Word], start: Size, end: Size, joins: Finder) -> Bool {
+  claim result == closes_gap_of(outer, rows, start, end, joins.sounds)
+
+  window = outer[start..end]
+  if window.all(cell => cell.is_empty()) or not window.any(cell => cell.is_empty()) { return false }
+
+  joins.runs_in(outer).any(run => {
+    run.start < end
+      and start < run.end
+      and outer[run.start..run.end].any(cell => cell.is_empty())
+      and rows.any(inner => is_between(inner.cells, outer, run, start, end))
+  })
+}
+
+fn is_between(inner: [Cell], outer: [Cell], run: Run, start: Size, end: Size) -> Bool {
+  require start <= end <= outer.size
+
+  claim result == lies_between(inner, outer, run, start, end)
+
+  for column in start..end {
+    if inner[column].is_empty() { continue }
+    if not (run.start < column < run.end and outer[column].is_empty()) { return false }
+  }
+
+  inner[start..end].any(cell => not cell.is_empty())
+}
+
+fn would_swallow_others(rows: [Word], start: Size, end: Size, joins: Finder) -> Bool {
+  claim result == not others_fit(rows, start, end, joins.sounds)
 
   var is_taken = false
   for column in start..end {

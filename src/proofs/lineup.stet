@@ -228,3 +228,69 @@ pub proof fn declared_joins_need_not_be_made(before: [Word], after: [Word], join
     }
   }
 }
+
+// The columns `start..end`, without the word's gaps at either end.
+spec fn trimmed(cells: [Cell], start: Int, end: Int) -> (Int, Int) {
+  decreases max(end - start, 0)
+
+  claim if 0 <= start <= end <= cells.size {
+    (first, last) = result
+    start <= first <= last <= end
+      and (first == last or (cells[first].size > 0 and cells[last - 1].size > 0))
+      and (every column in start..end { cells[column].size == 0 or first <= column < last })
+      and transcription(cells[first..last]) == transcription(cells[start..end])
+  }
+
+  if not (0 <= start < end <= cells.size) { return (start, end) }
+  if cells[start].size == 0 { return trimmed(cells, start + 1, end) }
+  if cells[end - 1].size == 0 { return trimmed(cells, start, end - 1) }
+  (start, end)
+}
+
+// A word with sounds on both sides of another's has to be one that's being joined, and so it has a
+// run with those sounds inside it.
+proof fn word_is_not_between(
+  rows: [Word],
+  inner: Word,
+  outer: Word,
+  start: Int,
+  end: Int,
+  joins: [Text],
+) {
+  require rows.has(inner), rows.has(outer), 0 <= start <= end <= outer.cells.size
+  require swallows_nothing(rows, start, end, joins)
+
+  claim not is_wholly_between(inner.cells, outer.cells, start, end)
+
+  if is_wholly_between(inner.cells, outer.cells, start, end) {
+    (first, last) = trimmed(outer.cells, start, end)
+    prove first < last - 1
+    if not is_being_joined(outer.cells[start..end], joins) {
+      prove has_other_sound(rows, first, start, end, joins)
+      prove has_other_sound(rows, last - 1, start, end, joins)
+    }
+
+    prove every sound in joins { not spells(transcription(outer.cells[start..end]), sound) } by {
+      run = Run { sound, start: first, end: last }
+      prove lies_between(inner.cells, outer.cells, run, start, end)
+      prove not is_run_of(run, outer.cells)
+    }
+  }
+}
+
+pub proof fn nothing_is_taken_from_between(
+  aligned: Alignment,
+  start: Int,
+  end: Int,
+  joins: [Text],
+) {
+  require 0 <= start <= end <= aligned.width, swallows_nothing(aligned.words, start, end, joins)
+
+  claim not takes_from_between(aligned.words, start, end)
+
+  prove every outer in aligned.words {
+    every inner in aligned.words { not is_wholly_between(inner.cells, outer.cells, start, end) }
+  } by {
+    word_is_not_between(aligned.words, inner, outer, start, end, joins)
+  }
+}
