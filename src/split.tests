@@ -31,6 +31,12 @@ test "another word's sound goes under the part that it looks like, or else under
   expect after("a a", ["aa", "a"], head: 1) == ["a a", "- a"]
 }
 
+test "a sound looks like a part in spite of its marks, its modifier letters or a doubled letter" {
+  expect after("ŋ k", ["ŋk o", "kʰ o[H]", "k o", "h o"]) == ["ŋ k o", "- kʰ o[H]", "- k o", "h - o"]
+  expect after("m b", ["mb", "m̩[H]", "mm", "bv", "mp"], head: 1)
+    == ["m b", "m̩[H] -", "mm -", "- bv", "- mp"]
+}
+
 test "the parts use the columns where other words already have them" {
   expect after("m b", ["mb - a", "m b a"]) == ["m b a", "m b a"]
   expect after("m b", ["- mb", "m b", "- m", "a m"]) == ["m b", "m b", "m -", "a m"]
