@@ -1,3 +1,4 @@
+import unicode
 import ./samples { DrawnSet, Position }
 
 fn split_of(parts: Str, head: Size = 0) -> Split {
@@ -183,4 +184,37 @@ test "a sound or a part goes under a part that's the same, if its column has one
       expect guides.any(other => aligned.words[other].cells[place] == cell)
     }
   }
+}
+
+table Extra | text: Str {
+  acute     | "\u{301}"
+  caron     | "\u{30c}"
+  syllabic  | "\u{329}"
+  enclosed  | "\u{20dd}"
+  aspirated | "ʰ"
+  rounded   | "ʷ"
+  long      | "ː"
+  ejective  | "ʼ"
+}
+
+// One of the ways to write a letter that leave it looking the same.
+data Dress { is_prenasalized: Bool, extras: [Extra?; 2], is_doubled: Bool, is_composed: Bool }
+
+fn Dress.on(self, letter: Char) -> Text {
+  extras = @extras.filter_map(extra => extra?.text).join("")
+  text = "{if @is_prenasalized { "ⁿ" } else { "" }}{letter}{extras}"
+    + if @is_doubled { "{letter}" } else { "" }
+  if @is_composed { unicode.nfc(text) } else { text }
+}
+
+test "however a letter is dressed, it goes under the part that has it, or else under the head" (
+  dress: Dress,
+  last_part: Dress,
+  head: Position,
+) {
+  parts = "n c {Dress { ..last_part, is_prenasalized: false }.on('w')}"
+  letter = each('n', 'c', 'w', 's')
+  var cells: List<Text> = ["-", "-", "-"]
+  cells["ncw".char_list().find(letter) else head] = dress.on(letter)
+  expect after(parts, [parts.replace(" ", ""), dress.on(letter)], head) == [parts, cells.join(" ")]
 }
