@@ -122,6 +122,7 @@ These were decided here. The owner may want them otherwise.
   For one who has both, it only moves those that look like a part. A shared word holds a
   researcher's other sounds too: if Ada has `p` and `f` under `mb`, and shares Ben's `- p`, both
   stay.
+- A sound that's only modifier letters, such as `ʼ`, looks like a part only as it's spelled.
 - If a column has several sounds to split, another sound may look like a part of any of them. Else
   it follows the rule of the longest. Between equally long ones, brackets on a later part win.
 - A join covers any division of its sound, and reaches across gaps: `join mb w = mbw` also joins

@@ -108,11 +108,20 @@ built that way, show it, add the line, and build it again:
     join n g = ng
     rename chien domestique = dog
 
-A split or a join applies to every language, and its two sides must have the same letters. When a
-sound is split, another language's sound goes under the part that it looks like, or else under the
-part in brackets, or else under the first. A sound that a researcher has already put under one of
-the parts normally stays there, and NOTES.md has the exact rule. Splits are made before joins. A
-join is left undone if it would bring together sounds of the other words, which include any word
+A split or a join applies to every language, and its two sides must have the same letters. Splits
+are made before joins.
+
+When a sound is split, another language's sound goes under the part that it looks like, or else
+under the part in brackets, or else under the first. A sound that a researcher has already put under
+one of the parts normally stays there, and NOTES.md has the exact rule.
+
+A sound looks like a part if the split sound's letters, from that part on, begin with it. If it
+looks like none as it's spelled, both are compared again without accents and other combining marks,
+without Unicode's modifier letters (such as `ʰ`, `ʷ` and `ː`), and with a doubled letter as one. So
+`kʰ` goes under `k`, and `m̩` and `mm` under `m`. **Likeness goes no further:** `bv` and `mp` look
+like neither part of `m b`, and go by the brackets, or else under the first part.
+
+A join is left undone if it would bring together sounds of the other words, which include any word
 that has a declared sound whole. It's also left undone if another word's sounds lie wholly between
 its parts and share no column with them, even if those are joined too. So `m - - b` isn't joined
 over `- u u -`, but `m - b` is over `- n d`, if `nd` is declared.

@@ -1,6 +1,7 @@
 // Divides sounds into their parts, and gives each part a column.
 part split_columns, split_sounds
 
+import unicode
 import ./alignment { Alignment, keeps_rows }
 import ./runs { spells }
 import ./word { Cell, Word }

@@ -1,4 +1,3 @@
-import unicode
 import ./samples { DrawnSet, Position }
 
 fn split_of(parts: Str, head: Size = 0) -> Split {
@@ -36,6 +35,17 @@ test "a sound looks like a part in spite of its marks, its modifier letters or a
   expect after("ŋ k", ["ŋk o", "kʰ o[H]", "k o", "h o"]) == ["ŋ k o", "- kʰ o[H]", "- k o", "h - o"]
   expect after("m b", ["mb", "m̩[H]", "mm", "bv", "mp"], head: 1)
     == ["m b", "m̩[H] -", "mm -", "- bv", "- mp"]
+}
+
+test "a part that's spelled like a sound comes before one that only has its bare letters" {
+  expect after("a ã", ["aã", "a", "ã", "aː"], head: 1) == ["a ã", "a -", "- ã", "- aː"]
+  expect after_all([split_of("k s w"), split_of("ŋ kʰ")], ["ksw", "ŋkʰ", "kʰ", "kː"])
+    == ["k s w", "ŋ kʰ -", "- kʰ -", "kː - -"]
+}
+
+test "a modifier letter by itself only looks like the same one" {
+  expect after("ⁿ d", ["ⁿd", "ⁿ", "dʰ", "ʼ"]) == ["ⁿ d", "ⁿ -", "- dʰ", "ʼ -"]
+  expect after("k ʰ", ["kʰ", "kʷ", "ʼ"], head: 1) == ["k ʰ", "kʷ -", "- ʼ"]
 }
 
 test "the parts use the columns where other words already have them" {

@@ -157,16 +157,52 @@ fn own_pieces(cell: Cell, placements: [Placement]) -> List<Piece>? {
   }
 
   sound = word.spelling(cell)
-  alike = placements.filter_map(placed => placed.places[try placed.split.part_like(sound)])
-  [Piece { place: try alike.first(), size: cell.size }]
+  place = first_place(placements, split => split.part_like(sound))
+    else first_place(placements, split => split.part_roughly_like(sound))
+  [Piece { place: try place, size: cell.size }]
 }
 
-// Returns the part from which this is spelled like `sound`, and prefers the head.
-fn Split.part_like(self, sound: Str) -> Int? {
-  if @parts[@head..].join("").starts_with(sound) { return @head }
-  for at in 0..@parts.size {
-    if @parts[at..].join("").starts_with(sound) { return at }
+fn first_place(placements: [Placement], part_of: fn(Split) -> Int?) -> Size? {
+  for placed in placements {
+    if part_of(placed.split) is some(part) { return placed.places[part] }
   }
 
   none
+}
+
+// Returns the part from which this is spelled like `sound`.
+fn Split.part_like(self, sound: Str) -> Int? {
+  @find_part(at => @parts[at..].join("").starts_with(sound))
+}
+
+// Likewise, by their bare letters. A sound or a part that has none, such as ʰ, looks like nothing.
+fn Split.part_roughly_like(self, sound: Str) -> Int? {
+  bare = bare_letters(sound)
+  if bare.is_empty() { return none }
+
+  @find_part(at => {
+    bare_letters(@parts[at..].join("")).starts_with(bare) and bare_letters(@parts[at]) != ""
+  })
+}
+
+// Prefers the head.
+fn Split.find_part(self, is_wanted: fn(Size) -> Bool) -> Int? {
+  if is_wanted(@head) { return @head }
+  for at in 0..@parts.size {
+    if is_wanted(at) { return at }
+  }
+
+  none
+}
+
+// Leaves out combining marks and modifier letters, and takes a doubled letter as one.
+fn bare_letters(sound: Str) -> Text {
+  var bare = "", previous: Char? = none
+  for char in unicode.nfd(sound).chars {
+    if word.is_combining(char) or unicode.category(char) is :modifier_letter { continue }
+    if previous != char { bare.push_char(char) }
+    previous = char
+  }
+
+  bare
 }
