@@ -100,6 +100,12 @@ test "a shorter sound's parts go under those that they look like" {
   expect after_all(splits, ["mbw", "pw", "mw"]) == ["m b w", "p - w", "m - w"]
 }
 
+test "words with the same sound get the same columns, though only one has a gap beside it" {
+  splits = [split_of("m b", head: each(0, 1)), split_of("b w")]
+  expect after_all(splits, ["mb w a", "m[H]b - a", "bw - a"])
+    == ["m b w a", "m[H] b - a", "- b w a"]
+}
+
 test "a part is split in its turn" {
   splits = [split_of("m b"), split_of("mb w"), split_of("n j")]
   expect after_all(splits, ["mbw", "mb", "nj"]) == ["m b w", "m b -", "n j -"]
