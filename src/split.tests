@@ -202,6 +202,68 @@ test "a sound or a part goes under a part that's the same, if its column has one
   }
 }
 
+// Sounds that overlap each other's letters, and gaps beside them, so that columns get shared.
+type Overlapping = gap | m | b | w | p | mb | bw | pw | nd | mbw
+type Researcher = ada | ben
+data CrowdedRow { researcher: Researcher, sounds: [Overlapping; 3], gaps: [Bool; 3] }
+data CrowdedRules { heads: [Position; 5], long_parts: Position, is_left_out: [Bool; 2] }
+
+fn CrowdedRow.cells(self) -> List<Text> {
+  List.filled_by(3, at => if @gaps[at] or @sounds[at] is :gap { "-" } else { @sounds[at].name })
+}
+
+fn CrowdedRules.splits(self) -> Splits {
+  var rules: List<Text> = ["m b", "b w", ["m b w", "mb w", "m bw"][@long_parts]]
+  if not @is_left_out[0] { rules.push("p w") }
+  if not @is_left_out[1] { rules.push("n d") }
+  splits = List.filled_by(rules.size, at => {
+    split_of(rules[at], @heads[at] % rules[at].words().count())
+  })
+
+  Map.of(splits, split => (split.sound(), split))
+}
+
+// Returns the columns that the letters of the word's sound in `column` have afterwards.
+fn destinations(before: Word, after: Word, column: Int) -> List<Int> {
+  start = before.cells[..column].sum(cell => cell.size)
+  samples.places(after)[start..start + before.cells[column].size].map(place => place.0)
+}
+
+test "whatever the rules, words with one sound in one column get its parts in the same columns" (
+  drawn: [CrowdedRow; 4],
+  rules: CrowdedRules,
+  other_researcher: Researcher,
+) {
+  // The last word is the first, with only one of its sounds.
+  column = each(0..3)
+  twin = CrowdedRow {
+    ..drawn[0],
+    researcher: other_researcher,
+    gaps: [column != 0, column != 1, column != 2],
+  }
+
+  all = drawn[..] + [twin]
+  rows = List.filled_by(all.size, at => {
+    "L{at} [{all[at].researcher.name}]: {all[at].cells().join(" ")} a"
+  })
+
+  before = samples.set_of(rows.map(row => row[..]))
+  splits = rules.splits()
+  var aligned = copy before
+  apply(edit aligned, splits)
+
+  var seen = Map<(Int, Text), List<Int>>()
+  for at, row in before.words {
+    for place, cell in row.cells {
+      sound = word.spelling(cell)
+      if not splits.has(sound) { continue }
+
+      found = destinations(row, aligned.words[at], place)
+      expect seen.get_or_insert((place, sound), found) == found
+    }
+  }
+}
+
 table Extra | text: Str {
   acute     | "\u{301}"
   caron     | "\u{30c}"
