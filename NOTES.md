@@ -36,6 +36,8 @@ These were decided here. The owner may want them otherwise.
     built with the new names.
 15. A join never takes in sounds of another word that lie wholly between its parts and share no
     column with them, whether or not those are joined too.
+16. Words that have the same sound in one column get its parts in the same columns when it's split,
+    whatever other rules are given.
 
 ## Other rules
 - The command has its own binary format, which it builds from a text list. It can't read other

@@ -49,7 +49,7 @@ pub fn apply(edit aligned: Alignment, splits: Splits) {
     }
 
     layout = lay_out(aligned, column, found)
-    sizes = layout.sizes(aligned.words, recorded, layout.placements(found, splits))
+    sizes = layout.sizes(aligned.words, recorded, layout.placements(found, splits), splits)
     aligned.redivide(layout.start, layout.end, layout.count, sizes)
     column = layout.start  // A part may have a split of its own.
   }

@@ -12,34 +12,79 @@ data Piece { place: Size, size: Size }
 data Researchers { whole: Set<Text>, lined_up: Set<Text> }
 
 // Returns, for each word, how many of its letters go in each new column when the column is split.
-fn Layout.sizes(self, rows: [Word], recorded: [Word], placements: [Placement]) -> List<List<Size>> {
-  researchers = @researchers(rows, recorded, placements)
-  is_free = rows.map(row => @is_free(row, researchers))
+fn Layout.sizes(
+  self,
+  rows: [Word],
+  recorded: [Word],
+  placements: [Placement],
+  splits: Splits,
+) -> List<List<Size>> {
+  sounds = rows.map(row => word.spelling(row.cells[@column]))
+  researchers = @researchers(rows, recorded, pieces_by_sound(sounds, placements))
 
   // A split that no word makes here is no guide for other sounds.
-  var free_sounds = Set<Text>()
+  holders = rows.group_by(row => word.spelling(row.cells[@column]))
+  made = placements.filter(placed => @is_made(placed, holders[placed.split.sound()], researchers))
+  own_pieces = pieces_by_sound(sounds, made)
+  moves = List.filled_by(rows.size, at => @move(rows[at], own_pieces.get(sounds[at]), researchers))
+
+  // A sound that's to be split, or a part of one that was, stays in every word if it stays in one.
+  var held = Set<Text>()
   for at, row in rows {
-    if is_free[at] { free_sounds.add(word.spelling(row.cells[@column])) }
+    if moves[at] is none and @is_split_or_part(row, recorded[at], splits) { held.add(sounds[at]) }
   }
 
-  made = placements.filter(placement => free_sounds.has(placement.split.sound()))
-
   List.filled_by(rows.size, at => {
-    cells = rows[at].cells
-    var sizes = List.filled(@count, Size(0))
-    for offset, place in @kept { sizes[place] = cells[@start + offset].size }
-    if not is_free[at] { return sizes }
+    var sizes = @kept_sizes(rows[at])
+    pieces = moves[at] else return sizes
+    if held.has(sounds[at]) and @is_split_or_part(rows[at], recorded[at], splits) { return sizes }
 
-    var pieces = own_pieces(cells[@column], made) else []
-    if pieces.is_empty() {
-      if rows[at].researchers.any(name => researchers.lined_up.has(name)) { return sizes }
-      pieces.push(Piece { place: @places[@lead.head], size: cells[@column].size })
-    }
-
-    sizes[@kept[@column - @start]] = 0
-    for piece in pieces { sizes[piece.place] = piece.size }
+    sizes[@kept_place()] = 0
+    for piece in pieces { sizes[piece.place] += piece.size }
     sizes
   })
+}
+
+fn Layout.kept_place(self) -> Size { @kept[@column - @start] }
+
+// Returns the word's sizes if none of its sounds moves.
+fn Layout.kept_sizes(self, row: Word) -> List<Size> {
+  var sizes = List.filled(@count, Size(0))
+  for offset, place in @kept { sizes[place] = row.cells[@start + offset].size }
+  sizes
+}
+
+// A sound is split in all the words that have it, or else left for a later step in all. If it isn't
+// free in some of them, its parts may only spread from where it stands, into gaps.
+fn Layout.is_made(self, placed: Placement, holders: [Word], researchers: Researchers) -> Bool {
+  free_count = holders.count(row => @is_free(row, researchers))
+  if free_count == holders.size { return true }
+
+  (first, last) = (placed.places[0], placed.places[placed.places.size - 1])
+  free_count > 0
+    and first <= @kept_place() <= last
+    and holders.all(row => @kept_sizes(row)[first..=last].sum() == row.cells[@column].size)
+}
+
+// Returns where the word's sound goes, or none if it stays. `is_made` has decided for one that's in
+// several pieces.
+fn Layout.move(self, row: Word, own: List<Piece>?, researchers: Researchers) -> List<Piece>? {
+  is_free = @is_free(row, researchers)
+  if own is some(pieces) {
+    return if is_free or pieces.size > 1 { pieces } else { none }
+  }
+
+  if not is_free or row.researchers.any(name => researchers.lined_up.has(name)) { return none }
+  [Piece { place: @places[@lead.head], size: row.cells[@column].size }]
+}
+
+// Whether the word's sound in the column is to be split, or is a part that a split has cut off.
+fn Layout.is_split_or_part(self, row: Word, recorded: Word, splits: Splits) -> Bool {
+  if row.cells[@column].is_empty() { return false }
+  if splits.has(word.spelling(row.cells[@column])) { return true }
+
+  recorded_cuts = letters_before_each(recorded.cells)
+  letters_before_each(row.cells)[@column..=@column + 1].any(cut => not recorded_cuts.has(cut))
 }
 
 // Whether the word has a sound in the column that may move or be split. A split of someone else's
@@ -59,7 +104,7 @@ fn Layout.researchers(
   self,
   rows: [Word],
   recorded: [Word],
-  placements: [Placement],
+  own_pieces: Map<Text, List<Piece>>,
 ) -> Researchers {
   var whole = Set<Text>(), lined_up = Set<Text>(), already_cut = Set<Text>()
   if @end - @start == 1 { return Researchers { whole, lined_up } }
@@ -83,7 +128,7 @@ fn Layout.researchers(
       if cell.is_empty() or not row.researchers.any(name => lined_up.has(name)) { continue }
 
       // An m that's shared says nothing about which part of mb a p goes with.
-      has_own_place = own_pieces(cell, placements) is not none
+      has_own_place = own_pieces.has(word.spelling(cell))
       lined_up.extend(row.researchers.filter(name => not (has_own_place and whole.has(name))))
     }
   }
@@ -142,24 +187,22 @@ fn Layout.places_for(self, own: Split) -> List<Size> {
   places
 }
 
-fn placement_of(cell: Cell, placements: [Placement]) -> read Placement? {
-  sound = word.spelling(cell)
-  placements.first_where(placement => placement.split.sound() == sound)
+// Returns where each sound goes that's split, or that looks like a part of one that is.
+fn pieces_by_sound(sounds: [Text], placements: [Placement]) -> Map<Text, List<Piece>> {
+  Map.of_pairs(Set.of(sounds).keys().filter_map(sound => (sound, try pieces_of(sound, placements))))
 }
 
-// Returns where a sound goes if it's split, or if it looks like a part of one that is.
-fn own_pieces(cell: Cell, placements: [Placement]) -> List<Piece>? {
-  if cell.is_empty() { return none }
-  if placement_of(cell, placements) is some(own) {
+fn pieces_of(sound: Str, placements: [Placement]) -> List<Piece>? {
+  if sound.is_empty() { return none }
+  if placements.first_where(placed => placed.split.sound() == sound) is some(own) {
     return List.filled_by(own.places.size, at => {
       Piece { place: own.places[at], size: own.split.parts[at].char_count() }
     })
   }
 
-  sound = word.spelling(cell)
   place = first_place(placements, split => split.part_like(sound))
     else first_place(placements, split => split.part_roughly_like(sound))
-  [Piece { place: try place, size: cell.size }]
+  [Piece { place: try place, size: sound.char_count() }]
 }
 
 fn first_place(placements: [Placement], part_of: fn(Split) -> Int?) -> Size? {
