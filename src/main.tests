@@ -76,6 +76,86 @@ test "apply makes the declared splits" with scenarios {
   })
 }
 
+test "sounds that are split in one column are lined up by likeness and brackets" with scenarios {
+  with_lists(() => {
+    write_file(
+      "rules",
+      """
+        split ŋk = ŋ k
+        split mb = m [b]
+        split bw = [b] w
+        split pw = [p] w
+        split nd = n [d]
+        split mbw = m [bw]
+        """,
+    )
+    write_file(
+      "list",
+      """
+        researcher: Ada
+        set: hen
+          Ganda: ŋk o
+          Tswana: kʰ o[H]
+        set: dog
+          Swahili: mb w a
+          Kamba: m[H]b - a
+          Tswana: bw - a
+        set: stone
+          Kamba: mb a
+          Tswana: bw a
+          Sotho: b a
+        set: ebb
+          Kamba: mb a
+          Tswana: pw a
+          Sotho: f a
+        set: jackal
+          Kamba: mbw a
+          Tswana: nd a
+          Sotho: p a
+        set: two
+          Kamba: mb i
+          Tswana: nd i
+          Sotho: p i
+        """,
+    )
+    expect run_command("build list -o in") == CommandResult {}
+    expect run_command("apply rules in -o out") == CommandResult {}
+    expect run_command("show out").stdout == """
+      sounds: a b d f i k kʰ m n o p w ŋ
+
+      set: hen
+        Ganda [Ada]:   ŋ  k   o
+        Tswana [Ada]:  -  kʰ  o[H]
+
+      set: dog
+        Swahili [Ada]:  m     b  w  a
+        Kamba [Ada]:    m[H]  b  -  a
+        Tswana [Ada]:   -     b  w  a
+
+      set: stone
+        Kamba [Ada]:   m  b  -  a
+        Tswana [Ada]:  -  b  w  a
+        Sotho [Ada]:   -  b  -  a
+
+      set: ebb
+        Kamba [Ada]:   m  b  -  a
+        Tswana [Ada]:  -  p  w  a
+        Sotho [Ada]:   -  f  -  a
+
+      set: jackal
+        Kamba [Ada]:   m  b  w  a
+        Tswana [Ada]:  n  d  -  a
+        Sotho [Ada]:   -  p  -  a
+
+      set: two
+        Kamba [Ada]:   m  b  i
+        Tswana [Ada]:  n  d  i
+        Sotho [Ada]:   -  p  i
+
+      """
+  })
+}
+
 test "apply makes a join, or flags it" with scenarios {
   with_lists(() => {
     write_file("rules", "join m b = mb\njoin w a = wa\njoin mb w = mbw\njoin a x = ax")
