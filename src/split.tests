@@ -1,3 +1,4 @@
+import ./rules
 import ./samples { DrawnSet, Position }
 
 fn split_of(parts: Str, head: Size = 0) -> Split {
@@ -158,6 +159,7 @@ table Reflex | sound: Str | parts: Str {
   f          | "f"        | ""
   mb         | "mb"       | "m b"
   nj         | "nj"       | "n j"
+  bw         | "bw"       | "b w"
   pw         | "pw"       | "p w"
   mw         | "mw"       | "m w"
   mbw        | "mbw"      | "m b w"
@@ -173,7 +175,7 @@ fn reflex_splits(heads: [Position]) -> List<Split> {
 
 test "the order of the rows makes no difference to a split" (
   words: [[Reflex; 2]; 4],
-  heads: [Position; 5],
+  heads: [Position; 6],
 ) {
   rows = words.map(cells => "{cells[0].sound} {cells[1].sound} a")
   splits = reflex_splits(heads)
@@ -183,7 +185,7 @@ test "the order of the rows makes no difference to a split" (
 
 test "a sound or a part goes under a part that's the same, if its column has one" (
   column: [Reflex; 4],
-  heads: [Position; 5],
+  heads: [Position; 6],
 ) {
   rows = column.map(reflex => "{reflex.sound} a")
   var aligned = samples.set_of(rows.map(row => row[..]))
@@ -191,9 +193,8 @@ test "a sound or a part goes under a part that's the same, if its column has one
 
   for at, row in aligned.words {
     for place, cell in row.cells {
-      // A part only has to follow a longer sound, since mb and pw take the same two columns.
       guides = List.filled_by(column.size, other => other).filter(other => {
-        column[other].parts.size > column[at].parts.size and aligned.words[other].cells.has(cell)
+        other != at and column[other].parts != "" and aligned.words[other].cells.has(cell)
       })
 
       if cell.is_empty() or guides.is_empty() { continue }
@@ -213,11 +214,11 @@ fn CrowdedRow.cells(self) -> List<Text> {
 }
 
 fn CrowdedRules.splits(self) -> Splits {
-  var rules: List<Text> = ["m b", "b w", ["m b w", "mb w", "m bw"][@long_parts]]
-  if not @is_left_out[0] { rules.push("p w") }
-  if not @is_left_out[1] { rules.push("n d") }
-  splits = List.filled_by(rules.size, at => {
-    split_of(rules[at], @heads[at] % rules[at].words().count())
+  var parts: List<Text> = ["m b", "b w", ["m b w", "mb w", "m bw"][@long_parts]]
+  if not @is_left_out[0] { parts.push("p w") }
+  if not @is_left_out[1] { parts.push("n d") }
+  splits = List.filled_by(parts.size, at => {
+    split_of(parts[at], @heads[at] % parts[at].words().count())
   })
 
   Map.of(splits, split => (split.sound(), split))
@@ -231,7 +232,7 @@ fn destinations(before: Word, after: Word, column: Int) -> List<Int> {
 
 test "whatever the rules, words with one sound in one column get its parts in the same columns" (
   drawn: [CrowdedRow; 4],
-  rules: CrowdedRules,
+  declared: CrowdedRules,
   other_researcher: Researcher,
 ) {
   // The last word is the first, with only one of its sounds.
@@ -248,7 +249,7 @@ test "whatever the rules, words with one sound in one column get its parts in th
   })
 
   before = samples.set_of(rows.map(row => row[..]))
-  splits = rules.splits()
+  splits = declared.splits()
   var aligned = copy before
   apply(edit aligned, splits)
 
@@ -295,4 +296,79 @@ test "however a letter is dressed, it goes under the part that has it, or else u
   var cells: List<Text> = ["-", "-", "-"]
   cells["ncw".char_list().find(letter) else head] = dress.on(letter)
   expect after(parts, [parts.replace(" ", ""), dress.on(letter)], head) == [parts, cells.join(" ")]
+}
+
+// A cluster has a stop, and may have a nasal before it and a glide after it.
+type Nasal = m | n
+type Stop = b | d | p
+type Glide = w | y
+data Cluster { nasal: Nasal?, stop: Stop, glide: Glide? }
+
+fn Cluster.cells(self) -> List<Text> { [@nasal?.name else "-", @stop.name, @glide?.name else "-"] }
+
+fn Cluster.sound(self) -> Text { @cells().join("").replace("-", "") }
+
+// Rules with the stop in brackets. A sound of three letters is cut at once, or in either two steps.
+fn cluster_rules(steps: Position) -> Text {
+  var text = ""
+  for stop in Stop.all.map(it => it.name) {
+    for glide in Glide.all.map(it => it.name) {
+      text.add("split {stop}{glide} = [{stop}] {glide}\n")
+    }
+
+    for nasal in Nasal.all.map(it => it.name) {
+      text.add("split {nasal}{stop} = {nasal} [{stop}]\n")
+      for glide in Glide.all.map(it => it.name) {
+        parts = ["{nasal} [{stop}] {glide}", "{nasal} [{stop}{glide}]", "[{nasal}{stop}] {glide}"]
+        text.add("split {nasal}{stop}{glide} = {parts[steps]}\n")
+      }
+    }
+  }
+
+  text
+}
+
+// Returns the rows, without the columns that have only gaps.
+fn without_empty_columns(rows: [List<Text>]) -> List<Text> {
+  used = List.filled_by(rows[0].size, at => at).filter(at => rows.any(row => row[at] != "-"))
+  rows.map(row => used.map(at => row[at]).join(" "))
+}
+
+fn after_rules(text: Str, rows: [Text]) -> List<Text> {
+  var aligned = samples.set_of(rows.map(row => row[..]))
+  apply(edit aligned, rules.parse(text).splits)
+  samples.rows_of(aligned)
+}
+
+test "with each stop in brackets, a column of clusters gets its stops in one column" (
+  clusters: [Cluster; 4],
+  steps: Position,
+) {
+  column = clusters[..each(2, 3, 4)]
+  expect after_rules(cluster_rules(steps), column.map(cluster => cluster.sound()))
+    == without_empty_columns(column.map(cluster => cluster.cells()))
+}
+
+test "clusters with one stop get it in one column, wherever the brackets are" (
+  nasals: [Bool; 3],
+  glides: [Bool; 3],
+) {
+  column = List.filled_by(3, at => {
+    Cluster {
+      nasal: if nasals[at] { :m } else { none },
+      stop: :b,
+      glide: if glides[at] { :w } else { none },
+    }
+  })
+
+  text = [
+    "split mb = {each("m b", "[m] b", "m [b]")}",
+    "split bw = {each("b w", "[b] w", "b [w]")}",
+    "split mbw = {each("m b w", "m [bw]", "mb [w]")}",
+  ].join("\n")
+
+  // This is about columns with several sounds to split.
+  if Set.of(column.filter(cluster => cluster.sound() != "b")).size < 2 { return }
+  expect after_rules(text, column.map(cluster => cluster.sound()))
+    == without_empty_columns(column.map(cluster => cluster.cells()))
 }
