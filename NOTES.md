@@ -10,6 +10,9 @@ These were decided here. The owner may want them otherwise.
 - **Can a third word clear the way past sounds that lie between a join's parts?** Not here: rule 15
   is judged for each word by itself. So `m - b` isn't joined over `- u -`, or even over `- mb -`,
   though a third word has `m b -`.
+- **What if only some of a column's split sounds have a part in common?** Those that have it share
+  its column, and brackets line up the rest as far as they can. So `m [b]`, `[m] w` and `n [d]` give
+  `m b`, `m w` and `n d`, though the parts in brackets are then in two columns.
 
 ## What must always hold
 1. Every word keeps exactly its original transcription.
@@ -126,7 +129,18 @@ These were decided here. The owner may want them otherwise.
   stay.
 - A sound that's only modifier letters, such as `ʼ`, looks like a part only as it's spelled.
 - If a column has several sounds to split, another sound may look like a part of any of them. Else
-  it follows the rule of the longest. Between equally long ones, brackets on a later part win.
+  it follows the rule of the longest. Between equally long ones, brackets on a later part win, then
+  any brackets, and then the first part that's furthest left.
+- Common parts are looked for between each two of a column's split sounds, as they're spelled, and
+  among their finest parts. They count for nothing if the two have them in different orders, and
+  brackets may then decide. Brackets never override a common part.
+- If a part in brackets is split in its turn, its own part in brackets, or else its first, is the
+  one that shares a column with the other rules' parts in brackets.
+- A split adds columns, and doesn't use neighboring gaps, if a word's other sounds would there keep
+  common parts or those in brackets apart. But a sound that its researcher has put under one of the
+  parts isn't taken out of that column for their sake.
+- If a column has only one sound to split, its rule is made before those of its parts. So under
+  `split mbw = mb [w]` and `split mb = m b`, another word's `b` goes under `w`.
 - A join covers any division of its sound, and reaches across gaps: `join mb w = mbw` also joins
   `m - b w`. Where joins overlap, the leftmost that can be made wins, and then the longest.
 - A join is left undone only in the places where it's blocked. A merge judges that on the merged

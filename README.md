@@ -121,6 +121,12 @@ without Unicode's modifier letters (such as `ʰ`, `ʷ` and `ː`), and with a dou
 `kʰ` goes under `k`, and `m̩` and `mm` under `m`. **Likeness goes no further:** `bv` and `mp` look
 like neither part of `m b`, and go by the brackets, or else under the first part.
 
+When several sounds are split in one column, a part that two of them have in common takes one
+column. Otherwise, if all their rules have brackets, the parts in brackets do, even one that's split
+in its turn. Columns are added as needed, so `mb` over `bw` becomes `m b -` over `- b w`. **Where
+that settles nothing, the parts just go side by side,** so `ai` over `ia` becomes `a i` over `i a`.
+Words that have the same sound in one column always get its parts in the same columns.
+
 A join is left undone if it would bring together sounds of the other words, which include any word
 that has a declared sound whole. It's also left undone if another word's sounds lie wholly between
 its parts and share no column with them, even if those are joined too. So `m - - b` isn't joined
@@ -221,8 +227,8 @@ the lists and rules that were read to the list that's saved.
 Where the proofs stop:
 - **A split isn't proved to keep a set's line-up.** It's only tested that a sound is cut into the
   parts that its rule gives, that those parts and the column's other sounds go in the right columns,
-  and that nothing else is cut or moved. In a set that has a split, the line-up is proved only from
-  after the splits.
+  that words with one sound in one column get its parts in the same columns, and that nothing else
+  is cut or moved. In a set that has a split, the line-up is proved only from after the splits.
 - Which of one file's columns a merge pairs with another's is only tested. So a flagged join is
   proved to be blocked in the merged set, but it's only tested that the merge didn't put a column in
   its way.

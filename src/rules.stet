@@ -73,7 +73,8 @@ fn parse_split(line: Line, sound: Str, tokens: [Str]) -> Split {
 
   parts = tokens.map(token => line.sound(in_brackets(token) else token))
   check_spelling(line, sound, parts)
-  Split { parts, head: tokens.find_where(token => in_brackets(token) is not none) else 0 }
+  head = tokens.find_where(token => in_brackets(token) is not none)
+  Split { parts, head: head else 0, has_brackets: head is not none }
 }
 
 fn in_brackets(token: Str) -> Str? { (try token.strip_prefix("[")).strip_suffix("]") }

@@ -8,8 +8,12 @@ fn mistake_in(text: Str) -> Text {
 }
 
 test "a split's head is its first part, or the one in brackets" {
-  expect parse("# Nasals\nsplit mb = m [b]\n\nsplit kw = k w").splits.values()
-    == [Split { parts: ["m", "b"], head: 1 }, Split { parts: ["k", "w"], head: 0 }]
+  expect parse("# Nasals\nsplit mb = m [b]\n\nsplit kw = k w\nsplit py = [p] y").splits.values()
+    == [
+      Split { parts: ["m", "b"], head: 1, has_brackets: true },
+      Split { parts: ["k", "w"], head: 0, has_brackets: false },
+      Split { parts: ["p", "y"], head: 0, has_brackets: true },
+    ]
 }
 
 test "a mistake in a split is reported with its line" {

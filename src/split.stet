@@ -1,13 +1,15 @@
 // Divides sounds into their parts, and gives each part a column.
-part split_columns, split_sounds
+part split_columns, split_frame, split_sounds
 
 import unicode
 import ./alignment { Alignment, keeps_rows }
 import ./runs { spells }
 import ./word { Cell, Word }
 
-// Other words' sounds line up with the part at `head`, unless they look like another part.
-pub data Split { parts: List<Text>, head: Size } where parts.size >= 2, head < parts.size
+// Other words' sounds line up with the part at `head`, unless they look like another part. That's
+// the part in brackets, or else the first.
+pub data Split { parts: List<Text>, head: Size, has_brackets: Bool }
+  where parts.size >= 2, head < parts.size
 
 pub fn Split.sound(self) -> Text { @parts.join("") }
 
@@ -48,27 +50,80 @@ pub fn apply(edit aligned: Alignment, splits: Splits) {
       continue
     }
 
-    layout = lay_out(aligned, column, found)
-    sizes = layout.sizes(aligned.words, recorded, layout.placements(found, splits), splits)
-    aligned.redivide(layout.start, layout.end, layout.count, sizes)
-    column = layout.start  // A part may have a split of its own.
+    (layout, placements) = plan(aligned, column, found, splits)
+    sizes = layout.sizes(aligned.words, recorded, placements, splits)
+    change = layout.redivision(aligned, placements, sizes)
+    aligned.redivide(change.start, change.end, change.count, change.sizes)
+    column = change.start  // A part may have a split of its own.
   }
 
   // Splitting a sound withdraws an earlier attempt to join it.
   aligned.undone_joins.retain(sound => not splits.has(sound))
 }
 
-// Returns the splits of the column's sounds, in an order that doesn't depend on the rows'. The
-// longest come first, and of those, one whose brackets choose a later part.
+// Sounds that correspond, such as mb and nj, are split together. If common parts or brackets tie
+// any of them to each other, they're cut straight into their finest parts, where those ties are.
+fn plan(
+  aligned: Alignment,
+  column: Size,
+  found: [Split],
+  splits: Splits,
+) -> (Layout, List<Placement>) {
+  claim result.0.column == column
+
+  finest = found.map(split => split.finest(splits)).sorted_by(split => split.rank())
+  frame = Frame.new(finest[0], finest)
+  if not frame.has_ties() {
+    layout = lay_out(aligned, column, found)
+    return (layout, layout.placements_under_lead(found, splits))
+  }
+
+  // Any of them may lead into columns that are there, so long as the others can follow.
+  for lead in finest {
+    shared = existing_columns(aligned, column, lead) else continue
+    (layout, placements) = shared.with_room_for(Frame.new(lead, finest))
+    if layout.has_way_for_ties(aligned.words, placements) { return (layout, placements) }
+  }
+
+  new_columns(column, finest[0]).with_room_for(frame)
+}
+
+// Returns the one split that does all that this one and those of its parts would.
+fn Split.finest(self, splits: Splits) -> Split {
+  var parts = List<Text>(), head = 0
+  for at, part in @parts {
+    own = splits.get(part)?.finest(splits)
+    if at == @head { head = parts.size + (own?.head else 0) }
+    parts.append(own?.parts else [part])
+  }
+
+  Split { parts, head, has_brackets: @has_brackets }
+}
+
+// The longest come first, and of those, one whose brackets choose a later part.
+fn Split.shape(self) -> (Int, Int, Int) { (-@sound().char_count(), -@parts.size, -@head) }
+
+fn Split.rank(self) -> ((Int, Int, Int), Text) { (@shape(), @sound()) }
+
+// Returns the splits of the column's sounds, in an order that doesn't depend on the rows'.
 fn splits_in(aligned: Alignment, column: Size, splits: Splits) -> List<Split> {
   claim (result.size > 0) == has_split_at(aligned.words, column, splits)
 
-  found: List<Split> = aligned.words.filter_map(row => splits.get(word.spelling(row.cells[column])))
-  prove (found.size > 0) == has_split_at(aligned.words, column, splits)
+  var found = List<Split>()
+  for at, row in aligned.words {
+    invariant (found.size > 0) == has_split_at(aligned.words[..at], column, splits)
+
+    if split_for(row.cells[column], splits) is some(split) { found.push(split) }
+  }
+
   distinct = Set.of(found).keys()
   prove if found.size > 0 { distinct.has(found[0]) }
   prove if distinct.size > 0 { found.has(distinct[0]) }
-  distinct.sorted_by(split => {
-    (-split.sound().char_count(), -split.parts.size, -split.head, split.sound())
-  })
+  distinct.sorted_by(split => split.rank())
+}
+
+fn split_for(cell: Cell, splits: Splits) -> Split? {
+  claim (result is not none) == any sound, _ in splits { spells(cell, sound) }
+
+  splits.get(word.spelling(cell))
 }

@@ -1,8 +1,13 @@
 import ./rules
 import ./samples { DrawnSet, Position }
 
-fn split_of(parts: Str, head: Size = 0) -> Split {
-  Split { parts: parts.words().map(part => Text(part)), head }
+// `head` is the part in brackets, if any is.
+fn split_of(parts: Str, head: Size? = none) -> Split {
+  Split {
+    parts: parts.words().map(part => Text(part)),
+    head: head else 0,
+    has_brackets: head is not none,
+  }
 }
 
 fn after_all(splits: [Split], rows: [Str]) -> List<Text> {
@@ -11,8 +16,14 @@ fn after_all(splits: [Split], rows: [Str]) -> List<Text> {
   samples.rows_of(aligned)
 }
 
-fn after(parts: Str, rows: [Str], head: Size = 0) -> List<Text> {
+fn after(parts: Str, rows: [Str], head: Size? = none) -> List<Text> {
   after_all([split_of(parts, head)], rows)
+}
+
+fn after_rules(text: Str, rows: [Text]) -> List<Text> {
+  var aligned = samples.set_of(rows.map(row => row[..]))
+  apply(edit aligned, rules.parse(text).splits)
+  samples.rows_of(aligned)
 }
 
 test "a split adds a column to every row" {
@@ -102,9 +113,53 @@ test "a shorter sound's parts go under those that they look like" {
 }
 
 test "words with the same sound get the same columns, though only one has a gap beside it" {
-  splits = [split_of("m b", head: each(0, 1)), split_of("b w")]
+  splits = each([split_of("m b", 1), split_of("b w", 0)], [split_of("m b"), split_of("b w")])
   expect after_all(splits, ["mb w a", "m[H]b - a", "bw - a"])
     == ["m b w a", "m[H] b - a", "- b w a"]
+}
+
+test "a common part takes one column, whatever the brackets and however many sounds there are" {
+  expect after_rules("split mb = [m] b\nsplit bw = b [w]", ["mb", "bw", "b", "w"])
+    == ["m b -", "- b w", "- b -", "- - w"]
+  expect after_rules("split mb = m b\nsplit mw = m w\nsplit bw = b w", ["mb", "mw", "bw"])
+    == ["m b -", "m - w", "- b w"]
+  expect after_rules("split aa = a a\nsplit ia = i a", ["aa", "ia"]) == ["a a", "i a"]
+  expect after_rules("split aia = a i a\nsplit iau = i a u", ["aia", "iau"])
+    == ["a i a -", "- i a u"]
+}
+
+test "the parts in brackets take one column if every rule has them, and no common part objects" {
+  expect after_rules("split ndz = n d [z]\nsplit mbw = m [b] w", ["ndz", "mbw", "f"])
+    == ["n d z -", "- m b w", "- - f -"]
+  expect after_rules("split mb = m [b]\nsplit mw = [m] w\nsplit nd = n [d]", ["mb", "mw", "nd"])
+    == ["m b", "m w", "n d"]
+  expect after_rules("split ai = a [i]\nsplit ia = [i] a", ["ai", "ia"]) == ["a i -", "- i a"]
+}
+
+test "if neither settles it, the sounds take the same columns" {
+  expect after_rules("split ai = a i\nsplit ia = i a", ["ai", "ia"]) == ["a i", "i a"]
+  expect after_rules("split mb = m [b]\nsplit pw = p w", ["mb", "pw", "f"]) == ["m b", "p w", "- f"]
+}
+
+test "a sound that's like no part follows a rule with brackets, or else goes under the leftmost" {
+  rows: List<Text> = ["mp", "pw", "f"]
+  expect after_rules("split mp = m p\nsplit pw = [p] w", rows) == ["m p -", "- p w", "- f -"]
+  expect after_rules("split mb = m b\nsplit bw = b w", ["mb", "bw", "f"])
+    == ["m b -", "- b w", "f - -"]
+}
+
+test "tied sounds use the columns that are there, unless one of them then couldn't follow" {
+  text = cluster_rules(each(0, 1, 2))
+  expect after_rules(text, ["m b w", "mb - -", "bw - -"]) == ["m b w", "m b -", "- b w"]
+  expect after_rules(text, ["m b w", "- mb -", "- bw -"]) == ["m b w", "m b -", "- b w"]
+  expect after_rules(text, ["n b", "nb -", "mby -"]) == ["n b -", "n b -", "m b y"]
+  expect after_rules(text, ["m b w", "mbw - -", "nd - w"]) == ["m b w", "m b w", "n d w"]
+  expect after_rules(text, ["m b", "mb -", "bw a"]) == ["m - - b", "m b - -", "- b w a"]
+}
+
+test "a tie doesn't take a sound away from the part that its researcher put it under" {
+  expect after_rules(cluster_rules(0), ["A: mb -", "B [Ben]: m b", "C [Ben]: py -"])
+    == ["m - b", "m - b", "p y -"]
 }
 
 test "a part is split in its turn" {
@@ -166,16 +221,16 @@ table Reflex | sound: Str | parts: Str {
 }
 
 // Any of the rules may have any part in brackets.
-fn reflex_splits(heads: [Position]) -> List<Split> {
+fn reflex_splits(heads: [Position?]) -> List<Split> {
   reflexes = Reflex.all.filter(reflex => not reflex.parts.is_empty())
   List.filled_by(reflexes.size, at => {
-    split_of(reflexes[at].parts, heads[at] % reflexes[at].parts.words().count())
+    split_of(reflexes[at].parts, heads[at].map(head => head % reflexes[at].parts.words().count()))
   })
 }
 
 test "the order of the rows makes no difference to a split" (
   words: [[Reflex; 2]; 4],
-  heads: [Position; 6],
+  heads: [Position?; 6],
 ) {
   rows = words.map(cells => "{cells[0].sound} {cells[1].sound} a")
   splits = reflex_splits(heads)
@@ -185,7 +240,7 @@ test "the order of the rows makes no difference to a split" (
 
 test "a sound or a part goes under a part that's the same, if its column has one" (
   column: [Reflex; 4],
-  heads: [Position; 6],
+  heads: [Position?; 6],
 ) {
   rows = column.map(reflex => "{reflex.sound} a")
   var aligned = samples.set_of(rows.map(row => row[..]))
@@ -207,7 +262,7 @@ test "a sound or a part goes under a part that's the same, if its column has one
 type Overlapping = gap | m | b | w | p | mb | bw | pw | nd | mbw
 type Researcher = ada | ben
 data CrowdedRow { researcher: Researcher, sounds: [Overlapping; 3], gaps: [Bool; 3] }
-data CrowdedRules { heads: [Position; 5], long_parts: Position, is_left_out: [Bool; 2] }
+data CrowdedRules { heads: [Position?; 5], long_parts: Position, is_left_out: [Bool; 2] }
 
 fn CrowdedRow.cells(self) -> List<Text> {
   List.filled_by(3, at => if @gaps[at] or @sounds[at] is :gap { "-" } else { @sounds[at].name })
@@ -218,7 +273,7 @@ fn CrowdedRules.splits(self) -> Splits {
   if not @is_left_out[0] { parts.push("p w") }
   if not @is_left_out[1] { parts.push("n d") }
   splits = List.filled_by(parts.size, at => {
-    split_of(parts[at], @heads[at] % parts[at].words().count())
+    split_of(parts[at], @heads[at].map(head => head % parts[at].words().count()))
   })
 
   Map.of(splits, split => (split.sound(), split))
@@ -332,12 +387,6 @@ fn cluster_rules(steps: Position) -> Text {
 fn without_empty_columns(rows: [List<Text>]) -> List<Text> {
   used = List.filled_by(rows[0].size, at => at).filter(at => rows.any(row => row[at] != "-"))
   rows.map(row => used.map(at => row[at]).join(" "))
-}
-
-fn after_rules(text: Str, rows: [Text]) -> List<Text> {
-  var aligned = samples.set_of(rows.map(row => row[..]))
-  apply(edit aligned, rules.parse(text).splits)
-  samples.rows_of(aligned)
 }
 
 test "with each stop in brackets, a column of clusters gets its stops in one column" (

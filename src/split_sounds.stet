@@ -2,7 +2,8 @@
 part of split
 
 // A sound that's split along with the lead, or the lead itself, and the new column of each part.
-data Placement { split: Split, places: List<Size> }
+// It's tied if a common part or brackets have lined it up with another of the column's sounds.
+data Placement { split: Split, places: List<Size>, is_tied: Bool = false }
 
 // So many of a sound's letters, and the new column that they go in.
 data Piece { place: Size, size: Size }
@@ -23,10 +24,12 @@ fn Layout.sizes(
   researchers = @researchers(rows, recorded, pieces_by_sound(sounds, placements))
 
   // A split that no word makes here is no guide for other sounds.
-  holders = rows.group_by(row => word.spelling(row.cells[@column]))
+  holders = @holders(rows)
   made = placements.filter(placed => @is_made(placed, holders[placed.split.sound()], researchers))
   own_pieces = pieces_by_sound(sounds, made)
-  moves = List.filled_by(rows.size, at => @move(rows[at], own_pieces.get(sounds[at]), researchers))
+  head = @head_place(made)
+  moves =
+    List.filled_by(rows.size, at => @move(rows[at], own_pieces.get(sounds[at]), head, researchers))
 
   // A sound that's to be split, or a part of one that was, stays in every word if it stays in one.
   var held = Set<Text>()
@@ -40,7 +43,7 @@ fn Layout.sizes(
     if held.has(sounds[at]) and @is_split_or_part(rows[at], recorded[at], splits) { return sizes }
 
     sizes[@kept_place()] = 0
-    for piece in pieces { sizes[piece.place] += piece.size }
+    for piece in pieces { sizes[piece.place] = piece.size }
     sizes
   })
 }
@@ -54,28 +57,70 @@ fn Layout.kept_sizes(self, row: Word) -> List<Size> {
   sizes
 }
 
-// A sound is split in all the words that have it, or else left for a later step in all. If it isn't
-// free in some of them, its parts may only spread from where it stands, into gaps.
+// A sound is split in all the words that have it, or else left for a later step in all.
 fn Layout.is_made(self, placed: Placement, holders: [Word], researchers: Researchers) -> Bool {
   free_count = holders.count(row => @is_free(row, researchers))
   if free_count == holders.size { return true }
+  if not holders.all(row => @has_way(row, placed)) { return false }
 
-  (first, last) = (placed.places[0], placed.places[placed.places.size - 1])
-  free_count > 0
-    and first <= @kept_place() <= last
-    and holders.all(row => @kept_sizes(row)[first..=last].sum() == row.cells[@column].size)
+  // A later step will find the columns of the lead's own parts, and place what's under the sound.
+  if placed.split.parts.all(part => @lead.parts.has(part)) { return false }
+
+  // A later step could miss a tie. But a sound only leaves its own column if its researchers allow.
+  is_in_place = placed.places[0] <= @kept_place() <= placed.places[placed.places.size - 1]
+  if placed.is_tied {
+    return is_in_place or holders.all(row => researchers.allow_moving(row))
+  }
+
+  is_in_place and free_count > 0
+}
+
+// Whether the word has only gaps where its sound's parts would go, and on the way there.
+fn Layout.has_way(self, row: Word, placed: Placement) -> Bool {
+  first = min(placed.places[0], @kept_place())
+  last = max(placed.places[placed.places.size - 1], @kept_place())
+  @kept_sizes(row)[first..=last].sum() == row.cells[@column].size
+}
+
+fn Layout.has_way_for_ties(self, rows: [Word], placements: [Placement]) -> Bool {
+  holders = @holders(rows)
+  placements.all(placed => {
+    not placed.is_tied or holders[placed.split.sound()].all(row => @has_way(row, placed))
+  })
+}
+
+// Returns the words that have each of the column's sounds.
+fn Layout.holders(self, rows: [Word]) -> Map<Text, List<Word>> {
+  rows.group_by(row => word.spelling(row.cells[@column]))
+}
+
+// Returns where a sound goes that looks like no part. Tied splits can have their heads in different
+// columns. Between two of one shape, it follows one with brackets, and else the one on the left.
+fn Layout.head_place(self, made: [Placement]) -> Size {
+  guides = made.filter(placed => placed.is_tied or placed.split == @lead)
+  guide = guides.min_by(placed => {
+    (placed.split.shape(), not placed.split.has_brackets, placed.places[placed.split.head])
+  }) else panic("the lead's split is always made")
+
+  guide.places[guide.split.head]
 }
 
 // Returns where the word's sound goes, or none if it stays. `is_made` has decided for one that's in
 // several pieces.
-fn Layout.move(self, row: Word, own: List<Piece>?, researchers: Researchers) -> List<Piece>? {
+fn Layout.move(
+  self,
+  row: Word,
+  own: List<Piece>?,
+  head: Size,
+  researchers: Researchers,
+) -> List<Piece>? {
   is_free = @is_free(row, researchers)
   if own is some(pieces) {
     return if is_free or pieces.size > 1 { pieces } else { none }
   }
 
   if not is_free or row.researchers.any(name => researchers.lined_up.has(name)) { return none }
-  [Piece { place: @places[@lead.head], size: row.cells[@column].size }]
+  [Piece { place: head, size: row.cells[@column].size }]
 }
 
 // Whether the word's sound in the column is to be split, or is a part that a split has cut off.
@@ -87,14 +132,16 @@ fn Layout.is_split_or_part(self, row: Word, recorded: Word, splits: Splits) -> B
   letters_before_each(row.cells)[@column..=@column + 1].any(cut => not recorded_cuts.has(cut))
 }
 
-// Whether the word has a sound in the column that may move or be split. A split of someone else's
-// sound doesn't change a researcher's line-up.
+// Whether the word has a sound in the column that may move or be split.
 fn Layout.is_free(self, row: Word, researchers: Researchers) -> Bool {
   not row.cells[@column].is_empty()
     and not @has_other_sounds(row.cells)
-    and row.researchers.all(
-      name => researchers.whole.has(name) or not researchers.lined_up.has(name)
-    )
+    and researchers.allow_moving(row)
+}
+
+// A split of someone else's sound doesn't change a researcher's line-up.
+fn Researchers.allow_moving(self, row: Word) -> Bool {
+  row.researchers.all(name => @whole.has(name) or not @lined_up.has(name))
 }
 
 // A researcher has lined the column up by having a sound in another of the parts' columns, or by
@@ -107,7 +154,7 @@ fn Layout.researchers(
   own_pieces: Map<Text, List<Piece>>,
 ) -> Researchers {
   var whole = Set<Text>(), lined_up = Set<Text>(), already_cut = Set<Text>()
-  if @end - @start == 1 { return Researchers { whole, lined_up } }
+  if @is_new() { return Researchers { whole, lined_up } }
 
   sound = @lead.sound()
   for at, row in rows {
@@ -153,38 +200,19 @@ fn Layout.has_other_sounds(self, cells: [Cell]) -> Bool {
   cells[@start..@end].sum(cell => cell.size) > cells[@column].size
 }
 
-// Sounds that correspond, such as mb and nj, are split into the same columns. But if the lead's
-// parts will be split again, the others wait for that.
-fn Layout.placements(self, found: [Split], splits: Splits) -> List<Placement> {
+// With nothing to tie them, other sounds are split into the lead's columns if they fit. But if the
+// lead's parts will be split again, the others wait for that.
+fn Layout.placements_under_lead(self, found: [Split], splits: Splits) -> List<Placement> {
   var placements: List<Placement> = [Placement { split: @lead, places: @places }]
   if @lead.parts.any(part => splits.has(part)) { return placements }
 
   for split in found {
     if split != @lead and split.parts.size <= @places.size {
-      placements.push(Placement { split, places: @places_for(split) })
+      placements.push(Placement { split, places: @lead.columns_for(split).map(at => @places[at]) })
     }
   }
 
   placements
-}
-
-// A part goes under the same part of the lead if there's room. Else the parts stay side by side,
-// where the lead is spelled like them, or with their head under the lead's.
-fn Layout.places_for(self, own: Split) -> List<Size> {
-  spare = @places.size - own.parts.size
-  var shift = (@lead.part_like(own.sound()) else @lead.head - own.head).clamp(0, spare)
-  var least = 0, places = List<Size>()
-  for at, part in own.parts {
-    if @lead.parts[at + shift] != part
-        and @lead.parts[at + least..=at + spare].find(part) is some(n) {
-      shift = least + n
-    }
-
-    places.push(@places[at + shift])
-    least = shift
-  }
-
-  places
 }
 
 // Returns where each sound goes that's split, or that looks like a part of one that is.
