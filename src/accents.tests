@@ -21,6 +21,12 @@ test "a declared accent is the tone of a vowel, a nasal or a liquid" {
   expect read_row("á=H", each(typed, unicode.nfc(typed))) == "{letter}[H]"
 }
 
+test "turned e, dotless i and the rhotic and barred vowels take tones like any other" {
+  letter = each("ǝƎıɚɝᵻᵿ".char_list())
+  expect read_row("á=H a=L", "b {letter}\u{301} t {letter}") == "b {letter}[H] t {letter}[L]"
+  expect list_with("á=H", "ǝ\u{301} ə\u{301}").inventory == ["ǝ", "ə"]
+}
+
 test "on any other letter, the accent is part of the sound" {
   row = each("č c\u{30c} ć", "ý ẃ ǵ", "ł\u{301} ɱ\u{301} 1\u{301}")
   expect read_row("á=H ǎ=LH a=L", row) == row

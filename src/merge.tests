@@ -483,7 +483,7 @@ test "one file has to have all of a cluster, though each cluster may have its ow
 }
 
 test "a vowel in any word ends a cluster" {
-  vowel = each("u", "Ũ", "ɔ[H]", "ua")
+  vowel = each("u", "Ũ", "ɔ[H]", "ua", "ǝ", "Ǝ", "ı", "ɚ", "ɝ", "ᵻ", "ᵿ")
   expect not is_guess([nasal_end, middle, "{glide_end}, T: k {vowel} e"])
   expect is_guess([nasal_end, middle, "{glide_end}, T: k {each("y", "wu")} e"])
 }
