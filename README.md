@@ -72,6 +72,9 @@ with one accent or none, then `=` and a tone. Two items may give the same tone.
       Lingala [Cy]:  m[H]b  w  a[HL]
       Tswana [Cy]:   nč     -  a[LH]
 
+- The vowels are `a e i o u ɑ ɐ ɒ æ ɔ ə ǝ ɘ ɚ ɛ ɜ ɝ ɞ ɤ ı ɨ ɪ ᵻ ɩ ɯ ɵ ø œ ɶ ʉ ʊ ᵿ ɷ ʌ ʏ`, capital
+  or small, with any accents. `ǝ` (U+01DD) and `ə` (U+0259) are different letters. A merge goes by
+  the same vowels.
 - A declared accent is a tone on a vowel, or on `m`, `n`, `ɲ`, `ŋ`, `l` or `r`, capital or small.
   **A tone on any other letter needs brackets,** even on `y` or `w`. There an accent is part of the
   sound, as in `č`.
