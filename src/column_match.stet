@@ -125,8 +125,8 @@ fn columns_of(aligned: Alignment) -> List<Column> {
   })
 }
 
-// Bantu spellings use y for a consonant.
-const vowels = "aeiouɑɐɒæɔəɘɛɜɞɤɨɪɩɯɵøœɶʉʊɷʌʏ"
+// README.md lists these. Bantu spellings use y for a consonant.
+const vowels = "aeiouɑɐɒæɔəǝɘɚɛɜɝɞɤıɨɪᵻɩɯɵøœɶʉʊᵿɷʌʏ"
 
 fn kind_of(sound: Str) -> Kind {
   plain = unicode.nfd(unicode.lower(sound))
