@@ -3,10 +3,6 @@
 ## Open questions
 These were decided here. The owner may want them otherwise.
 
-- **What if renaming would give two sets of one file the same name?** That happens if Ben's file has
-  both `Goat` and `goat` under `rename Goat = goat`. Both `apply` and `merge` refuse it with exit 2,
-  naming the rule's line, the file and the two sets. They aren't merged, since a list that was typed
-  with the new names would be refused too (rule 14).
 - **Can a third word clear the way past sounds that lie between a join's parts?** Not here: rule 15
   is judged for each word by itself. So `m - b` isn't joined over `- u -`, or even over `- mb -`,
   though a third word has `m b -`.
@@ -41,6 +37,7 @@ These were decided here. The owner may want them otherwise.
     column with them, whether or not those are joined too.
 16. Words that have the same sound in one column get its parts in the same columns when it's split,
     whatever other rules are given.
+17. A rename is refused if it would give two sets of one file the same name.
 
 ## Other rules
 - The command has its own binary format, which it builds from a text list. It can't read other
@@ -116,6 +113,7 @@ These were decided here. The owner may want them otherwise.
 - Rows of a set that agree in language and in every column become one. Any other two rows of one
   language are a conflict, even if one researcher wrote both.
 - A rules file has at most one rule for a sound. The parts of a split may be split in their turn.
+- A refusal under rule 17 has exit code 2, and names the rule's line, the file and the two sets.
 - A second rename of one old name is refused even if it repeats the first. A set may be renamed to
   the name that it has, and may share its name with a sound that has a rule.
 - Rules that only rename are applied like any others, so they too drop an `undone:` flag whose sound
