@@ -74,8 +74,39 @@ pub spec fn lies_between(inner: [Cell], outer: [Cell], run: Run, start: Int, end
 pub fn would_swallow(rows: [Word], start: Size, end: Size, joins: Finder) -> Bool {
   claim result == not swallows_nothing(rows, start, end, joins.sounds)
 
-  would_swallow_others(rows, start, end, joins)
-    or rows.any(outer => would_close_gap(outer.cells, rows, start, end, joins))
+  if would_swallow_others(rows, start, end, joins) { return true }
+
+  inners = one_of_each_shape(rows, start, end)
+  prove every outer in rows {
+    closes_gap_of(outer.cells, inners, start, end, joins.sounds)
+      == closes_gap_of(outer.cells, rows, start, end, joins.sounds)
+  }
+
+  rows.any(outer => would_close_gap(outer.cells, inners, start, end, joins))
+}
+
+// Returns a word for each way of having gaps in these columns, so that a set of many words doesn't
+// have every two compared.
+fn one_of_each_shape(rows: [Word], start: Size, end: Size) -> List<Word> {
+  require every row in rows { start <= end <= row.cells.size }
+
+  claim every kept in result { rows.has(kept) }
+  claim every row in rows {
+    any kept in result { have_same_gaps(row.cells, kept.cells, start, end) }
+  }
+
+  var found = List<Word>()
+  for row in rows {
+    if not found.any(kept => have_same_gaps(row.cells, kept.cells, start, end)) { found.push(row) }
+  }
+
+  found
+}
+
+fn have_same_gaps(a: [Cell], b: [Cell], start: Size, end: Size) -> Bool {
+  require start <= end <= min(a.size, b.size)
+
+  every column in start..end { a[column].is_empty() == b[column].is_empty() }
 }
 
 fn would_close_gap(outer: [Cell], rows: [Word], start: Size, end: Size, joins: Finder) -> Bool {
