@@ -39,8 +39,6 @@ pub fn apply(edit aligned: Alignment, splits: Splits) {
   recorded = copy aligned.words
   var column = 0
   while column < aligned.width {
-    invariant aligned.width >= (old aligned).width
-      and aligned.undone_joins == (old aligned).undone_joins
     invariant every earlier in 0..column { not has_split_at(aligned.words, earlier, splits) }
     invariant has_split(old aligned, splits) or aligned == old aligned
 

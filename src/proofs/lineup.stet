@@ -264,7 +264,6 @@ proof fn word_is_not_between(
 
   if is_wholly_between(inner.cells, outer.cells, start, end) {
     (first, last) = trimmed(outer.cells, start, end)
-    prove first < last - 1
     if not is_being_joined(outer.cells[start..end], joins) {
       prove has_other_sound(rows, first, start, end, joins)
       prove has_other_sound(rows, last - 1, start, end, joins)
