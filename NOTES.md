@@ -63,9 +63,9 @@ These were decided here. The owner may want them otherwise.
 - The other words are all those that the join doesn't change there, including one that has the sound
   whole. So `m b` isn't joined over `nd -` and `- t`, whether or not `nd` is declared, and nor over
   `mb -` and `- t` in one file.
-- If sounds lie wholly between the parts of a declared sound, no other join may bring them under one
-  of those parts. With `mb`, `uu` and `nd` declared, `- n - d` under `m - - b` and `- u u -` is
-  flagged.
+- A join would also swallow one if it broke rule 15, or if it brought sounds that lie wholly between
+  the parts of any declared sound under one of those parts. With `mb`, `uu` and `nd` declared,
+  `- n - d` under `m - - b` and `- u u -` is flagged.
 - If an overlapping join is made, a blocked one is only flagged if some word still has its sound in
   parts. With `mb` and `bw` declared, `m b w` over `n t -` becomes `m bw` over `n t`, with no flag.
 - When researchers disagree about a word, both readings are kept, and listed as a conflict.
