@@ -1,15 +1,5 @@
 # Notes
 
-## Open questions
-These were decided here. The owner may want them otherwise.
-
-- **Can a third word clear the way past sounds that lie between a join's parts?** Not here: rule 15
-  is judged for each word by itself. So `m - b` isn't joined over `- u -`, or even over `- mb -`,
-  though a third word has `m b -`.
-- **What if only some of a column's split sounds have a part in common?** Those that have it share
-  its column, and brackets line up the rest as far as they can. So `m [b]`, `[m] w` and `n [d]` give
-  `m b`, `m w` and `n d`, though the parts in brackets are then in two columns.
-
 ## What must always hold
 1. Every word keeps exactly its original transcription.
 2. Each tone stays on the sound that carried it.
@@ -66,6 +56,8 @@ These were decided here. The owner may want them otherwise.
 - A join would also swallow one if it broke rule 15, or if it brought sounds that lie wholly between
   the parts of any declared sound under one of those parts. With `mb`, `uu` and `nd` declared,
   `- n - d` under `m - - b` and `- u u -` is flagged.
+- Rule 15 is judged for each word by itself. So `m - b` isn't joined over `- u -`, or even over
+  `- mb -`, though a third word has `m b -`.
 - If an overlapping join is made, a blocked one is only flagged if some word still has its sound in
   parts. With `mb` and `bw` declared, `m b w` over `n t -` becomes `m bw` over `n t`, with no flag.
 - When researchers disagree about a word, both readings are kept, and listed as a conflict.
@@ -132,6 +124,9 @@ These were decided here. The owner may want them otherwise.
 - Common parts are looked for between each two of a column's split sounds, as they're spelled, and
   among their finest parts. They count for nothing if the two have them in different orders, and
   brackets may then decide. Brackets never override a common part.
+- If only some of a column's split sounds have a part in common, those share its column, and
+  brackets line up the rest as far as they can. So `m [b]`, `[m] w` and `n [d]` give `m b`, `m w`
+  and `n d`, though the parts in brackets are then in two columns.
 - If a part in brackets is split in its turn, its own part in brackets, or else its first, is the
   one that shares a column with the other rules' parts in brackets.
 - A split adds columns, and doesn't use neighboring gaps, if a word's other sounds would there keep
