@@ -216,6 +216,43 @@ test "a join is flagged if it would take in another word's joined sounds" with s
   })
 }
 
+test "a join is judged word by word, and a common part outranks brackets" with scenarios {
+  with_lists(() => {
+    write_file("rules", "join n d = nd\nsplit mb = m [b]\nsplit mw = [m] w\nsplit ŋg = ŋ [g]")
+    write_file(
+      "list",
+      """
+        researcher: Ada
+        set: go
+          Ganda: e n -  d a
+          Kamba: e - nd - a
+          Zulu:  e n d  - a
+        set: dog
+          Swahili: mb a
+          Kamba:   mw a
+          Zulu:    ŋg a
+        """,
+    )
+    expect run_command("build list -o in") == CommandResult {}
+    expect run_command("apply rules in -o out") == flagged("2 conflicts")
+    expect run_command("show out").stdout == """
+      sounds: a b d e g m n nd w ŋ
+
+      set: go
+        Ganda [Ada]:  e  n  -   d  a
+        Kamba [Ada]:  e  -  nd  -  a
+        Zulu [Ada]:   e  n  d   -  a
+        undone: nd
+
+      set: dog
+        Swahili [Ada]:  m  b  a
+        Kamba [Ada]:    m  w  a
+        Zulu [Ada]:     ŋ  g  a
+
+      """
+  })
+}
+
 test "merge reconciles two researchers' divisions" with scenarios {
   with_lists(() => {
     write_file("rules", "join m b = mb")
@@ -251,6 +288,52 @@ test "a merge's conflicts are saved, until a rule settles them" with scenarios {
       expect run_command("apply rules out -o settled") == CommandResult {}
       expect run_command("conflicts settled") == CommandResult {}
     }
+  })
+}
+
+test "one list's readings can conflict in each way, and the table has them all" with scenarios {
+  with_lists(() => {
+    write_file(
+      "list",
+      """
+        set: rain
+          Zulu [Ada]:  v u[H] l a
+          Zulu [Ben]:  v u    l a
+          Ganda [Ada]: b u    l a
+          Ganda [Ben]: b u    r a
+        set: dog
+          Swahili [Ada]: mb - a
+          Swahili [Ben]: m  b a
+        set: eat
+          Swahili [Ada]: l - a
+          Swahili [Ben]: - l a
+        set: die
+          Swahili [Ada]: f a
+          Zulu [Ada]:    f a
+        """,
+    )
+    expect run_command("build list -o out") == flagged("5 conflicts")
+    listed = """
+      tone: rain: Zulu has "v u[H] l a" (Ada) and "v u l a" (Ben)
+      transcription: rain: Ganda has "b u l a" (Ada) and "b u r a" (Ben)
+      division: dog: Swahili has "mb - a" (Ada) and "m b a" (Ben)
+      columns: eat: Swahili has "l - a" (Ada) and "- l a" (Ben)
+      inventory: mb: one sound for Ada, but divided by Ben
+
+      """
+    expect run_command("conflicts out") == CommandResult { exit_code: 1, stdout: listed }
+
+    counted = """
+      Ganda   Swahili  Zulu  count  sets
+      a                a     1      rain
+      b                v     1      rain
+      l or r           l     1      rain
+      u                u     1      rain
+              a        a     1      die
+              f        f     1      die
+
+      """
+    expect run_command("table out") == CommandResult { stdout: counted }
   })
 }
 
@@ -724,8 +807,10 @@ test "an input is never overwritten" with scenarios {
     write_file("rules", "")
     for command in ["apply rules ben.awl", "merge ada.awl ben.awl -r rules"] {
       for out in ["rules", "ben.awl"] {
+        before = read_file_bytes(out)
         expect run_command("{command} -o {out}")
           == refused("{out}: the output would overwrite an input")
+        expect read_file_bytes(out) == before
       }
     }
   })
