@@ -1,5 +1,5 @@
 // Divides sounds into their parts, and gives each part a column.
-part split_columns, split_frame, split_sounds
+part split_columns, split_frame, split_likeness, split_sounds
 
 import unicode
 import ./alignment { Alignment, keeps_rows }
@@ -48,9 +48,9 @@ pub fn apply(edit aligned: Alignment, splits: Splits) {
       continue
     }
 
-    (layout, placements) = plan(aligned, column, found, splits)
-    sizes = layout.sizes(aligned.words, recorded, placements, splits)
-    change = layout.redivision(aligned, placements, sizes)
+    (window, placements) = plan(aligned, column, found, splits)
+    sizes = window.sizes(aligned.words, recorded, placements, splits)
+    change = window.redivision(aligned, placements, sizes)
     aligned.redivide(change.start, change.end, change.count, change.sizes)
     column = change.start  // A part may have a split of its own.
   }
@@ -66,21 +66,21 @@ fn plan(
   column: Size,
   found: [Split],
   splits: Splits,
-) -> (Layout, List<Placement>) {
+) -> (Window, List<Placement>) {
   claim result.0.column == column
 
   finest = found.map(split => split.finest(splits)).sorted_by(split => split.rank())
   frame = Frame.new(finest[0], finest)
   if not frame.has_ties() {
-    layout = lay_out(aligned, column, found)
-    return (layout, layout.placements_under_lead(found, splits))
+    window = lay_out(aligned, column, found)
+    return (window, window.placements_under_lead(found, splits))
   }
 
   // Any of them may lead into columns that are there, so long as the others can follow.
   for lead in finest {
     shared = existing_columns(aligned, column, lead) else continue
-    (layout, placements) = shared.with_room_for(Frame.new(lead, finest))
-    if layout.has_way_for_ties(aligned.words, placements) { return (layout, placements) }
+    (window, placements) = shared.with_room_for(Frame.new(lead, finest))
+    if window.has_way_for_ties(aligned.words, placements) { return (window, placements) }
   }
 
   new_columns(column, finest[0]).with_room_for(frame)

@@ -3,7 +3,7 @@ part of split
 
 // How the split of one of `column`'s sounds, `lead`, is laid out. The columns `start..end` become
 // `count` columns, of which `places` are those of its parts, and `kept` those that were there.
-data Layout {
+data Window {
   lead: Split,
   column: Size,
   start: Size,
@@ -14,20 +14,20 @@ data Layout {
 } where start <= column < end, end - start <= count
 
 // The first split leads, unless only another with as many parts can use columns that are there.
-fn lay_out(aligned: Alignment, column: Size, found: [Split]) -> Layout {
+fn lay_out(aligned: Alignment, column: Size, found: [Split]) -> Window {
   claim result.column == column
 
   for split in found {
     if split.parts.size < found[0].parts.size { continue }
-    if existing_columns(aligned, column, split) is some(layout) { return layout }
+    if existing_columns(aligned, column, split) is some(window) { return window }
   }
 
   new_columns(column, found[0])
 }
 
-fn new_columns(column: Size, lead: Split) -> Layout {
+fn new_columns(column: Size, lead: Split) -> Window {
   count = lead.parts.size
-  Layout {
+  Window {
     lead,
     column,
     start: column,
@@ -39,10 +39,10 @@ fn new_columns(column: Size, lead: Split) -> Layout {
 }
 
 // Whether it shares no column but the sound's own.
-fn Layout.is_new(self) -> Bool { @end - @start == 1 }
+fn Window.is_new(self) -> Bool { @end - @start == 1 }
 
 // Adds a column for each of the frame's that has no part of the lead, and places all its sounds.
-fn Layout.with_room_for(self, frame: Frame) -> (Layout, List<Placement>) {
+fn Window.with_room_for(self, frame: Frame) -> (Window, List<Placement>) {
   claim result.0.column == @column
 
   of_lead = frame.rows[0].map(slot => slot.column)
@@ -57,7 +57,7 @@ fn Layout.with_room_for(self, frame: Frame) -> (Layout, List<Placement>) {
     }
   })
 
-  roomy = Layout {
+  roomy = Window {
     ..self,
     count: @count + extras.size,
     places: after_inserting(positions, @places),
@@ -86,7 +86,7 @@ data Redivision { start: Size, end: Size, count: Size, sizes: List<List<Size>> }
 
 // Leaves out an added column that no sound has come to. If the lead shares columns that were there,
 // an added one at either end shares its neighbor too, where that has its part and there's room.
-fn Layout.redivision(
+fn Window.redivision(
   self,
   aligned: Alignment,
   placements: [Placement],
@@ -108,7 +108,7 @@ fn Layout.redivision(
 }
 
 // Returns whether it has added the sounds of the set's column `neighbor` to those at `place`.
-fn Layout.share(
+fn Window.share(
   self,
   aligned: Alignment,
   placements: [Placement],
@@ -132,8 +132,8 @@ fn Layout.share(
 fn first_columns(count: Size) -> List<Size> { List.filled_by(count, at => Size(at)) }
 
 // If other words have the parts already, as when "mb -" stands over "m b", they share the columns.
-fn existing_columns(aligned: Alignment, column: Size, lead: Split) -> Layout? {
-  claim if result is some(layout) { layout.column == column }
+fn existing_columns(aligned: Alignment, column: Size, lead: Split) -> Window? {
+  claim if result is some(window) { window.column == column }
 
   sound = lead.sound()
   holders = aligned.words.filter(row => word.spelling(row.cells[column]) == sound)
@@ -145,7 +145,7 @@ fn existing_columns(aligned: Alignment, column: Size, lead: Split) -> Layout? {
     places = find_parts(aligned, start, high, lead.parts) else continue
     count = places[places.size - 1] + 1
     if places[0] == 0 and column < start + count {
-      return Layout {
+      return Window {
         lead,
         column,
         start,
@@ -158,13 +158,13 @@ fn existing_columns(aligned: Alignment, column: Size, lead: Split) -> Layout? {
   }
 
   // Failing that, a word may have some of the sound's letters in other parts, as "mb w" has of mbw.
-  var best: Layout? = none
+  var best: Window? = none
   for start in low..=column {
     for end in max(start + 2, column + 1)..=high {
       for row in aligned.words {
-        layout = beside(row.cells, column, start, end, lead) else continue
-        if best is some(other) and other.rank() >= layout.rank() { continue }
-        best = layout
+        window = beside(row.cells, column, start, end, lead) else continue
+        if best is some(other) and other.rank() >= window.rank() { continue }
+        best = window
       }
     }
   }
@@ -173,14 +173,14 @@ fn existing_columns(aligned: Alignment, column: Size, lead: Split) -> Layout? {
 }
 
 // The more columns it shares and the fewer it adds, the better. The rest only breaks ties.
-fn Layout.rank(self) -> (Int, Int, Size, List<Size>) {
+fn Window.rank(self) -> (Int, Int, Size, List<Size>) {
   (@end - @start, -@count, @start, @places + @kept)
 }
 
 // Puts each part in the column where this word has its first letter, and adds a column if there's
 // none or it's taken. Returns none unless the word's sounds `start..end` all overlap the lead.
-fn beside(cells: [Cell], column: Size, start: Size, end: Size, lead: Split) -> Layout? {
-  claim if result is some(layout) { layout.column == column }
+fn beside(cells: [Cell], column: Size, start: Size, end: Size, lead: Split) -> Window? {
+  claim if result is some(window) { window.column == column }
 
   if cells[start].is_empty() or cells[end - 1].is_empty() { return none }
 
@@ -201,7 +201,7 @@ fn beside(cells: [Cell], column: Size, start: Size, end: Size, lead: Split) -> L
     count += 1
   }
 
-  Layout { lead, column, start, end, count, places, kept }
+  Window { lead, column, start, end, count, places, kept }
 }
 
 // Returns the letter of `sound` at which the cells begin, if they're spelled like it and the first

@@ -13,7 +13,7 @@ data Piece { place: Size, size: Size }
 data Researchers { whole: Set<Text>, lined_up: Set<Text> }
 
 // Returns, for each word, how many of its letters go in each new column when the column is split.
-fn Layout.sizes(
+fn Window.sizes(
   self,
   rows: [Word],
   recorded: [Word],
@@ -48,17 +48,17 @@ fn Layout.sizes(
   })
 }
 
-fn Layout.kept_place(self) -> Size { @kept[@column - @start] }
+fn Window.kept_place(self) -> Size { @kept[@column - @start] }
 
 // Returns the word's sizes if none of its sounds moves.
-fn Layout.kept_sizes(self, row: Word) -> List<Size> {
+fn Window.kept_sizes(self, row: Word) -> List<Size> {
   var sizes = List.filled(@count, Size(0))
   for offset, place in @kept { sizes[place] = row.cells[@start + offset].size }
   sizes
 }
 
 // A sound is split in all the words that have it, or else left for a later step in all.
-fn Layout.is_made(self, placed: Placement, holders: [Word], researchers: Researchers) -> Bool {
+fn Window.is_made(self, placed: Placement, holders: [Word], researchers: Researchers) -> Bool {
   free_count = holders.count(row => @is_free(row, researchers))
   if free_count == holders.size { return true }
   if not holders.all(row => @has_way(row, placed)) { return false }
@@ -76,13 +76,13 @@ fn Layout.is_made(self, placed: Placement, holders: [Word], researchers: Researc
 }
 
 // Whether the word has only gaps where its sound's parts would go, and on the way there.
-fn Layout.has_way(self, row: Word, placed: Placement) -> Bool {
+fn Window.has_way(self, row: Word, placed: Placement) -> Bool {
   first = min(placed.places[0], @kept_place())
   last = max(placed.places[placed.places.size - 1], @kept_place())
   @kept_sizes(row)[first..=last].sum() == row.cells[@column].size
 }
 
-fn Layout.has_way_for_ties(self, rows: [Word], placements: [Placement]) -> Bool {
+fn Window.has_way_for_ties(self, rows: [Word], placements: [Placement]) -> Bool {
   holders = @holders(rows)
   placements.all(placed => {
     not placed.is_tied or holders[placed.split.sound()].all(row => @has_way(row, placed))
@@ -90,13 +90,13 @@ fn Layout.has_way_for_ties(self, rows: [Word], placements: [Placement]) -> Bool 
 }
 
 // Returns the words that have each of the column's sounds.
-fn Layout.holders(self, rows: [Word]) -> Map<Text, List<Word>> {
+fn Window.holders(self, rows: [Word]) -> Map<Text, List<Word>> {
   rows.group_by(row => word.spelling(row.cells[@column]))
 }
 
 // Returns where a sound goes that looks like no part. Tied splits can have their heads in different
 // columns. Between two of one shape, it follows one with brackets, and else the one on the left.
-fn Layout.head_place(self, made: [Placement]) -> Size {
+fn Window.head_place(self, made: [Placement]) -> Size {
   guides = made.filter(placed => placed.is_tied or placed.split == @lead)
   guide = guides.min_by(placed => {
     (placed.split.shape(), not placed.split.has_brackets, placed.places[placed.split.head])
@@ -107,7 +107,7 @@ fn Layout.head_place(self, made: [Placement]) -> Size {
 
 // Returns where the word's sound goes, or none if it stays. `is_made` has decided for one that's in
 // several pieces.
-fn Layout.move(
+fn Window.move(
   self,
   row: Word,
   own: List<Piece>?,
@@ -124,7 +124,7 @@ fn Layout.move(
 }
 
 // Whether the word's sound in the column is to be split, or is a part that a split has cut off.
-fn Layout.is_split_or_part(self, row: Word, recorded: Word, splits: Splits) -> Bool {
+fn Window.is_split_or_part(self, row: Word, recorded: Word, splits: Splits) -> Bool {
   if row.cells[@column].is_empty() { return false }
   if splits.has(word.spelling(row.cells[@column])) { return true }
 
@@ -133,7 +133,7 @@ fn Layout.is_split_or_part(self, row: Word, recorded: Word, splits: Splits) -> B
 }
 
 // Whether the word has a sound in the column that may move or be split.
-fn Layout.is_free(self, row: Word, researchers: Researchers) -> Bool {
+fn Window.is_free(self, row: Word, researchers: Researchers) -> Bool {
   not row.cells[@column].is_empty()
     and not @has_other_sounds(row.cells)
     and researchers.allow_moving(row)
@@ -147,7 +147,7 @@ fn Researchers.allow_moving(self, row: Word) -> Bool {
 // A researcher has lined the column up by having a sound in another of the parts' columns, or by
 // sharing a word with someone who has. That doesn't go for one whose sound an earlier split has cut
 // into these columns, as `recorded` shows, which is the rows before any split.
-fn Layout.researchers(
+fn Window.researchers(
   self,
   rows: [Word],
   recorded: [Word],
@@ -183,7 +183,7 @@ fn Layout.researchers(
   Researchers { whole, lined_up }
 }
 
-fn Layout.has_new_cut(self, cells: [Cell], recorded: [Cell]) -> Bool {
+fn Window.has_new_cut(self, cells: [Cell], recorded: [Cell]) -> Bool {
   cuts = letters_before_each(cells)[@start..=@end]
   recorded_cuts = letters_before_each(recorded)
   cuts.any(cut => cuts[0] < cut < cuts[cuts.size - 1] and not recorded_cuts.has(cut))
@@ -196,13 +196,13 @@ fn letters_before_each(cells: [Cell]) -> List<Int> {
   counts
 }
 
-fn Layout.has_other_sounds(self, cells: [Cell]) -> Bool {
+fn Window.has_other_sounds(self, cells: [Cell]) -> Bool {
   cells[@start..@end].sum(cell => cell.size) > cells[@column].size
 }
 
 // With nothing to tie them, other sounds are split into the lead's columns if they fit. But if the
 // lead's parts will be split again, the others wait for that.
-fn Layout.placements_under_lead(self, found: [Split], splits: Splits) -> List<Placement> {
+fn Window.placements_under_lead(self, found: [Split], splits: Splits) -> List<Placement> {
   var placements: List<Placement> = [Placement { split: @lead, places: @places }]
   if @lead.parts.any(part => splits.has(part)) { return placements }
 
@@ -228,52 +228,5 @@ fn pieces_of(sound: Str, placements: [Placement]) -> List<Piece>? {
     })
   }
 
-  place = first_place(placements, split => split.part_like(sound))
-    else first_place(placements, split => split.part_roughly_like(sound))
-  [Piece { place: try place, size: sound.char_count() }]
-}
-
-fn first_place(placements: [Placement], part_of: fn(Split) -> Int?) -> Size? {
-  for placed in placements {
-    if part_of(placed.split) is some(part) { return placed.places[part] }
-  }
-
-  none
-}
-
-// Returns the part from which this is spelled like `sound`.
-fn Split.part_like(self, sound: Str) -> Int? {
-  @find_part(at => @parts[at..].join("").starts_with(sound))
-}
-
-// Likewise, by their bare letters. A sound or a part that has none, such as ʰ, looks like nothing.
-fn Split.part_roughly_like(self, sound: Str) -> Int? {
-  bare = bare_letters(sound)
-  if bare.is_empty() { return none }
-
-  @find_part(at => {
-    bare_letters(@parts[at..].join("")).starts_with(bare) and bare_letters(@parts[at]) != ""
-  })
-}
-
-// Prefers the head.
-fn Split.find_part(self, is_wanted: fn(Size) -> Bool) -> Int? {
-  if is_wanted(@head) { return @head }
-  for at in 0..@parts.size {
-    if is_wanted(at) { return at }
-  }
-
-  none
-}
-
-// Leaves out combining marks and modifier letters, and takes a doubled letter as one.
-fn bare_letters(sound: Str) -> Text {
-  var bare = "", previous: Char? = none
-  for char in unicode.nfd(sound).chars {
-    if word.is_combining(char) or unicode.category(char) is :modifier_letter { continue }
-    if previous != char { bare.push_char(char) }
-    previous = char
-  }
-
-  bare
+  [Piece { place: try place_like(sound, placements), size: sound.char_count() }]
 }
