@@ -1,5 +1,5 @@
 // Divides sounds into their parts, and gives each part a column.
-part split_columns, split_frame, split_likeness, split_sounds
+part split_batch, split_columns, split_frame, split_likeness, split_sounds
 
 import unicode
 import ./alignment { Alignment, keeps_rows }
@@ -48,54 +48,15 @@ pub fn apply(edit aligned: Alignment, splits: Splits) {
       continue
     }
 
-    (window, placements) = plan(aligned, column, found, splits)
-    sizes = window.sizes(aligned.words, recorded, placements, splits)
-    change = window.redivision(aligned, placements, sizes)
+    plan = choose_columns(aligned, column, possible_batches(found, splits))
+    sizes = plan.window.sizes(aligned.words, recorded, plan.placements, splits)
+    change = plan.window.redivision(aligned, plan.placements, sizes)
     aligned.redivide(change.start, change.end, change.count, change.sizes)
     column = change.start  // A part may have a split of its own.
   }
 
   // Splitting a sound withdraws an earlier attempt to join it.
   aligned.undone_joins.retain(sound => not splits.has(sound))
-}
-
-// Sounds that correspond, such as mb and nj, are split together. If common parts or brackets tie
-// any of them to each other, they're cut straight into their finest parts, where those ties are.
-fn plan(
-  aligned: Alignment,
-  column: Size,
-  found: [Split],
-  splits: Splits,
-) -> (Window, List<Placement>) {
-  claim result.0.column == column
-
-  finest = found.map(split => split.finest(splits)).sorted_by(split => split.rank())
-  frame = Frame.new(finest[0], finest)
-  if not frame.has_ties() {
-    window = lay_out(aligned, column, found)
-    return (window, window.placements_under_lead(found, splits))
-  }
-
-  // Any of them may lead into columns that are there, so long as the others can follow.
-  for lead in finest {
-    shared = existing_columns(aligned, column, lead) else continue
-    (window, placements) = shared.with_room_for(Frame.new(lead, finest))
-    if window.has_way_for_ties(aligned.words, placements) { return (window, placements) }
-  }
-
-  new_columns(column, finest[0]).with_room_for(frame)
-}
-
-// Returns the one split that does all that this one and those of its parts would.
-fn Split.finest(self, splits: Splits) -> Split {
-  var parts = List<Text>(), head = 0
-  for at, part in @parts {
-    own = splits.get(part)?.finest(splits)
-    if at == @head { head = parts.size + (own?.head else 0) }
-    parts.append(own?.parts else [part])
-  }
-
-  Split { parts, head, has_brackets: @has_brackets }
 }
 
 // The longest come first, and of those, one whose brackets choose a later part.

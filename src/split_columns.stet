@@ -13,16 +13,50 @@ data Window {
   kept: List<Size>,
 } where start <= column < end, end - start <= count
 
-// The first split leads, unless only another with as many parts can use columns that are there.
-fn lay_out(aligned: Alignment, column: Size, found: [Split]) -> Window {
-  claim result.column == column
+// One of a batch's splits, and the new column of each of its parts.
+data Placement { split: Split, places: List<Size>, role: Role }
 
-  for split in found {
-    if split.parts.size < found[0].parts.size { continue }
-    if existing_columns(aligned, column, split) is some(window) { return window }
+// The first placement is the lead's.
+data Plan { window: Window, placements: List<Placement> }
+
+// Takes the first batch whose lead can use columns that are there, so long as the tied sounds can
+// follow it. If there's none, the first batch gets new columns.
+fn choose_columns(aligned: Alignment, column: Size, batches: [Batch]) -> Plan {
+  claim result.window.column == column
+
+  for batch in batches {
+    shared = existing_columns(aligned, column, batch.lead) else continue
+    plan = shared.with_room_for(Frame.new(batch))
+    if plan.has_way_for_ties(aligned.words) { return plan }
   }
 
-  new_columns(column, found[0])
+  new_columns(column, batches[0].lead).with_room_for(Frame.new(batches[0]))
+}
+
+fn Plan.has_way_for_ties(self, rows: [Word]) -> Bool {
+  @placements.filter(placed => placed.role is :tied).all(placed => {
+    sound = placed.split.sound()
+    rows.all(
+      row => word.spelling(row.cells[@window.column]) != sound or @window.has_way(row, placed)
+    )
+  })
+}
+
+// Whether the word has only gaps where its sound's parts would go, and on the way there.
+fn Window.has_way(self, row: Word, placed: Placement) -> Bool {
+  first = min(placed.places[0], @kept_place())
+  last = max(placed.places[placed.places.size - 1], @kept_place())
+  @kept_sizes(row)[first..=last].sum() == row.cells[@column].size
+}
+
+// Returns the new column that the column being split becomes.
+fn Window.kept_place(self) -> Size { @kept[@column - @start] }
+
+// Returns the word's sizes if none of its sounds moves.
+fn Window.kept_sizes(self, row: Word) -> List<Size> {
+  var sizes = List.filled(@count, Size(0))
+  for offset, place in @kept { sizes[place] = row.cells[@start + offset].size }
+  sizes
 }
 
 fn new_columns(column: Size, lead: Split) -> Window {
@@ -42,8 +76,8 @@ fn new_columns(column: Size, lead: Split) -> Window {
 fn Window.is_new(self) -> Bool { @end - @start == 1 }
 
 // Adds a column for each of the frame's that has no part of the lead, and places all its sounds.
-fn Window.with_room_for(self, frame: Frame) -> (Window, List<Placement>) {
-  claim result.0.column == @column
+fn Window.with_room_for(self, frame: Frame) -> Plan {
+  claim result.window.column == @column
 
   of_lead = frame.rows[0].map(slot => slot.column)
   extras = frame.columns().keys().filter(column => not of_lead.has(column)).sorted()
@@ -70,10 +104,10 @@ fn Window.with_room_for(self, frame: Frame) -> (Window, List<Placement>) {
 
   placements = List.filled_by(frame.splits.size, at => {
     places = frame.rows[at].map(slot => place_of[slot.column])
-    Placement { split: frame.splits[at], places, is_tied: frame.is_tied(at) }
+    Placement { split: frame.splits[at], places, role: frame.role(at) }
   })
 
-  (roomy, placements)
+  Plan { window: roomy, placements }
 }
 
 fn after_inserting(positions: [Size], places: [Size]) -> List<Size> {

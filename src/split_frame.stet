@@ -1,4 +1,7 @@
 // Lines up the sounds that are split in one column with each other, part by part.
+//
+// Two sounds are tied if a part of one has to share a column with a part of the other, because it's
+// the same part, or because both are in brackets.
 part of split
 
 // Where a part stands in a frame. Parts of one group have to be in one column.
@@ -10,28 +13,65 @@ data Frame { splits: List<Split>, rows: List<List<Slot>> }
 // Two sounds' parts, by their positions, that are to take one column.
 type Pair = (Size, Size)
 
-// The others start under the lead. Common parts are then brought together, and after them the parts
-// in brackets, unless that would put some sound's parts out of order.
-fn Frame.new(lead: Split, found: [Split]) -> Frame {
-  splits = [lead] + found.filter(split => split != lead)
+// Why a sound is lined up as it is. A follower isn't tied to any other, and just stands under the
+// lead.
+type Role = lead | tied | follower
+
+// Whether common parts or brackets tie any two of the splits, when the first one leads.
+fn have_ties(splits: [Split]) -> Bool {
+  if splits.size < 2 { return false }
+  if do_brackets_tie(splits) { return true }
+
+  columns = splits.map(split => splits[0].columns_for(split))
+  any b in 1..splits.size {
+    any a in 0..b {
+      not ways_to_tie(splits[a], splits[b], ((i, j)) => columns[a][i] == columns[b][j]).is_empty()
+    }
+  }
+}
+
+fn do_brackets_tie(splits: [Split]) -> Bool { splits.all(split => split.has_brackets) }
+
+// Returns the ways to pair up all the parts that two sounds have in common, with the best first. If
+// a sound has a part twice, as aa does, it's the one that's in place already, or else the first, or
+// else the last.
+fn ways_to_tie(a: Split, b: Split, is_in_place: fn(Pair) -> Bool) -> List<List<Pair>> {
+  var pairs_of = Map<Text, List<Pair>>()
+  for i, part in a.parts {
+    for j, other in b.parts {
+      if part == other { pairs_of.get_or_insert(part, []).push((i, j)) }
+    }
+  }
+
+  if pairs_of.is_empty() { return [] }
+
+  ways = [
+    pairs_of.filter_map((_, pairs) => pairs.first_where(is_in_place)),
+    pairs_of.map((_, pairs) => pairs[0]),
+    pairs_of.map((_, pairs) => pairs[pairs.size - 1]),
+  ]
+  ways.filter(pairs => pairs.size == pairs_of.size and are_in_order(pairs))
+}
+
+// Whether both sounds have the parts in the same order.
+fn are_in_order(pairs: [Pair]) -> Bool {
+  pairs.all(one => pairs.all(other => (one.0 < other.0) == (one.1 < other.1)))
+}
+
+// The others start under the lead, and only ties move them from there.
+fn Frame.new(batch: Batch) -> Frame {
+  splits = [batch.lead] + batch.others
   var rows = List<List<Slot>>(), groups: Size = 0
   for split in splits {
-    columns = lead.columns_for(split)
+    columns = batch.lead.columns_for(split)
     rows.push(List.filled_by(columns.size, at => Slot { column: columns[at], group: groups + at }))
     groups += columns.size
   }
 
   var frame = Frame { splits, rows }
-  for b in 1..splits.size {
-    for a in 0..b { frame.tie_common_parts(a, b) }
-  }
-
-  if splits.all(split => split.has_brackets) {
-    for b in 1..splits.size {
-      for a in 0..b {
-        if not frame.are_tied(a, b) { _ = frame.tie(a, b, [(splits[a].head, splits[b].head)]) }
-      }
-    }
+  if batch.has_ties {
+    frame.tie_common_parts()
+    if do_brackets_tie(frame.splits) { frame.tie_brackets() }
   }
 
   frame
@@ -57,26 +97,26 @@ fn Split.columns_for(self, own: Split) -> List<Size> {
   columns
 }
 
-// Ties all the parts that two sounds have in common, or none. If a sound has a part twice, as aa
-// does, it's the one that's in place already, or else the first, or else the last.
-fn Frame.tie_common_parts(edit self, a: Size, b: Size) {
-  var pairs_of = Map<Text, List<Pair>>()
-  for i, part in @splits[a].parts {
-    for j, other in @splits[b].parts {
-      if part == other { pairs_of.get_or_insert(part, []).push((i, j)) }
+// Ties all the parts that two sounds have in common, or none if earlier ties are in the way.
+fn Frame.tie_common_parts(edit self) {
+  for b in 1..@splits.size {
+    for a in 0..b {
+      ways =
+        ways_to_tie(@splits[a], @splits[b], ((i, j)) => @rows[a][i].column == @rows[b][j].column)
+      for pairs in ways {
+        if @tie(a, b, pairs) { break }
+      }
     }
   }
+}
 
-  if pairs_of.is_empty() { return }
-
-  choices = pairs_of.values()
-  in_place = choices.filter_map(pairs => {
-    pairs.first_where(((i, j)) => @rows[a][i].column == @rows[b][j].column)
-  })
-
-  if in_place.size == choices.size and @tie(a, b, in_place) { return }
-  if @tie(a, b, choices.map(pairs => pairs[0])) { return }
-  _ = @tie(a, b, choices.map(pairs => pairs[pairs.size - 1]))
+// Brackets never override a common part.
+fn Frame.tie_brackets(edit self) {
+  for b in 1..@splits.size {
+    for a in 0..b {
+      if not @are_tied(a, b) { _ = @tie(a, b, [(@splits[a].head, @splits[b].head)]) }
+    }
+  }
 }
 
 // Returns false, and changes nothing, if the pairs can't each take one column.
@@ -134,11 +174,9 @@ fn Frame.are_tied(self, a: Size, b: Size) -> Bool {
   @rows[a].any(slot => @rows[b].any(other => other.group == slot.group))
 }
 
-fn Frame.is_tied(self, sound: Size) -> Bool {
-  any other in 0..@rows.size { other != sound and @are_tied(other, sound) }
-}
+fn Frame.role(self, sound: Size) -> Role {
+  if sound == 0 { return :lead }
 
-// Whether common parts or brackets say anything about how the sounds are lined up.
-fn Frame.has_ties(self) -> Bool {
-  any sound in 0..@rows.size { @is_tied(sound) }
+  is_tied = any other in 0..@rows.size { other != sound and @are_tied(other, sound) }
+  if is_tied { :tied } else { :follower }
 }

@@ -1,10 +1,6 @@
 // Chooses where each sound of a column goes, once a split's columns are laid out.
 part of split
 
-// A sound that's split along with the lead, or the lead itself, and the new column of each part.
-// It's tied if a common part or brackets have lined it up with another of the column's sounds.
-data Placement { split: Split, places: List<Size>, is_tied: Bool = false }
-
 // So many of a sound's letters, and the new column that they go in.
 data Piece { place: Size, size: Size }
 
@@ -27,7 +23,7 @@ fn Window.sizes(
   holders = @holders(rows)
   made = placements.filter(placed => @is_made(placed, holders[placed.split.sound()], researchers))
   own_pieces = pieces_by_sound(sounds, made)
-  head = @head_place(made)
+  head = head_place(made)
   moves =
     List.filled_by(rows.size, at => @move(rows[at], own_pieces.get(sounds[at]), head, researchers))
 
@@ -48,15 +44,6 @@ fn Window.sizes(
   })
 }
 
-fn Window.kept_place(self) -> Size { @kept[@column - @start] }
-
-// Returns the word's sizes if none of its sounds moves.
-fn Window.kept_sizes(self, row: Word) -> List<Size> {
-  var sizes = List.filled(@count, Size(0))
-  for offset, place in @kept { sizes[place] = row.cells[@start + offset].size }
-  sizes
-}
-
 // A sound is split in all the words that have it, or else left for a later step in all.
 fn Window.is_made(self, placed: Placement, holders: [Word], researchers: Researchers) -> Bool {
   free_count = holders.count(row => @is_free(row, researchers))
@@ -68,25 +55,11 @@ fn Window.is_made(self, placed: Placement, holders: [Word], researchers: Researc
 
   // A later step could miss a tie. But a sound only leaves its own column if its researchers allow.
   is_in_place = placed.places[0] <= @kept_place() <= placed.places[placed.places.size - 1]
-  if placed.is_tied {
+  if placed.role is :tied {
     return is_in_place or holders.all(row => researchers.allow_moving(row))
   }
 
   is_in_place and free_count > 0
-}
-
-// Whether the word has only gaps where its sound's parts would go, and on the way there.
-fn Window.has_way(self, row: Word, placed: Placement) -> Bool {
-  first = min(placed.places[0], @kept_place())
-  last = max(placed.places[placed.places.size - 1], @kept_place())
-  @kept_sizes(row)[first..=last].sum() == row.cells[@column].size
-}
-
-fn Window.has_way_for_ties(self, rows: [Word], placements: [Placement]) -> Bool {
-  holders = @holders(rows)
-  placements.all(placed => {
-    not placed.is_tied or holders[placed.split.sound()].all(row => @has_way(row, placed))
-  })
 }
 
 // Returns the words that have each of the column's sounds.
@@ -96,8 +69,8 @@ fn Window.holders(self, rows: [Word]) -> Map<Text, List<Word>> {
 
 // Returns where a sound goes that looks like no part. Tied splits can have their heads in different
 // columns. Between two of one shape, it follows one with brackets, and else the one on the left.
-fn Window.head_place(self, made: [Placement]) -> Size {
-  guides = made.filter(placed => placed.is_tied or placed.split == @lead)
+fn head_place(made: [Placement]) -> Size {
+  guides = made.filter(placed => placed.role is not :follower)
   guide = guides.min_by(placed => {
     (placed.split.shape(), not placed.split.has_brackets, placed.places[placed.split.head])
   }) else panic("the lead's split is always made")
@@ -198,21 +171,6 @@ fn letters_before_each(cells: [Cell]) -> List<Int> {
 
 fn Window.has_other_sounds(self, cells: [Cell]) -> Bool {
   cells[@start..@end].sum(cell => cell.size) > cells[@column].size
-}
-
-// With nothing to tie them, other sounds are split into the lead's columns if they fit. But if the
-// lead's parts will be split again, the others wait for that.
-fn Window.placements_under_lead(self, found: [Split], splits: Splits) -> List<Placement> {
-  var placements: List<Placement> = [Placement { split: @lead, places: @places }]
-  if @lead.parts.any(part => splits.has(part)) { return placements }
-
-  for split in found {
-    if split != @lead and split.parts.size <= @places.size {
-      placements.push(Placement { split, places: @lead.columns_for(split).map(at => @places[at]) })
-    }
-  }
-
-  placements
 }
 
 // Returns where each sound goes that's split, or that looks like a part of one that is.
