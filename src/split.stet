@@ -1,5 +1,5 @@
 // Divides sounds into their parts, and gives each part a column.
-part split_batch, split_columns, split_frame, split_likeness, split_sounds
+part split_batch, split_columns, split_frame, split_holders, split_likeness, split_sounds
 
 import unicode
 import ./alignment { Alignment, keeps_rows }
@@ -49,7 +49,9 @@ pub fn apply(edit aligned: Alignment, splits: Splits) {
     }
 
     plan = choose_columns(aligned, column, possible_batches(found, splits))
-    sizes = plan.window.sizes(aligned.words, recorded, plan.placements, splits)
+    holders = plan.holders(aligned.words, recorded, splits)
+    made = plan.splits_to_make(aligned.words, holders)
+    sizes = plan.window.sizes(aligned.words, holders, made)
     change = plan.window.redivision(aligned, plan.placements, sizes)
     aligned.redivide(change.start, change.end, change.count, change.sizes)
     column = change.start  // A part may have a split of its own.

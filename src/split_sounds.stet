@@ -1,70 +1,71 @@
-// Chooses where each sound of a column goes, once a split's columns are laid out.
+// Chooses where each sound of a column goes, once there's a plan for its splits.
 part of split
 
 // So many of a sound's letters, and the new column that they go in.
 data Piece { place: Size, size: Size }
 
-// The researchers who have the lead whole in its column, and those who have already lined that
-// column's other sounds up with one of the parts.
-data Researchers { whole: Set<Text>, lined_up: Set<Text> }
+// Returns the splits that this pass makes. A sound is split in all the words that have it, or else
+// it waits for a later pass in all.
+fn Plan.splits_to_make(self, rows: [Word], holders: Holders) -> List<Placement> {
+  @placements.filter(placed => not @window.must_wait(placed, holders[placed.split.sound()], rows))
+}
 
-// Returns, for each word, how many of its letters go in each new column when the column is split.
-fn Window.sizes(
-  self,
-  rows: [Word],
-  recorded: [Word],
-  placements: [Placement],
-  splits: Splits,
-) -> List<List<Size>> {
-  sounds = rows.map(row => word.spelling(row.cells[@column]))
-  researchers = @researchers(rows, recorded, pieces_by_sound(sounds, placements))
+fn Window.must_wait(self, placed: Placement, holders: [Holder], rows: [Word]) -> Bool {
+  // The lead's words are always free, since the window was chosen for them.
+  if holders.all(holder => holder.is_free()) { return false }
+  if not holders.all(holder => @has_way(rows[holder.row], placed)) { return true }
 
-  // A split that no word makes here is no guide for other sounds.
-  holders = @holders(rows)
-  made = placements.filter(placed => @is_made(placed, holders[placed.split.sound()], researchers))
-  own_pieces = pieces_by_sound(sounds, made)
-  head = head_place(made)
-  moves =
-    List.filled_by(rows.size, at => @move(rows[at], own_pieces.get(sounds[at]), head, researchers))
+  // A later pass will find the columns of the lead's own parts, and place what's under the sound.
+  if placed.split.parts.all(part => @lead.parts.has(part)) { return true }
+
+  // A later pass could miss a tie. But a sound only leaves its own column if its researchers allow.
+  would_leave = not (placed.places[0] <= @kept_place() <= placed.places[placed.places.size - 1])
+  if placed.role is :tied {
+    would_leave and holders.any(holder => holder.leeway is :nowhere)
+  } else {
+    would_leave or not holders.any(holder => holder.is_free())
+  }
+}
+
+// Returns, for each word, how many of its letters go in each of the window's new columns.
+fn Window.sizes(self, rows: [Word], holders: Holders, made: [Placement]) -> List<List<Size>> {
+  var sizes = rows.map(row => @kept_sizes(row))
+  for sound, own_holders in holders {
+    (pieces, movers) = choose_move(sound, own_holders, made)
+    for mover in movers {
+      sizes[mover.row][@kept_place()] = 0
+      for piece in pieces { sizes[mover.row][piece.place] = piece.size }
+    }
+  }
+
+  sizes
+}
+
+// Returns where a sound goes, and the words in which it does. In the others, it stays where it is.
+fn choose_move(sound: Str, holders: [Holder], made: [Placement]) -> (List<Piece>, List<Holder>) {
+  if made.first_where(placed => placed.split.sound() == sound) is some(own) {
+    return (own.pieces(), holders)
+  }
+
+  like = place_like(sound, made)
+  var movers = holders.filter(holder => {
+    holder.is_free() and (like is not none or holder.leeway is :any_part)
+  })
 
   // A sound that's to be split, or a part of one that was, stays in every word if it stays in one.
-  var held = Set<Text>()
-  for at, row in rows {
-    if moves[at] is none and @is_split_or_part(row, recorded[at], splits) { held.add(sounds[at]) }
+  if movers.count(mover => mover.is_split_or_part)
+      < holders.count(holder => holder.is_split_or_part) {
+    movers.retain(mover => not mover.is_split_or_part)
   }
 
-  List.filled_by(rows.size, at => {
-    var sizes = @kept_sizes(rows[at])
-    pieces = moves[at] else return sizes
-    if held.has(sounds[at]) and @is_split_or_part(rows[at], recorded[at], splits) { return sizes }
+  ([Piece { place: like else head_place(made), size: sound.char_count() }], movers)
+}
 
-    sizes[@kept_place()] = 0
-    for piece in pieces { sizes[piece.place] = piece.size }
-    sizes
+fn Placement.pieces(self) -> List<Piece> {
+  List.filled_by(@places.size, at => Piece {
+    place: @places[at],
+    size: @split.parts[at].char_count(),
   })
-}
-
-// A sound is split in all the words that have it, or else left for a later step in all.
-fn Window.is_made(self, placed: Placement, holders: [Word], researchers: Researchers) -> Bool {
-  free_count = holders.count(row => @is_free(row, researchers))
-  if free_count == holders.size { return true }
-  if not holders.all(row => @has_way(row, placed)) { return false }
-
-  // A later step will find the columns of the lead's own parts, and place what's under the sound.
-  if placed.split.parts.all(part => @lead.parts.has(part)) { return false }
-
-  // A later step could miss a tie. But a sound only leaves its own column if its researchers allow.
-  is_in_place = placed.places[0] <= @kept_place() <= placed.places[placed.places.size - 1]
-  if placed.role is :tied {
-    return is_in_place or holders.all(row => researchers.allow_moving(row))
-  }
-
-  is_in_place and free_count > 0
-}
-
-// Returns the words that have each of the column's sounds.
-fn Window.holders(self, rows: [Word]) -> Map<Text, List<Word>> {
-  rows.group_by(row => word.spelling(row.cells[@column]))
 }
 
 // Returns where a sound goes that looks like no part. Tied splits can have their heads in different
@@ -76,115 +77,4 @@ fn head_place(made: [Placement]) -> Size {
   }) else panic("the lead's split is always made")
 
   guide.places[guide.split.head]
-}
-
-// Returns where the word's sound goes, or none if it stays. `is_made` has decided for one that's in
-// several pieces.
-fn Window.move(
-  self,
-  row: Word,
-  own: List<Piece>?,
-  head: Size,
-  researchers: Researchers,
-) -> List<Piece>? {
-  is_free = @is_free(row, researchers)
-  if own is some(pieces) {
-    return if is_free or pieces.size > 1 { pieces } else { none }
-  }
-
-  if not is_free or row.researchers.any(name => researchers.lined_up.has(name)) { return none }
-  [Piece { place: head, size: row.cells[@column].size }]
-}
-
-// Whether the word's sound in the column is to be split, or is a part that a split has cut off.
-fn Window.is_split_or_part(self, row: Word, recorded: Word, splits: Splits) -> Bool {
-  if row.cells[@column].is_empty() { return false }
-  if splits.has(word.spelling(row.cells[@column])) { return true }
-
-  recorded_cuts = letters_before_each(recorded.cells)
-  letters_before_each(row.cells)[@column..=@column + 1].any(cut => not recorded_cuts.has(cut))
-}
-
-// Whether the word has a sound in the column that may move or be split.
-fn Window.is_free(self, row: Word, researchers: Researchers) -> Bool {
-  not row.cells[@column].is_empty()
-    and not @has_other_sounds(row.cells)
-    and researchers.allow_moving(row)
-}
-
-// A split of someone else's sound doesn't change a researcher's line-up.
-fn Researchers.allow_moving(self, row: Word) -> Bool {
-  row.researchers.all(name => @whole.has(name) or not @lined_up.has(name))
-}
-
-// A researcher has lined the column up by having a sound in another of the parts' columns, or by
-// sharing a word with someone who has. That doesn't go for one whose sound an earlier split has cut
-// into these columns, as `recorded` shows, which is the rows before any split.
-fn Window.researchers(
-  self,
-  rows: [Word],
-  recorded: [Word],
-  own_pieces: Map<Text, List<Piece>>,
-) -> Researchers {
-  var whole = Set<Text>(), lined_up = Set<Text>(), already_cut = Set<Text>()
-  if @is_new() { return Researchers { whole, lined_up } }
-
-  sound = @lead.sound()
-  for at, row in rows {
-    if word.spelling(row.cells[@column]) == sound { whole.extend(row.researchers) }
-    if not @has_other_sounds(row.cells) { continue }
-
-    lined_up.extend(row.researchers)
-    if @has_new_cut(row.cells, recorded[at].cells) { already_cut.extend(row.researchers) }
-  }
-
-  lined_up.remove_all(already_cut)
-  whole.add_all(already_cut)
-  var known = 0
-  while known < lined_up.size {
-    known = lined_up.size
-    for row in rows {
-      cell = row.cells[@column]
-      if cell.is_empty() or not row.researchers.any(name => lined_up.has(name)) { continue }
-
-      // An m that's shared says nothing about which part of mb a p goes with.
-      has_own_place = own_pieces.has(word.spelling(cell))
-      lined_up.extend(row.researchers.filter(name => not (has_own_place and whole.has(name))))
-    }
-  }
-
-  Researchers { whole, lined_up }
-}
-
-fn Window.has_new_cut(self, cells: [Cell], recorded: [Cell]) -> Bool {
-  cuts = letters_before_each(cells)[@start..=@end]
-  recorded_cuts = letters_before_each(recorded)
-  cuts.any(cut => cuts[0] < cut < cuts[cuts.size - 1] and not recorded_cuts.has(cut))
-}
-
-// The last item counts all the letters.
-fn letters_before_each(cells: [Cell]) -> List<Int> {
-  var counts: List<Int> = [0]
-  for at, cell in cells { counts.push(counts[at] + cell.size) }
-  counts
-}
-
-fn Window.has_other_sounds(self, cells: [Cell]) -> Bool {
-  cells[@start..@end].sum(cell => cell.size) > cells[@column].size
-}
-
-// Returns where each sound goes that's split, or that looks like a part of one that is.
-fn pieces_by_sound(sounds: [Text], placements: [Placement]) -> Map<Text, List<Piece>> {
-  Map.of_pairs(Set.of(sounds).keys().filter_map(sound => (sound, try pieces_of(sound, placements))))
-}
-
-fn pieces_of(sound: Str, placements: [Placement]) -> List<Piece>? {
-  if sound.is_empty() { return none }
-  if placements.first_where(placed => placed.split.sound() == sound) is some(own) {
-    return List.filled_by(own.places.size, at => {
-      Piece { place: own.places[at], size: own.split.parts[at].char_count() }
-    })
-  }
-
-  [Piece { place: try place_like(sound, placements), size: sound.char_count() }]
 }
