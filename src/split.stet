@@ -1,5 +1,18 @@
 // Divides sounds into their parts, and gives each part a column.
-part split_batch, split_columns, split_frame, split_holders, split_likeness, split_sounds
+//
+// `apply` goes through a set from left to right, and makes a pass over each column that has a sound
+// to split, until it has none. These are the steps of a pass, in order:
+//
+// 1. split_batch: choose which of the column's splits go together, and which may lead them.
+// 2. split_frame: line their parts up with each other.
+// 3. split_columns: give the parts columns, where other words have them or else new ones.
+// 4. split_holders: see how free each word's sound is to leave the column.
+// 5. split_sounds: put off the splits that must wait, and choose where each sound goes.
+// 6. split_redivision: leave out the added columns that aren't needed.
+//
+// Steps 2, 4 and 5 ask split_likeness which part a sound looks like.
+part split_batch, split_frame, split_columns, split_holders, split_sounds, split_redivision
+part split_likeness
 
 import unicode
 import ./alignment { Alignment, keeps_rows }
@@ -48,11 +61,12 @@ pub fn apply(edit aligned: Alignment, splits: Splits) {
       continue
     }
 
-    plan = choose_columns(aligned, column, possible_batches(found, splits))
+    batches = possible_batches(found, splits)
+    plan = choose_columns(aligned, column, batches)
     holders = plan.holders(aligned.words, recorded, splits)
     made = plan.splits_to_make(aligned.words, holders)
     sizes = plan.window.sizes(aligned.words, holders, made)
-    change = plan.window.redivision(aligned, plan.placements, sizes)
+    change = plan.redivision(aligned, sizes)
     aligned.redivide(change.start, change.end, change.count, change.sizes)
     column = change.start  // A part may have a split of its own.
   }

@@ -114,55 +114,6 @@ fn after_inserting(positions: [Size], places: [Size]) -> List<Size> {
   places.map(place => Size(place + positions.count(position => position <= place)))
 }
 
-// The columns `start..end` become `count` others, in which each word has so many letters.
-data Redivision { start: Size, end: Size, count: Size, sizes: List<List<Size>> }
-  where start < end, end - start <= count
-
-// Leaves out an added column that no sound has come to. If the lead shares columns that were there,
-// an added one at either end shares its neighbor too, where that has its part and there's room.
-fn Window.redivision(
-  self,
-  aligned: Alignment,
-  placements: [Placement],
-  take sizes: List<List<Size>>,
-) -> Redivision {
-  claim result.start <= @column
-
-  var start = @start, end = @end
-  if start > 0 and @share(aligned, placements, edit sizes, 0, start - 1) { start -= 1 }
-  if end < aligned.width and @share(aligned, placements, edit sizes, @count - 1, end) { end += 1 }
-
-  used = first_columns(@count).filter(place => @kept.has(place) or sizes.any(row => row[place] > 0))
-  Redivision {
-    start,
-    end,
-    count: used.size,
-    sizes: sizes.map(row => used.map(place => row[place])),
-  }
-}
-
-// Returns whether it has added the sounds of the set's column `neighbor` to those at `place`.
-fn Window.share(
-  self,
-  aligned: Alignment,
-  placements: [Placement],
-  edit sizes: List<List<Size>>,
-  place: Size,
-  neighbor: Size,
-) -> Bool {
-  if @is_new() or @kept.has(place) or @places.has(place) { return false }
-
-  parts = placements.filter_map(placed => placed.split.parts[try placed.places.find(place)])
-  cells = aligned.words.map(row => row.cells[neighbor])
-  if not cells.any(cell => parts.any(part => begins(part, cell))) { return false }
-  for at, cell in cells {
-    if not cell.is_empty() and sizes[at][place] > 0 { return false }
-  }
-
-  for at, cell in cells { sizes[at][place] += cell.size }
-  true
-}
-
 fn first_columns(count: Size) -> List<Size> { List.filled_by(count, at => Size(at)) }
 
 // If other words have the parts already, as when "mb -" stands over "m b", they share the columns.
