@@ -48,24 +48,19 @@ pub fn Layout.new(sets: [Alignment], joins: Finder) -> Layout {
   Layout { layers, whole_sounds, joins }
 }
 
-// Returns how the set at `next` matches the merge of those before it. That's only worked out the
-// first time, and is then read from where the columns stand.
-pub fn Layout.matching(edit self, merged: Alignment, next: Size) -> Matching {
-  if @layers[next].places.is_empty() {
-    found = column_match.match_columns(merged, @layers[next].aligned, @loose_columns(next))
-    @place(next, found.columns)
+// Gives the set at `next` its places, by matching it with `merged`, the merge of those before it.
+pub fn Layout.place(edit self, merged: Alignment, next: Size) {
+  found = column_match.match_columns(merged, @layers[next].aligned, @loose_columns(next))
+  @record(next, found)
 
-    // The sets before it are merged already, so their columns keep their order for now.
-    _ = close_up(edit @layers[..=next], placed => [all_places(placed[..next]), placed[next].places])
-    @layers[next].is_guess = found.is_guess
-  }
-
-  Matching { columns: @origins(next), is_guess: @layers[next].is_guess }
+  // The sets before it are merged already, so their columns keep their order for now.
+  _ = close_up(edit @layers[..=next], placed => [all_places(placed[..next]), placed[next].places])
 }
 
-fn Layout.place(edit self, next: Size, origins: [Origin]) {
+fn Layout.record(edit self, next: Size, found: Matching) {
+  @layers[next].is_guess = found.is_guess
   var earlier_places = List<Size>()
-  for place, origin in origins {
+  for place, origin in found.columns {
     if origin is not :right { earlier_places.push(place) }
     if origin is not :left { @layers[next].places.push(place) }
   }
@@ -79,20 +74,26 @@ fn all_places(layers: [Layer]) -> Chain {
   Set.of(layers.flat_map(layer => layer.places)).keys().sorted()
 }
 
-fn Layout.origins(self, next: Size) -> List<Origin> {
+// Returns how the set at `next` matches the merge of those before it, as their columns stand now.
+pub fn Layout.matching(self, next: Size) -> Matching {
   left = Set.of(@layers[..next].flat_map(layer => layer.places))
   right = Set.of(@layers[next].places)
-  (left.keys() + right.difference(left).keys()).sorted().map(place => {
+  columns = (left.keys() + right.difference(left).keys()).sorted().map(place => {
     if not right.has(place) { Origin.left } else if left.has(place) { :both } else { :right }
   })
+
+  Matching { columns, is_guess: @layers[next].is_guess }
 }
 
 // Mends what was chosen before every set was in, and returns whether any column moved.
 pub fn Layout.settle(edit self) -> Bool {
   has_moved = @move_loose_columns()
   is_reunited = @reunite()
-  if not close_up(edit @layers, own_orders) and not is_reunited { return has_moved }
+  is_closed_up = close_up(edit @layers, own_orders)
+  if not is_reunited and not is_closed_up { return has_moved }
 
+  // Either step changes which columns a divided sound reaches across, so a loose column may now be
+  // in the way of a join, or have a better part to go under.
   _ = @move_loose_columns()
   true
 }

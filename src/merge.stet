@@ -131,25 +131,47 @@ fn merge_all(name: Str, namesakes: [Alignment], joins: Finder) -> Alignment {
 
   sets = in_linked_order(namesakes)
   var placed = Layout.new(sets, joins)
-  var merged = merge_in_turn(name, sets, edit placed)
-  if placed.settle() { merged = merge_in_turn(name, sets, edit placed) }
+  var merged = place_and_merge(name, sets, edit placed)
+  if placed.settle() { merged = merge_as_placed(name, sets, placed) }
   merged.is_guessed = merged.is_guessed or placed.has_pieced_cluster()
   merged
 }
 
-fn merge_in_turn(name: Str, sets: [Alignment], edit placed: Layout) -> Alignment {
+// Whether it has just the sets' words and flags, and keeps each set's line-up.
+spec fn is_merge_of(merged: Alignment, name: Text, sets: [Alignment]) -> Bool {
+  merged.name == name
+    and has_flags_of(merged, sets)
+    and (every wanted: Wanted { has_word(merged.words, wanted) == holds(sets, name, wanted) })
+    and every aligned in sets { lineup.is_kept(aligned.words, merged.words, []) }
+}
+
+// Each set gets its places from the merge of those before it.
+fn place_and_merge(name: Str, sets: [Alignment], edit placed: Layout) -> Alignment {
   require sets.all(aligned => aligned.name == name)
 
-  claim result.name == name and has_flags_of(result, sets)
-  claim every wanted: Wanted { has_word(result.words, wanted) == holds(sets, name, wanted) }
-  claim every aligned in sets { lineup.is_kept(aligned.words, result.words, []) }
+  claim is_merge_of(result, name, sets)
 
   var merged = sets[0]
   for next in 1..sets.size {
-    invariant every aligned in sets[..next] { lineup.is_kept(aligned.words, merged.words, []) }
+    invariant is_merge_of(merged, name, sets[..next])
 
-    matching = placed.matching(merged, next)
-    merged = merge_alignments(merged, sets[next], matching)
+    placed.place(merged, next)
+    merged = merge_alignments(merged, sets[next], placed.matching(next))
+  }
+
+  merged
+}
+
+fn merge_as_placed(name: Str, sets: [Alignment], placed: Layout) -> Alignment {
+  require sets.all(aligned => aligned.name == name)
+
+  claim is_merge_of(result, name, sets)
+
+  var merged = sets[0]
+  for next in 1..sets.size {
+    invariant is_merge_of(merged, name, sets[..next])
+
+    merged = merge_alignments(merged, sets[next], placed.matching(next))
   }
 
   merged

@@ -57,9 +57,9 @@ test "each researcher's alignment survives whole" (first: DrawnSet, second: Draw
   sets = [ada, ben]
   no_joins = Finder.new([])
   var placed = Layout.new(sets, no_joins)
-  _ = placed.matching(ada, 1)
+  placed.place(ada, 1)
   _ = placed.settle()
-  origins = placed.matching(ada, 1).columns
+  origins = placed.matching(1).columns
   columns = List.filled_by(both.width, column => column)
 
   expect contains(both, ada, columns.filter(column => origins[column] is not :right))
@@ -612,7 +612,7 @@ fn has_column(own: [Word], column: Int, all_words: [Word]) -> Bool {
 fn is_matched_by_guess(sets: [Alignment], joins: Finder) -> Bool {
   linked = in_linked_order(sets)
   var placed = Layout.new(linked, joins)
-  merge_in_turn("x", linked, edit placed).is_guessed
+  place_and_merge("x", linked, edit placed).is_guessed
 }
 
 test "a set is a guess just if its matching was, or a cluster is pieced together" (
