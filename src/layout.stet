@@ -14,7 +14,7 @@ import ./column_match { LooseColumn, Matching, Origin, Reading }
 import ./column_order { Chain, Move }
 import ./runs { Finder, Run }
 import ./swallow
-import ./word { Cell }
+import ./word { Cell, Word }
 
 // One of the sets. `places` has the merged column for each of its own, once it's matched, while
 // `sounds` and `runs` go by its own columns.
@@ -124,4 +124,9 @@ fn Layer.columns_in(self, span: Span) -> (Size, Size) {
     @places.partition_point(place => place < span.start),
     @places.partition_point(place => place < span.end),
   )
+}
+
+// Returns the merged columns of the sounds that a word has in the set's own columns `start..end`.
+fn Layer.sound_places(self, row: Word, start: Size, end: Size) -> List<Size> {
+  word.sound_columns(row.cells, start, end).map(column => @places[column])
 }

@@ -45,11 +45,7 @@ fn Layout.divisions(self) -> Set<Division> {
   for layer in @layers {
     for row in layer.aligned.words {
       for run in finder.runs_in(row.cells) {
-        var places = List<Size>()
-        for column in run.start..run.end {
-          if not row.cells[column].is_empty() { places.push(layer.places[column]) }
-        }
-
+        places = layer.sound_places(row, run.start, run.end)
         divisions.put(Division { sound: run.sound, places })
       }
     }

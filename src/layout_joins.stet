@@ -1,4 +1,6 @@
-// Foresees which joins would be blocked, with the columns where they stand now.
+// Foresees which joins would be blocked, with the columns where they stand now. The rule is in
+// swallow.stet, and this file finds the columns to ask it about. The answer only chooses where a
+// loose column goes, and each join is still judged on the merged set.
 part of layout
 
 // Counts the blocked joins that overlap the span: first the declared ones, and then those of whole
@@ -22,44 +24,60 @@ fn Layout.blocked_joins(self, span: Span) -> (Int, Int) {
   (declared, possible)
 }
 
-// Foresees swallow.would_swallow, for words that aren't in one alignment yet. It only chooses where
-// a column goes, and the join is still judged on the merged set.
 fn is_blocked(layers: [Layer], span: Span, is_joined: fn([Cell]) -> Bool) -> Bool {
-  var parts = Set<Size>(), others = Set<Size>()
+  (parts, others) = taken_places(layers, span, is_joined)
+  if swallow.are_crowded(others, parts) { return true }
+
+  // It takes three columns to hold two parts and a gap.
+  if span.end - span.start < 3 { return false }
+
+  // Only the other words' one column is looked for between parts. So unlike the join itself, this
+  // passes over sounds there that are joined too.
+  place = others.first() else return false
+  layers.any(layer => {
+    layer.parts_around(place, span, is_joined).any(around => swallow.are_between(others, around))
+  })
+}
+
+// Returns where the span has sounds of the words that would be joined, and of the other words.
+fn taken_places(
+  layers: [Layer],
+  span: Span,
+  is_joined: fn([Cell]) -> Bool,
+) -> (List<Size>, List<Size>) {
+  var parts = List<Size>(), others = List<Size>()
   for layer in layers {
     (start, end) = layer.columns_in(span)
     for row in layer.aligned.words {
       edit taken = if is_joined(row.cells[start..end]) { parts } else { others }
       for column in start..end {
-        if not row.cells[column].is_empty() { taken.add(layer.places[column]) }
+        if not row.cells[column].is_empty() { taken.push_unique(layer.places[column]) }
       }
     }
   }
 
-  if others.size > 1 or not parts.has_all(others) { return true }
-
-  // It takes three columns to hold two parts and a gap.
-  span.end - span.start > 2
-    and others.any(place => layers.any(layer => layer.is_between_parts(span, place, is_joined)))
+  (parts, others)
 }
 
-// Whether a word with a sound in the span has a gap at `place`, between parts that would be joined.
-fn Layer.is_between_parts(self, span: Span, place: Size, is_joined: fn([Cell]) -> Bool) -> Bool {
+// Returns the places of the parts that a word would have joined across `place`, in the span or in
+// one of the set's runs, which may reach past it. A word with no sound in the span is left out.
+fn Layer.parts_around(
+  self,
+  place: Size,
+  span: Span,
+  is_joined: fn([Cell]) -> Bool,
+) -> List<List<Size>> {
   (start, end) = @columns_in(span)
-  (before, after) = @columns_in(Span { start: place, end: place + 1 })
-  reaches = (@runs.map(run => (run.start, run.end)) + [(start, end)]).filter(
-    ((from, to)) => from < before and after < to
-  )
+  var found = List<List<Size>>()
+  for (from, to) in @runs.map(run => (run.start, run.end)) + [(start, end)] {
+    if not (from < to and @places[from] < place < @places[to - 1]) { continue }
 
-  @aligned.words.any(row => {
-    has_sound(row.cells[start..end])
-      and not has_sound(row.cells[before..after])
-      and reaches.any(((from, to)) => {
-        has_sound(row.cells[from..before])
-          and has_sound(row.cells[after..to])
-          and is_joined(row.cells[from..to])
-      })
-  })
+    for row in @aligned.words {
+      if row.cells[start..end].any(cell => not cell.is_empty()) and is_joined(row.cells[from..to]) {
+        found.push(@sound_places(row, from, to))
+      }
+    }
+  }
+
+  found
 }
-
-fn has_sound(cells: [Cell]) -> Bool { cells.any(cell => not cell.is_empty()) }

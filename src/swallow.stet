@@ -1,4 +1,8 @@
 // Decides whether joining the columns `start..end` would swallow a separate correspondence.
+//
+// The spec functions define that. In the code that runs, the two ways to swallow one are
+// `are_crowded` and `are_between`. They take only column numbers, so that layout_joins.stet can
+// also ask them about words that aren't in one alignment yet.
 import ./alignment
 import ./runs { Finder, Run, is_run_of, spells_one_of }
 import ./word { Cell, Word, transcription }
@@ -71,10 +75,23 @@ pub spec fn lies_between(inner: [Cell], outer: [Cell], run: Run, start: Int, end
   }
 }
 
+// Whether the other words have sounds in more than one of a join's columns, or in one that has none
+// of its parts.
+pub fn are_crowded(others: [Size], parts: [Size]) -> Bool {
+  others.any(column => column != others[0] or not parts.has(column))
+}
+
+// Whether the sounds lie wholly between one word's parts, and share no column with them.
+pub fn are_between(sounds: [Size], parts: [Size]) -> Bool {
+  not sounds.is_empty() and sounds.all(column => {
+    not parts.has(column) and parts.any(part => part < column) and parts.any(part => part > column)
+  })
+}
+
 pub fn would_swallow(rows: [Word], start: Size, end: Size, joins: Finder) -> Bool {
   claim result == not swallows_nothing(rows, start, end, joins.sounds)
 
-  if would_swallow_others(rows, start, end, joins) { return true }
+  if would_crowd(rows, start, end, joins) { return true }
 
   inners = one_of_each_shape(rows, start, end)
   prove every outer in rows {
@@ -83,6 +100,48 @@ pub fn would_swallow(rows: [Word], start: Size, end: Size, joins: Finder) -> Boo
   }
 
   rows.any(outer => would_close_gap(outer.cells, inners, start, end, joins))
+}
+
+fn would_crowd(rows: [Word], start: Size, end: Size, joins: Finder) -> Bool {
+  claim result == not others_fit(rows, start, end, joins.sounds)
+
+  var others = List<Size>(), parts = List<Size>()
+  for column in start..end {
+    invariant every taken: Size {
+      others.has(taken)
+        == (taken < column and has_other_sound(rows, taken, start, end, joins.sounds))
+    }
+
+    invariant every taken: Size {
+      parts.has(taken) == (taken < column and has_part(rows, taken, start, end, joins.sounds))
+    }
+
+    if is_taken(rows, column, start, end, joins, joined: false) { others.push(column) }
+    if is_taken(rows, column, start, end, joins, joined: true) { parts.push(column) }
+  }
+
+  are_crowded(others, parts)
+}
+
+// Whether the column has a sound of a word that's being joined, or else of one that isn't.
+fn is_taken(
+  rows: [Word],
+  column: Size,
+  start: Size,
+  end: Size,
+  joins: Finder,
+  joined: Bool,
+) -> Bool {
+  require start <= column < end
+
+  claim if joined { result == has_part(rows, column, start, end, joins.sounds) }
+  claim if not joined {
+    result == has_other_sound(rows, column, start, end, joins.sounds)
+  }
+
+  rows.any(
+    row => not row.cells[column].is_empty() and is_joined(row.cells[start..end], joins) == joined
+  )
 }
 
 // Returns a word for each way of having gaps in these columns, so that a set of many words doesn't
@@ -115,62 +174,20 @@ fn would_close_gap(outer: [Cell], rows: [Word], start: Size, end: Size, joins: F
   window = outer[start..end]
   if window.all(cell => cell.is_empty()) or not window.any(cell => cell.is_empty()) { return false }
 
-  joins.runs_in(outer).any(run => {
-    run.start < end
-      and start < run.end
-      and outer[run.start..run.end].any(cell => cell.is_empty())
-      and rows.any(inner => is_between(inner.cells, outer, run, start, end))
-  })
+  joins.runs_in(outer)
+    .any(run => rows.any(inner => is_inside_run(inner.cells, outer, run, start, end)))
 }
 
-fn is_between(inner: [Cell], outer: [Cell], run: Run, start: Size, end: Size) -> Bool {
-  require start <= end <= outer.size
+fn is_inside_run(inner: [Cell], outer: [Cell], run: Run, start: Size, end: Size) -> Bool {
+  require start <= end <= min(inner.size, outer.size)
 
-  claim result == lies_between(inner, outer, run, start, end)
+  claim if is_run_of(run, outer) { result == lies_between(inner, outer, run, start, end) }
 
-  for column in start..end {
-    if inner[column].is_empty() { continue }
-    if not (run.start < column < run.end and outer[column].is_empty()) { return false }
-  }
+  // Most runs are elsewhere, or have no gap, and then no columns have to be listed.
+  if run.end <= start or end <= run.start { return false }
+  if not outer[run.start..run.end].any(cell => cell.is_empty()) { return false }
 
-  inner[start..end].any(cell => not cell.is_empty())
-}
-
-fn would_swallow_others(rows: [Word], start: Size, end: Size, joins: Finder) -> Bool {
-  claim result == not others_fit(rows, start, end, joins.sounds)
-
-  var is_taken = false
-  for column in start..end {
-    invariant is_taken
-      == any earlier in start..column { has_other_sound(rows, earlier, start, end, joins.sounds) }
-
-    if not has_sound(rows, column, start, end, joins, joined: false) { continue }
-    if is_taken or not has_sound(rows, column, start, end, joins, joined: true) { return true }
-    is_taken = true
-  }
-
-  false
-}
-
-// Whether the column has a sound of a word that's being joined, or else of one that isn't.
-fn has_sound(
-  rows: [Word],
-  column: Size,
-  start: Size,
-  end: Size,
-  joins: Finder,
-  joined: Bool,
-) -> Bool {
-  require start <= column < end
-
-  claim if joined { result == has_part(rows, column, start, end, joins.sounds) }
-  claim if not joined {
-    result == has_other_sound(rows, column, start, end, joins.sounds)
-  }
-
-  rows.any(
-    row => not row.cells[column].is_empty() and is_joined(row.cells[start..end], joins) == joined
-  )
+  are_between(word.sound_columns(inner, start, end), word.sound_columns(outer, run.start, run.end))
 }
 
 pub fn is_joined(window: [Cell], joins: Finder) -> Bool {

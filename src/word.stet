@@ -48,6 +48,22 @@ pub fn letters_in(cells: [Cell]) -> List<Letter> {
   cells.flat_map(cell => cell)
 }
 
+// Returns the columns in `start..end` that aren't gaps.
+pub fn sound_columns(cells: [Cell], start: Size, end: Size) -> List<Size> {
+  require start <= end <= cells.size
+
+  claim every column: Size {
+    result.has(column) == (start <= column < end and cells[column].size > 0)
+  }
+
+  var columns = List<Size>()
+  for column in start..end {
+    if not cells[column].is_empty() { columns.push(column) }
+  }
+
+  columns
+}
+
 pub fn Word.sounds(self) -> List<Cell> { @cells.filter(cell => not cell.is_empty()) }
 
 pub fn Word.spelling(self) -> Text { spelling(letters_in(@cells)) }
