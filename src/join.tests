@@ -1,11 +1,10 @@
 import ./samples { DrawnSet }
 import ./word { Cell }
 
-// Returns the rows, and then a line for each join that's flagged.
 fn after(sounds: [Text], rows: [Str]) -> List<Text> {
   var aligned = samples.set_of(rows)
   apply(edit aligned, Finder.new(sounds))
-  samples.rows_of(aligned) + aligned.undone_joins.map(sound => "undone {sound}")
+  samples.rows_and_flags(aligned)
 }
 
 test "a join takes a column from every row, and keeps the tones on their letters" {

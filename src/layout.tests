@@ -1,14 +1,5 @@
-import ./merge
-import ./notation
-import ./rules { Rules }
+import ./merge_samples { applied_later, merged }
 import ./samples
-import ./word_list { WordList }
-
-// Each file is its rows, divided by commas.
-fn merged(rules_text: Str, files: [Text]) -> Alignment {
-  lists = files.map(rows => notation.parse("researcher: Ada\nset: x\n{rows.replace(",", "\n")}"))
-  merge.merge_lists(lists, rules.parse(rules_text)).alignments[0]
-}
 
 test "a column of another file doesn't land between a sound's parts" {
   aligned = merged("join m b = mb", ["S: m b a, Z: - t a", "Z: - t a, K: i mb a"])
@@ -66,8 +57,7 @@ test "whatever word links the files, columns that only some have don't block a j
 
   var results: List<Alignment> = [merged("join m b = mb", files)]
   if fieldwork[..files.size].any(work => work.is_whole) {
-    plain = WordList.new([], [merged("", files)])
-    results.push(rules.parse("join m b = mb").apply(plain).alignments[0])
+    results.push(applied_later("join m b = mb", files))
   }
 
   for aligned in results {

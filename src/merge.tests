@@ -1,5 +1,6 @@
 import ./binary
 import ./contents { Contents }
+import ./merge_samples { applied_later, lists_of, merged, orders_of, rows_after, rows_after_later }
 import ./notation
 import ./samples { DrawnSet, Position }
 import ./word { Word }
@@ -9,7 +10,7 @@ fn merge_two(left: Alignment, right: Alignment) -> Alignment {
 }
 
 // Returns rows such as "S Ada+Ben: m a".
-fn merged(ada: [Str], ben: [Str]) -> List<Text> {
+fn credited_rows(ada: [Str], ben: [Str]) -> List<Text> {
   aligned = merge_two(samples.set_of(ada, "Ada"), samples.set_of(ben, "Ben"))
   cells = samples.rows_of(aligned)
   List.filled_by(cells.size, at => {
@@ -18,15 +19,15 @@ fn merged(ada: [Str], ben: [Str]) -> List<Text> {
 }
 
 test "a word that both have is kept once, under both names" {
-  expect merged(["S: - m u a", "Z: i m u a"], ["S: m u - a", "K: b u l a"])
+  expect credited_rows(["S: - m u a", "Z: i m u a"], ["S: m u - a", "K: b u l a"])
     == ["S Ada+Ben: - m u - a", "Z Ada: i m u - a", "K Ben: - b u l a"]
 }
 
 test "readings that differ in any way are both kept" {
-  expect merged(["S: mb a"], ["S: m b a"]) == ["S Ada: mb - a", "S Ben: m b a"]
-  expect merged(["S: m a[H]"], ["S: m a"]) == ["S Ada: m a[H]", "S Ben: m a"]
-  expect merged(["S: m a"], ["S: n a"]) == ["S Ada: m a", "S Ben: n a"]
-  expect merged(["S: m b a", "Z: m - a"], ["S: m b a", "Z: - m a"])
+  expect credited_rows(["S: mb a"], ["S: m b a"]) == ["S Ada: mb - a", "S Ben: m b a"]
+  expect credited_rows(["S: m a[H]"], ["S: m a"]) == ["S Ada: m a[H]", "S Ben: m a"]
+  expect credited_rows(["S: m a"], ["S: n a"]) == ["S Ada: m a", "S Ben: n a"]
+  expect credited_rows(["S: m b a", "Z: m - a"], ["S: m b a", "Z: - m a"])
     == ["S Ada+Ben: m b a", "Z Ada: m - a", "Z Ben: - m a"]
 }
 
@@ -77,93 +78,86 @@ test "merging an alignment with itself changes nothing" (drawn: DrawnSet) {
   expect merge_two(aligned, aligned) == aligned
 }
 
-// Each text is the rows of one researcher's set x.
-fn rows_after(rules_text: Str, texts: [Str]) -> List<Text> {
-  lists = texts.map(text => notation.parse("set: x\n{text}"))
-  aligned = merge_lists(lists, rules.parse(rules_text)).alignments[0]
-  samples.rows_of(aligned) + aligned.undone_joins.map(sound => "undone {sound}")
-}
-
 test "a declared split or join reconciles two divisions" {
-  texts = ["S [Ada]: m[H]b a\nZ [Ada]: b a", "S [Ben]: m[H] b a\nK [Ben]: m b e"]
+  texts: List<Text> = ["S [Ada]: m[H]b a, Z [Ada]: b a", "S [Ben]: m[H] b a, K [Ben]: m b e"]
   expect rows_after("split mb = m b", texts) == ["m[H] b a", "- b a", "m b e"]
   expect rows_after("join m b = mb", texts) == ["m[H]b a", "b a", "mb e"]
 }
 
 test "a merge doesn't put a sound in the way of a join" {
-  texts = ["S [Ada]: mb a\nZ [Ada]: p a", "S [Ben]: m b a\nK [Ben]: - v a"]
+  texts: List<Text> = ["S [Ada]: mb a, Z [Ada]: p a", "S [Ben]: m b a, K [Ben]: - v a"]
   expect rows_after("join m b = mb", texts) == ["mb a", "p a", "v a"]
 }
 
 test "a rule reconciles them after the merge too" {
-  lists =
-    ["S [Ada]: mb a\nZ [Ada]: b a", "S [Ben]: m b a"].map(text => notation.parse("set: x\n{text}"))
+  lists = lists_of(["S [Ada]: mb a, Z [Ada]: b a", "S [Ben]: m b a"])
   declared = rules.parse(each("split mb = m b", "join m b = mb"))
   expect declared.apply(merge_lists(lists, Rules.empty())) == merge_lists(lists, declared)
 }
 
-// Merges the files with no rules, and applies the rules afterwards.
-fn rows_after_later(rules_text: Str, texts: [Str]) -> List<Text> {
-  merged = merge_lists(texts.map(text => notation.parse("set: x\n{text}")), Rules.empty())
-  samples.rows_of(rules.parse(rules_text).apply(merged).alignments[0])
-}
-
 test "a split after the merge puts a sound under the part in brackets" {
-  texts = ["S [Ada]: mb u\nSotho [Ada]: p u", "S [Ben]: m b u"]
+  texts: List<Text> = ["S [Ada]: mb u, Sotho [Ada]: p u", "S [Ben]: m b u"]
   expect rows_after("split mb = m [b]", texts) == ["m b u", "- p u"]
   expect rows_after_later("split mb = m [b]", texts) == ["m b u", "- p u"]
 }
 
 test "a split after the merge doesn't move what a researcher has put under one part" {
-  texts = ["S [Ada]: mb a", "S [Ben]: m b a\nK [Ben]: - m a\nL [Ben]: - v a"]
+  texts: List<Text> = ["S [Ada]: mb a", "S [Ben]: m b a, K [Ben]: - m a, L [Ben]: - v a"]
   expect rows_after("split mb = m b", texts) == ["m b a", "- m a", "- v a"]
   expect rows_after_later("split mb = m b", texts) == ["m b a", "- m a", "- v a"]
 }
 
 test "a split after the merge keeps a researcher's sounds with one that a shared word holds" {
-  ada = "S [Ada]: mb a\nZ [Ada]: p a\nT [Ada]: f a"
-  ben = "S [Ben]: m b a\nZ [Ben]: - p a"
+  ada = "S [Ada]: mb a, Z [Ada]: p a, T [Ada]: f a"
+  ben = "S [Ben]: m b a, Z [Ben]: - p a"
   expect rows_after_later("split mb = m b", [ada, ben]) == ["m b a", "- p a", "- f a"]
 
-  texts = ["S [Ada]: mb a", "S [Ben]: m b a\nK [Ben]: m - a", "K [Cy]: m a\nT [Cy]: n a"]
+  texts: List<Text> = [
+    "S [Ada]: mb a",
+    "S [Ben]: m b a, K [Ben]: m - a",
+    "K [Cy]: m a, T [Cy]: n a",
+  ]
   expect rows_after_later("split mb = m [b]", texts) == ["m b a", "m - a", "n - a"]
 }
 
 test "a shared word follows the splits of both researchers' sounds" {
   splits = "split mbw = m [b] w\nsplit mb = m [b]\nsplit bw = b w\nsplit pw = p w"
-  ada = "S [Ada]: mbw a\nK [Ada]: p a\nZ [Ada]: m a"
-  expect rows_after_later(splits, [ada, "S [Ben]: mb w a\nK [Ben]: p - a\nZ [Ben]: m - a"])
+  ada = "S [Ada]: mbw a, K [Ada]: p a, Z [Ada]: m a"
+  expect rows_after_later(splits, [ada, "S [Ben]: mb w a, K [Ben]: p - a, Z [Ben]: m - a"])
     == ["m b w a", "- p - a", "m - - a"]
   expect rows_after_later(splits, [
-    "S [Ada]: mbw a\nK [Ada]: pw a",
-    "S [Ben]: m bw a\nK [Ben]: - pw a",
+    "S [Ada]: mbw a, K [Ada]: pw a",
+    "S [Ben]: m bw a, K [Ben]: - pw a",
   ]) == ["m b w a", "- p w a"]
 }
 
 test "the columns that one split makes aren't taken for a researcher's own by the next" {
   splits = "split mbw = m [b] w\nsplit mb = m [b]\nsplit bw = b w"
-  texts = ["S [Ada]: m bw a\nK [Ada]: - b a", "S [Ben]: mb w a", "S [Cy]: mbw a\nK [Cy]: b a"]
+  texts: List<Text> = [
+    "S [Ada]: m bw a, K [Ada]: - b a",
+    "S [Ben]: mb w a",
+    "S [Cy]: mbw a, K [Cy]: b a",
+  ]
   expect rows_after_later(splits, texts) == ["m b w a", "- b - a"]
 }
 
 test "a sound doesn't follow a split that's left for a later step" {
   splits = "split mb = m [b]\nsplit bw = b w\nsplit pw = p w"
-  list = notation.parse(
-    "set: x\nS [Ada]: m bw -\nZ [Ada]: - pw -\nS [Ben]: m b w\nS [Cy]: - mb w\nZ [Cy]: - p w"
-  )
+  list =
+    lists_of(["S [Ada]: m bw -, Z [Ada]: - pw -, S [Ben]: m b w, S [Cy]: - mb w, Z [Cy]: - p w"])[0]
   expect samples.rows_of(rules.parse(splits).apply(list).alignments[0]) == ["m b w", "- p w"]
 }
 
 test "a join can't swallow a correspondence from another file" {
-  texts = ["S [Ada]: m b a", "S [Ben]: m b a\nK [Ben]: m p a"]
+  texts: List<Text> = ["S [Ada]: m b a", "S [Ben]: m b a, K [Ben]: m p a"]
   expect rows_after("join m b = mb", texts) == ["m b a", "m p a", "undone mb"]
 }
 
 test "a merged file keeps its line-up, so merging in steps without the rule may flag a join" {
-  texts = ["S [Ada]: mb a", "S [Ben]: m b a", "S [Cy]: m b a\nK [Cy]: - v a"]
+  texts: List<Text> = ["S [Ada]: mb a", "S [Ben]: m b a", "S [Cy]: m b a, K [Cy]: - v a"]
   expect rows_after("join m b = mb", texts) == ["mb a", "v a"]
 
-  lists = texts.map(text => notation.parse("set: x\n{text}"))
+  lists = lists_of(texts)
   join = rules.parse("join m b = mb")
   list = merge_lists([merge_lists(lists[..2], Rules.empty()), lists[2]], join)
   expect samples.rows_of(list.alignments[0]) == ["mb - a", "m b a", "- v a"]
@@ -223,33 +217,24 @@ fn Survey.is_blocked(self, files: [Fieldwork], syllable: Int) -> Bool {
     and onsets.any(onset => onset is :second | :other_second)
 }
 
-fn orders_of<T: Copy + Owned>(files: [T]) -> List<List<T>> {
-  if files.size == 1 { return [copy files] }
-
-  List.filled_by(files.size, at => at).flat_map(at => {
-    orders_of(files[..at] + files[at + 1..]).map(rest => [files[at]] + rest)
-  })
-}
-
 test "in any order, a join is flagged just if the files that divide its sound block it" (
   survey: Survey,
 ) {
   set_time_limit(120s)
   files = survey.files[..] + [survey.fourth].filter_map(file => file)
-  declared = rules.parse("join m b = mb\njoin n d = nd")
+  joins = "join m b = mb\njoin n d = nd"
   blocked = List.filled_by(clusters.size, syllable => survey.is_blocked(files, syllable))
   joined_rows = Set.of(
     files.flat_map(file => file.languages()).map(language => survey.row(language, [true, true]))
   )
 
-  for order in orders_of(files) {
-    lists = order.map(file => {
-      rows = file.languages().map(language => "L{language}: {survey.row(language, file.is_whole)}")
-      notation.parse("researcher: Ada\nset: x\n{rows.join("\n")}")
-    })
+  texts = files.map(file => {
+    rows = file.languages().map(language => "L{language}: {survey.row(language, file.is_whole)}")
+    rows.join(", ")
+  })
 
-    for list in [merge_lists(lists, declared), declared.apply(merge_lists(lists, Rules.empty()))] {
-      aligned = list.alignments[0]
+  for order in orders_of(texts) {
+    for aligned in [merged(joins, order), applied_later(joins, order)] {
       expect ["mb", "nd"].map(sound => aligned.undone_joins.has(sound)) == blocked
       if not blocked.has(true) { expect Set.of(samples.rows_of(aligned)) == joined_rows }
     }
@@ -266,14 +251,14 @@ fn under_part(sound: Lone, is_second: Bool) -> Text {
   if is_second { "- {sound.name} a" } else { "{sound.name} - a" }
 }
 
-fn LoneFile.list(self, researcher: Int, words: [LoneWord]) -> WordList {
-  var text = "researcher: R{researcher}\nset: x\nS: {if @is_whole { "mb" } else { "m b" }} a\n"
+fn LoneFile.rows(self, researcher: Int, words: [LoneWord]) -> Text {
+  var text = "S [R{researcher}]: {if @is_whole { "mb" } else { "m b" }} a"
   for at, lone in words {
     cells = if @is_whole { "{lone.sound.name} a" } else { under_part(lone.sound, lone.is_second) }
-    if @has_word[at] { text.add("{at}: {cells}\n") }
+    if @has_word[at] { text.add(", {at} [R{researcher}]: {cells}") }
   }
 
-  notation.parse(text)
+  text
 }
 
 test "after a merge, a split only places the sounds that no researcher has placed" (
@@ -281,8 +266,8 @@ test "after a merge, a split only places the sounds that no researcher has place
   files: [LoneFile; 3],
 ) {
   parts = each("m b", "[m] b", "m [b]")
-  merged = merge_lists(List.filled_by(files.size, at => files[at].list(at, words)), Rules.empty())
-  aligned = rules.parse("split mb = {parts}").apply(merged).alignments[0]
+  texts = List.filled_by(files.size, at => files[at].rows(at, words))
+  aligned = applied_later("split mb = {parts}", texts)
   rows = samples.rows_of(aligned)
   expect rows[0] == "m b a"
 
@@ -335,20 +320,13 @@ test "however two researchers divide a word, splitting it into letters makes the
     "S [{name}]: i {divided("ndzw", cuts)} a"
   })
 
-  expect rows_after(rules_text, texts.map(text => text[..])) == ["i n d z w a"]
-  expect rows_after_later(rules_text, texts.map(text => text[..])) == ["i n d z w a"]
-}
-
-// Each file is its rows, divided by commas. All have the same researcher.
-fn lists_of(files: [Text]) -> List<WordList> {
-  files.map(rows => notation.parse("researcher: Ada\nset: x\n{rows.replace(",", "\n")}"))
+  expect rows_after(rules_text, texts) == ["i n d z w a"]
+  expect rows_after_later(rules_text, texts) == ["i n d z w a"]
 }
 
 // Returns the flags, which mustn't depend on the order.
 fn flags_after(rules_text: Str, files: [Text]) -> List<Text> {
-  declared = rules.parse(rules_text)
-  lists = lists_of(files)
-  flags = orders_of(lists).map(order => merge_lists(order, declared).alignments[0].undone_joins)
+  flags = orders_of(files).map(order => merged(rules_text, order).undone_joins)
   expect flags.all(found => found == flags[0])
   flags[0]
 }
@@ -373,9 +351,7 @@ test "a file that's linked to a whole sound's column goes with it" {
 test "a whole sound doesn't stay between one word's parts, though another has a part there" {
   files: List<Text> = ["S: mb a", "S: m b - a, K: m - b a, G: - m b a, Z: - m b a"]
   expect flags_after("join m b = mb", files) == []
-
-  plain = merge_lists(lists_of(each(files, files.reversed())), Rules.empty())
-  expect rules.parse("join m b = mb").apply(plain).alignments[0].undone_joins == []
+  expect applied_later("join m b = mb", each(files, files.reversed())).undone_joins == []
 }
 
 test "a whole sound follows the others through three parts" {
@@ -386,8 +362,8 @@ test "a whole sound follows the others through three parts" {
 }
 
 test "a part that a shared word holds in place doesn't move with a whole sound" {
-  lists = ["m bw a", "mb w a"].map(word => "S [Ada]: {word}\nZ [Ada]: - y a")
-  rows = rows_after("join m b w = mbw", [lists[0], lists[1], "S [Cy]: m b w a\nK [Cy]: - v - a"])
+  cut_once = ["m bw a", "mb w a"].map(word => "S [Ada]: {word}, Z [Ada]: - y a")
+  rows = rows_after("join m b w = mbw", cut_once + ["S [Cy]: m b w a, K [Cy]: - v - a"])
   expect rows.has("undone mbw")
 }
 
@@ -409,56 +385,50 @@ test "a sound beside a whole one isn't taken for a part of it" {
 }
 
 test "a whole sound stays where it was matched if no move would help" {
-  expect rows_after("", ["S [Ada]: mb a", "S [Ben]: m - b a\nK [Ben]: - u - a"])
+  expect rows_after("", ["S [Ada]: mb a", "S [Ben]: m - b a, K [Ben]: - u - a"])
     == ["mb - - a", "m - b a", "- u - a"]
 
-  ben = "S [Ben]: m b a\nK [Ben]: n - a\nG [Ben]: n - a\nL [Ben]: n - a\nM [Ben]: - v a"
-  expect rows_after("", ["S [Ada]: mb a\nZ [Ada]: b a", ben, "S [Cy]: mb a\nT [Cy]: n a"])
+  ben = "S [Ben]: m b a, K [Ben]: n - a, G [Ben]: n - a, L [Ben]: n - a, M [Ben]: - v a"
+  expect rows_after("", ["S [Ada]: mb a, Z [Ada]: b a", ben, "S [Cy]: mb a, T [Cy]: n a"])
     == ["- mb a", "- b a", "m b a", "n - a", "n - a", "n - a", "- v a", "- n a"]
 }
 
 test "a word that's been put under one part isn't loose, even if it's also under the whole sound" {
-  texts = [
-    "S [Ada]: mb a\nM [Ada]: d a",
-    "S [Ben]: m b a\nT [Ben]: n d a\nM [Ben]: - d a",
-    "M [Cy]: - d a\nK [Cy]: n - a",
+  texts: List<Text> = [
+    "S [Ada]: mb a, M [Ada]: d a",
+    "S [Ben]: m b a, T [Ben]: n d a, M [Ben]: - d a",
+    "M [Cy]: - d a, K [Cy]: n - a",
   ]
   expect rows_after("", texts) == ["- mb a", "- d a", "m b a", "n d a", "n - a"]
 }
 
 test "moving a whole sound leaves rows and names in their order" {
-  texts = [
-    "S [Ada]: mb a\nZ [Ada]: p a",
-    "G [Ben]: m b a\nS [Ben]: m b a",
-    "Z [Cy]: - p a\nG [Cy]: m b a",
+  texts: List<Text> = [
+    "S [Ada]: mb a, Z [Ada]: p a",
+    "G [Ben]: m b a, S [Ben]: m b a",
+    "Z [Cy]: - p a, G [Cy]: m b a",
   ]
-  lists = texts.map(text => notation.parse("set: x\n{text}"))
-  aligned = merge_lists(lists, Rules.empty()).alignments[0]
+  aligned = merged("", texts)
   expect samples.rows_of(aligned) == ["- mb a", "- p a", "m b a", "m b a"]
   expect aligned.words.map(row => "{row.language} {row.researchers.join("+")}")
     == ["S Ada", "Z Ada+Cy", "G Ben+Cy", "S Ben"]
 }
 
 test "a flag carries over into a merge with no rules, until a split withdraws it" {
-  texts = ["S [Ada]: m b\nK [Ada]: m p\nundone: mb", "S [Ben]: m b"]
+  texts: List<Text> = ["S [Ada]: m b, K [Ada]: m p, undone: mb", "S [Ben]: m b"]
   expect rows_after("", texts) == ["m b", "m p", "undone mb"]
   expect rows_after("split mb = m b", texts) == ["m b", "m p"]
 }
 
 test "a third file links two that share no word" {
-  lists = ["S [Ada]: t a", "Z [Ben]: t a", "S [Cy]: t a - -\nZ [Cy]: - - t a"].map(
-    text => notation.parse("set: x\n{text}")
-  )
-  aligned = merge_lists(lists, Rules.empty()).alignments[0]
+  aligned = merged("", ["S [Ada]: t a", "Z [Ben]: t a", "S [Cy]: t a - -, Z [Cy]: - - t a"])
   expect samples.rows_of(aligned) == ["t a - -", "- - t a"]
   expect not aligned.is_guessed
 }
 
 // Returns whether the set is a guess, which mustn't depend on the order.
 fn is_guess(files: [Text], rules_text: Str = "") -> Bool {
-  declared = rules.parse(rules_text)
-  found =
-    orders_of(lists_of(files)).map(order => merge_lists(order, declared).alignments[0].is_guessed)
+  found = orders_of(files).map(order => merged(rules_text, order).is_guessed)
   expect found.all(is_guessed => is_guessed == found[0])
   found[0]
 }
@@ -633,14 +603,14 @@ test "unless it's listed as a guess, a nasal stands under a nasal and a stop und
   ada_shared = each("m b", "m -", "- p")
   cy_shared = each("m b", "n d", "n -", "- t")
   (ada_own, cy_own) = (each("m b", "m p"), each("m b", "n d"))
-  lists = [
-    "K [Ada]: i {ada_own} a\nS [Ada]: i {ada_shared} a",
-    "S [Ben]: i {as_one_sound(ada_shared)} a\nM [Ben]: i {as_one_sound(cy_shared)} a",
-    "M [Cy]: i {cy_shared} a\nZ [Cy]: i {cy_own} a",
-  ].map(text => notation.parse("set: x\n{text}"))
+  texts: List<Text> = [
+    "K [Ada]: i {ada_own} a, S [Ada]: i {ada_shared} a",
+    "S [Ben]: i {as_one_sound(ada_shared)} a, M [Ben]: i {as_one_sound(cy_shared)} a",
+    "M [Cy]: i {cy_shared} a, Z [Cy]: i {cy_own} a",
+  ]
 
-  for order in orders_of(lists) {
-    aligned = merge_lists(order, Rules.empty()).alignments[0]
+  for order in orders_of(texts) {
+    aligned = merged("", order)
     shapes = ["K", "Z"].map(language => {
       at = aligned.words.find_where(row => row.language == language) else panic("a word is lost")
       aligned.words[at].cells.map(cell => cell.size)

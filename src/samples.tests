@@ -68,6 +68,11 @@ pub fn rows_of(aligned: Alignment) -> List<Text> {
   aligned.words.map(row => row.cells.map(cell => word.written(cell)).join(" "))
 }
 
+// Returns the rows, and then a line for each join that's flagged.
+pub fn rows_and_flags(aligned: Alignment) -> List<Text> {
+  rows_of(aligned) + aligned.undone_joins.map(sound => "undone {sound}")
+}
+
 // Returns the column of each of a word's letters, and the size of the sound that it's in.
 pub fn places(row: Word) -> List<(Int, Int)> {
   var found = List<(Int, Int)>()
