@@ -1,178 +1,164 @@
 import ./rules
 import ./samples { DrawnSet, Position }
 
-// `head` is the part in brackets, if any is.
-fn split_of(parts: Str, head: Size? = none) -> Split {
-  Split {
-    parts: parts.words().map(part => Text(part)),
-    head: head else 0,
-    has_brackets: head is not none,
-  }
+// Each split is written as the right side of its rule, such as "m [b]".
+fn splits_of(declared: [Text]) -> Splits {
+  lines = Set.of(declared).map(parts => {
+    "split {parts.replace(" ", "").replace("[", "").replace("]", "")} = {parts}"
+  })
+
+  rules.parse(lines.join("\n")).splits
 }
 
-fn after_all(splits: [Split], rows: [Str]) -> List<Text> {
-  var aligned = samples.set_of(rows)
-  apply(edit aligned, Map.of(splits, split => (split.sound(), split)))
-  samples.rows_of(aligned)
+// Puts one of the parts in brackets, if there's a head. One that's past the end wraps around.
+fn with_head(parts: Str, head: Position?) -> Text {
+  var words = parts.words().map(part => Text(part))
+  if head is some(at) { words[at % words.size] = "[{words[at % words.size]}]" }
+  words.join(" ")
 }
 
-fn after(parts: Str, rows: [Str], head: Size? = none) -> List<Text> {
-  after_all([split_of(parts, head)], rows)
-}
-
-fn after_rules(text: Str, rows: [Text]) -> List<Text> {
+fn after(splits: [Text], rows: [Text]) -> List<Text> {
   var aligned = samples.set_of(rows.map(row => row[..]))
-  apply(edit aligned, rules.parse(text).splits)
+  apply(edit aligned, splits_of(splits))
   samples.rows_of(aligned)
 }
 
 test "a split adds a column to every row" {
-  expect after("m b", ["mb a mb", "p a -"]) == ["m b a m b", "p - a - -"]
-  expect after("m b w", ["a mbw", "a -"]) == ["a m b w", "a - - -"]
-  expect after("m b", ["mbw a", "m b"]) == ["mbw a", "m b"]
+  expect after(["m b"], ["mb a mb", "p a -"]) == ["m b a m b", "p - a - -"]
+  expect after(["m b w"], ["a mbw", "a -"]) == ["a m b w", "a - - -"]
+  expect after(["m b"], ["mbw a", "m b"]) == ["mbw a", "m b"]
 }
 
 test "each tone stays on its letter" {
-  expect after("m b", ["m[H]b a[L]", "mb[H] a"]) == ["m[H] b a[L]", "m b[H] a"]
-  expect after("ɛ ɛ", ["ɛ[H]ɛ[L] ŋ[H]"]) == ["ɛ[H] ɛ[L] ŋ[H]"]
+  expect after(["m b"], ["m[H]b a[L]", "mb[H] a"]) == ["m[H] b a[L]", "m b[H] a"]
+  expect after(["ɛ ɛ"], ["ɛ[H]ɛ[L] ŋ[H]"]) == ["ɛ[H] ɛ[L] ŋ[H]"]
 }
 
 test "another word's sound goes under the part that it looks like, or else under the head" {
-  expect after("m b", ["mb", "m", "b[H]", "p"], head: 1) == ["m b", "m -", "- b[H]", "- p"]
-  expect after("m b w", ["mbw", "bw", "mb"]) == ["m b w", "- bw -", "mb - -"]
-  expect after("a a", ["aa", "a"], head: 1) == ["a a", "- a"]
+  expect after(["m [b]"], ["mb", "m", "b[H]", "p"]) == ["m b", "m -", "- b[H]", "- p"]
+  expect after(["m b w"], ["mbw", "bw", "mb"]) == ["m b w", "- bw -", "mb - -"]
+  expect after(["a [a]"], ["aa", "a"]) == ["a a", "- a"]
 }
 
 test "a sound looks like a part in spite of its marks, its modifier letters or a doubled letter" {
-  expect after("ŋ k", ["ŋk o", "kʰ o[H]", "k o", "h o"]) == ["ŋ k o", "- kʰ o[H]", "- k o", "h - o"]
-  expect after("m b", ["mb", "m̩[H]", "mm", "bv", "mp"], head: 1)
+  expect after(["ŋ k"], ["ŋk o", "kʰ o[H]", "k o", "h o"])
+    == ["ŋ k o", "- kʰ o[H]", "- k o", "h - o"]
+  expect after(["m [b]"], ["mb", "m̩[H]", "mm", "bv", "mp"])
     == ["m b", "m̩[H] -", "mm -", "- bv", "- mp"]
 }
 
 test "a part that's spelled like a sound comes before one that only has its bare letters" {
-  expect after("a ã", ["aã", "a", "ã", "aː"], head: 1) == ["a ã", "a -", "- ã", "- aː"]
-  expect after_all([split_of("k s w"), split_of("ŋ kʰ")], ["ksw", "ŋkʰ", "kʰ", "kː"])
+  expect after(["a [ã]"], ["aã", "a", "ã", "aː"]) == ["a ã", "a -", "- ã", "- aː"]
+  expect after(["k s w", "ŋ kʰ"], ["ksw", "ŋkʰ", "kʰ", "kː"])
     == ["k s w", "ŋ kʰ -", "- kʰ -", "kː - -"]
 }
 
 test "a modifier letter by itself only looks like the same one" {
-  expect after("ⁿ d", ["ⁿd", "ⁿ", "dʰ", "ʼ"]) == ["ⁿ d", "ⁿ -", "- dʰ", "ʼ -"]
-  expect after("k ʰ", ["kʰ", "kʷ", "ʼ"], head: 1) == ["k ʰ", "kʷ -", "- ʼ"]
+  expect after(["ⁿ d"], ["ⁿd", "ⁿ", "dʰ", "ʼ"]) == ["ⁿ d", "ⁿ -", "- dʰ", "ʼ -"]
+  expect after(["k [ʰ]"], ["kʰ", "kʷ", "ʼ"]) == ["k ʰ", "kʷ -", "- ʼ"]
 }
 
 test "the parts use the columns where other words already have them" {
-  expect after("m b", ["mb - a", "m b a"]) == ["m b a", "m b a"]
-  expect after("m b", ["- mb", "m b", "- m", "a m"]) == ["m b", "m b", "m -", "a m"]
-  expect after("m b", ["mb - -", "m u b", "p - -"]) == ["m - b", "m u b", "p - -"]
-  expect after("m b", ["- - mb -", "m b m b"]) == ["- - m b", "m b m b"]
-  expect after("mb w", ["- mbw -", "m b w"]) == ["mb - w", "m b w"]
+  expect after(["m b"], ["mb - a", "m b a"]) == ["m b a", "m b a"]
+  expect after(["m b"], ["- mb", "m b", "- m", "a m"]) == ["m b", "m b", "m -", "a m"]
+  expect after(["m b"], ["mb - -", "m u b", "p - -"]) == ["m - b", "m u b", "p - -"]
+  expect after(["m b"], ["- - mb -", "m b m b"]) == ["- - m b", "m b m b"]
+  expect after(["mb w"], ["- mbw -", "m b w"]) == ["mb - w", "m b w"]
 }
 
 test "the parts use the columns of a word that divides the sound in another way" {
-  expect after("m b w", ["mbw - a", "mb w a"]) == ["m b w a", "mb - w a"]
-  expect after("m b w", ["- - mbw", "i m bw"]) == ["- m b w", "i m bw -"]
-  expect after("m b w", ["mbw -", "m b"]) == ["m b w", "m b -"]
-  expect after("m b w", ["- mbw", "b w"]) == ["m b w", "- b w"]
-  expect after("mb w", ["mbw -", "m bw"]) == ["mb w", "m bw"]
-  expect after_all([split_of("m b w"), split_of("m b")], ["mbw -", "mb w"]) == ["m b w", "m b w"]
+  expect after(["m b w"], ["mbw - a", "mb w a"]) == ["m b w a", "mb - w a"]
+  expect after(["m b w"], ["- - mbw", "i m bw"]) == ["- m b w", "i m bw -"]
+  expect after(["m b w"], ["mbw -", "m b"]) == ["m b w", "m b -"]
+  expect after(["m b w"], ["- mbw", "b w"]) == ["m b w", "- b w"]
+  expect after(["mb w"], ["mbw -", "m bw"]) == ["mb w", "m bw"]
+  expect after(["m b w", "m b"], ["mbw -", "mb w"]) == ["m b w", "m b w"]
 }
 
 test "if two words offer their columns, the order of the rows doesn't choose between them" {
-  expect after("m b w", ["m b", "mb w", "mbw -"]) == ["m - b", "mb - w", "m b w"]
-  expect after("m b w", ["mb w", "m b", "mbw -"]) == ["mb - w", "m - b", "m b w"]
+  expect after(["m b w"], ["m b", "mb w", "mbw -"]) == ["m - b", "mb - w", "m b w"]
+  expect after(["m b w"], ["mb w", "m b", "mbw -"]) == ["mb - w", "m - b", "m b w"]
 }
 
 test "a gap that stands for some other sound isn't used" {
-  expect after("m b", ["mb -", "mb w"]) == ["m b -", "m b w"]
-  expect after("m b", ["mb - -", "a m b"]) == ["m b - -", "a - m b"]
-  expect after("m b", ["mb -", "mb a", "m b"]) == ["m b -", "m b a", "m - b"]
+  expect after(["m b"], ["mb -", "mb w"]) == ["m b -", "m b w"]
+  expect after(["m b"], ["mb - -", "a m b"]) == ["m b - -", "a - m b"]
+  expect after(["m b"], ["mb -", "mb a", "m b"]) == ["m b -", "m b a", "m - b"]
 }
 
 test "sounds that correspond are split into the same columns" {
-  splits = [
-    split_of("m b", head: 1),
-    split_of("n j", head: 1),
-    split_of("k w"),
-    split_of("m b w", head: 1),
-  ]
-  expect after_all(splits, ["mb a", "nj a", "p a"]) == ["m b a", "n j a", "- p a"]
-  expect after_all(splits, ["nj", "kw", "mb", "mbw"]) == ["n j -", "- k w", "m b -", "m b w"]
-  expect after_all(splits, ["mb -", "nj -", "m b"]) == ["m b", "n j", "m b"]
+  splits: List<Text> = ["m [b]", "n [j]", "k w", "m [b] w"]
+  expect after(splits, ["mb a", "nj a", "p a"]) == ["m b a", "n j a", "- p a"]
+  expect after(splits, ["nj", "kw", "mb", "mbw"]) == ["n j -", "- k w", "m b -", "m b w"]
+  expect after(splits, ["mb -", "nj -", "m b"]) == ["m b", "n j", "m b"]
 }
 
 test "each sound that's split in a column has a say, whichever row it's in" {
-  splits = [split_of("m b"), split_of("n j", head: 1)]
-  expect after_all(splits, ["nj", "mb", "m", "p"]) == ["n j", "m b", "m -", "- p"]
-  expect after_all(splits, ["mb", "nj", "m", "p"]) == ["m b", "n j", "m -", "- p"]
-  expect after_all(splits, ["nj -", "mb -", "m b"]) == ["n j", "m b", "m b"]
+  splits: List<Text> = ["m b", "n [j]"]
+  expect after(splits, ["nj", "mb", "m", "p"]) == ["n j", "m b", "m -", "- p"]
+  expect after(splits, ["mb", "nj", "m", "p"]) == ["m b", "n j", "m -", "- p"]
+  expect after(splits, ["nj -", "mb -", "m b"]) == ["n j", "m b", "m b"]
 }
 
 test "a shorter sound's parts go under those that they look like" {
-  splits = [split_of("m b w"), split_of("p w"), split_of("m w", head: 1)]
-  expect after_all(splits, ["mbw", "pw", "mw"]) == ["m b w", "p - w", "m - w"]
+  splits: List<Text> = ["m b w", "p w", "m [w]"]
+  expect after(splits, ["mbw", "pw", "mw"]) == ["m b w", "p - w", "m - w"]
 }
 
 test "words with the same sound get the same columns, though only one has a gap beside it" {
-  splits = each([split_of("m b", 1), split_of("b w", 0)], [split_of("m b"), split_of("b w")])
-  expect after_all(splits, ["mb w a", "m[H]b - a", "bw - a"])
-    == ["m b w a", "m[H] b - a", "- b w a"]
+  splits: List<Text> = each(["m [b]", "[b] w"], ["m b", "b w"])
+  expect after(splits, ["mb w a", "m[H]b - a", "bw - a"]) == ["m b w a", "m[H] b - a", "- b w a"]
 }
 
 test "a common part takes one column, whatever the brackets and however many sounds there are" {
-  expect after_rules("split mb = [m] b\nsplit bw = b [w]", ["mb", "bw", "b", "w"])
-    == ["m b -", "- b w", "- b -", "- - w"]
-  expect after_rules("split mb = m b\nsplit mw = m w\nsplit bw = b w", ["mb", "mw", "bw"])
-    == ["m b -", "m - w", "- b w"]
-  expect after_rules("split aa = a a\nsplit ia = i a", ["aa", "ia"]) == ["a a", "i a"]
-  expect after_rules("split aia = a i a\nsplit iau = i a u", ["aia", "iau"])
-    == ["a i a -", "- i a u"]
+  expect after(["[m] b", "b [w]"], ["mb", "bw", "b", "w"]) == ["m b -", "- b w", "- b -", "- - w"]
+  expect after(["m b", "m w", "b w"], ["mb", "mw", "bw"]) == ["m b -", "m - w", "- b w"]
+  expect after(["a a", "i a"], ["aa", "ia"]) == ["a a", "i a"]
+  expect after(["a i a", "i a u"], ["aia", "iau"]) == ["a i a -", "- i a u"]
 }
 
 test "the parts in brackets take one column if every rule has them, and no common part objects" {
-  expect after_rules("split ndz = n d [z]\nsplit mbw = m [b] w", ["ndz", "mbw", "f"])
-    == ["n d z -", "- m b w", "- - f -"]
-  expect after_rules("split mb = m [b]\nsplit mw = [m] w\nsplit nd = n [d]", ["mb", "mw", "nd"])
-    == ["m b", "m w", "n d"]
-  expect after_rules("split ai = a [i]\nsplit ia = [i] a", ["ai", "ia"]) == ["a i -", "- i a"]
+  expect after(["n d [z]", "m [b] w"], ["ndz", "mbw", "f"]) == ["n d z -", "- m b w", "- - f -"]
+  expect after(["m [b]", "[m] w", "n [d]"], ["mb", "mw", "nd"]) == ["m b", "m w", "n d"]
+  expect after(["a [i]", "[i] a"], ["ai", "ia"]) == ["a i -", "- i a"]
 }
 
 test "if neither settles it, the sounds take the same columns" {
-  expect after_rules("split ai = a i\nsplit ia = i a", ["ai", "ia"]) == ["a i", "i a"]
-  expect after_rules("split mb = m [b]\nsplit pw = p w", ["mb", "pw", "f"]) == ["m b", "p w", "- f"]
+  expect after(["a i", "i a"], ["ai", "ia"]) == ["a i", "i a"]
+  expect after(["m [b]", "p w"], ["mb", "pw", "f"]) == ["m b", "p w", "- f"]
 }
 
 test "a sound that's like no part follows a rule with brackets, or else goes under the leftmost" {
   rows: List<Text> = ["mp", "pw", "f"]
-  expect after_rules("split mp = m p\nsplit pw = [p] w", rows) == ["m p -", "- p w", "- f -"]
-  expect after_rules("split mb = m b\nsplit bw = b w", ["mb", "bw", "f"])
-    == ["m b -", "- b w", "f - -"]
+  expect after(["m p", "[p] w"], rows) == ["m p -", "- p w", "- f -"]
+  expect after(["m b", "b w"], ["mb", "bw", "f"]) == ["m b -", "- b w", "f - -"]
 }
 
 test "tied sounds use the columns that are there, unless one of them then couldn't follow" {
-  text = cluster_rules(each(0, 1, 2))
-  expect after_rules(text, ["m b w", "mb - -", "bw - -"]) == ["m b w", "m b -", "- b w"]
-  expect after_rules(text, ["m b w", "- mb -", "- bw -"]) == ["m b w", "m b -", "- b w"]
-  expect after_rules(text, ["n b", "nb -", "mby -"]) == ["n b -", "n b -", "m b y"]
-  expect after_rules(text, ["m b w", "mbw - -", "nd - w"]) == ["m b w", "m b w", "n d w"]
-  expect after_rules(text, ["m b", "mb -", "bw a"]) == ["m - - b", "m b - -", "- b w a"]
+  splits = cluster_splits(each(0, 1, 2))
+  expect after(splits, ["m b w", "mb - -", "bw - -"]) == ["m b w", "m b -", "- b w"]
+  expect after(splits, ["m b w", "- mb -", "- bw -"]) == ["m b w", "m b -", "- b w"]
+  expect after(splits, ["n b", "nb -", "mby -"]) == ["n b -", "n b -", "m b y"]
+  expect after(splits, ["m b w", "mbw - -", "nd - w"]) == ["m b w", "m b w", "n d w"]
+  expect after(splits, ["m b", "mb -", "bw a"]) == ["m - - b", "m b - -", "- b w a"]
 }
 
 test "a tie doesn't take a sound away from the part that its researcher put it under" {
-  expect after_rules(cluster_rules(0), ["A: mb -", "B [Ben]: m b", "C [Ben]: py -"])
+  expect after(cluster_splits(0), ["A: mb -", "B [Ben]: m b", "C [Ben]: py -"])
     == ["m - b", "m - b", "p y -"]
 }
 
 test "a part is split in its turn" {
-  splits = [split_of("m b"), split_of("mb w"), split_of("n j")]
-  expect after_all(splits, ["mbw", "mb", "nj"]) == ["m b w", "m b -", "n j -"]
-  expect after_all(splits, ["mbw -", "mb w"]) == ["m b w", "m b w"]
-  expect after_all(splits, ["mbw - -", "m b w"]) == ["m b w", "m b w"]
+  splits: List<Text> = ["m b", "mb w", "n j"]
+  expect after(splits, ["mbw", "mb", "nj"]) == ["m b w", "m b -", "n j -"]
+  expect after(splits, ["mbw -", "mb w"]) == ["m b w", "m b w"]
+  expect after(splits, ["mbw - -", "m b w"]) == ["m b w", "m b w"]
 }
 
 test "splits divide their sounds everywhere, and no others" (drawn: DrawnSet, head: Position) {
   before = drawn.alignment()
-  long = each(split_of("m b w", head), split_of("mb w", head % 2), split_of("m b", head % 2))
-  splits = Map.of([split_of("m b", head % 2), long], split => (split.sound(), split))
+  long = each("m b w", "mb w", "m b")
+  splits = splits_of([with_head("m b", head), with_head(long, head)])
   var aligned = copy before
   apply(edit aligned, splits)
 
@@ -193,8 +179,7 @@ test "splits divide their sounds everywhere, and no others" (drawn: DrawnSet, he
 
 test "a split only moves the sounds in its own column" (drawn: DrawnSet, head: Position) {
   before = drawn.alignment()
-  declared = [split_of("m b", head % 2), split_of("m b w", head)]
-  splits = Map.of(declared, split => (split.sound(), split))
+  splits = splits_of([with_head("m b", head), with_head("m b w", head)])
   var aligned = copy before
   apply(edit aligned, splits)
 
@@ -221,11 +206,9 @@ table Reflex | sound: Str | parts: Str {
 }
 
 // Any of the rules may have any part in brackets.
-fn reflex_splits(heads: [Position?]) -> List<Split> {
+fn reflex_splits(heads: [Position?]) -> List<Text> {
   reflexes = Reflex.all.filter(reflex => not reflex.parts.is_empty())
-  List.filled_by(reflexes.size, at => {
-    split_of(reflexes[at].parts, heads[at].map(head => head % reflexes[at].parts.words().count()))
-  })
+  List.filled_by(reflexes.size, at => with_head(reflexes[at].parts, heads[at]))
 }
 
 test "the order of the rows makes no difference to a split" (
@@ -234,8 +217,7 @@ test "the order of the rows makes no difference to a split" (
 ) {
   rows = words.map(cells => "{cells[0].sound} {cells[1].sound} a")
   splits = reflex_splits(heads)
-  expect after_all(splits, rows.reversed().map(row => row[..])).reversed()
-    == after_all(splits, rows.map(row => row[..]))
+  expect after(splits, rows.reversed()).reversed() == after(splits, rows)
 }
 
 test "a sound or a part goes under a part that's the same, if its column has one" (
@@ -244,7 +226,7 @@ test "a sound or a part goes under a part that's the same, if its column has one
 ) {
   rows = column.map(reflex => "{reflex.sound} a")
   var aligned = samples.set_of(rows.map(row => row[..]))
-  apply(edit aligned, Map.of(reflex_splits(heads), split => (split.sound(), split)))
+  apply(edit aligned, splits_of(reflex_splits(heads)))
 
   for at, row in aligned.words {
     for place, cell in row.cells {
@@ -272,11 +254,7 @@ fn CrowdedRules.splits(self) -> Splits {
   var parts: List<Text> = ["m b", "b w", ["m b w", "mb w", "m bw"][@long_parts]]
   if not @is_left_out[0] { parts.push("p w") }
   if not @is_left_out[1] { parts.push("n d") }
-  splits = List.filled_by(parts.size, at => {
-    split_of(parts[at], @heads[at].map(head => head % parts[at].words().count()))
-  })
-
-  Map.of(splits, split => (split.sound(), split))
+  splits_of(List.filled_by(parts.size, at => with_head(parts[at], @heads[at])))
 }
 
 // Returns the columns that the letters of the word's sound in `column` have afterwards.
@@ -350,7 +328,8 @@ test "however a letter is dressed, it goes under the part that has it, or else u
   letter = each('n', 'c', 'w', 's')
   var cells: List<Text> = ["-", "-", "-"]
   cells["ncw".char_list().find(letter) else head] = dress.on(letter)
-  expect after(parts, [parts.replace(" ", ""), dress.on(letter)], head) == [parts, cells.join(" ")]
+  expect after([with_head(parts, head)], [parts.replace(" ", ""), dress.on(letter)])
+    == [parts, cells.join(" ")]
 }
 
 // A cluster has a stop, and may have a nasal before it and a glide after it.
@@ -363,24 +342,21 @@ fn Cluster.cells(self) -> List<Text> { [@nasal?.name else "-", @stop.name, @glid
 
 fn Cluster.sound(self) -> Text { @cells().join("").replace("-", "") }
 
-// Rules with the stop in brackets. A sound of three letters is cut at once, or in either two steps.
-fn cluster_rules(steps: Position) -> Text {
-  var text = ""
+// Splits with the stop in brackets. A sound of three letters is cut at once, or in two steps.
+fn cluster_splits(steps: Position) -> List<Text> {
+  var splits = List<Text>()
   for stop in Stop.all.map(it => it.name) {
-    for glide in Glide.all.map(it => it.name) {
-      text.add("split {stop}{glide} = [{stop}] {glide}\n")
-    }
-
+    for glide in Glide.all.map(it => it.name) { splits.push("[{stop}] {glide}") }
     for nasal in Nasal.all.map(it => it.name) {
-      text.add("split {nasal}{stop} = {nasal} [{stop}]\n")
+      splits.push("{nasal} [{stop}]")
       for glide in Glide.all.map(it => it.name) {
         parts = ["{nasal} [{stop}] {glide}", "{nasal} [{stop}{glide}]", "[{nasal}{stop}] {glide}"]
-        text.add("split {nasal}{stop}{glide} = {parts[steps]}\n")
+        splits.push(parts[steps])
       }
     }
   }
 
-  text
+  splits
 }
 
 // Returns the rows, without the columns that have only gaps.
@@ -394,7 +370,7 @@ test "with each stop in brackets, a column of clusters gets its stops in one col
   steps: Position,
 ) {
   column = clusters[..each(2, 3, 4)]
-  expect after_rules(cluster_rules(steps), column.map(cluster => cluster.sound()))
+  expect after(cluster_splits(steps), column.map(cluster => cluster.sound()))
     == without_empty_columns(column.map(cluster => cluster.cells()))
 }
 
@@ -410,14 +386,14 @@ test "clusters with one stop get it in one column, wherever the brackets are" (
     }
   })
 
-  text = [
-    "split mb = {each("m b", "[m] b", "m [b]")}",
-    "split bw = {each("b w", "[b] w", "b [w]")}",
-    "split mbw = {each("m b w", "m [bw]", "mb [w]")}",
-  ].join("\n")
+  splits: List<Text> = [
+    each("m b", "[m] b", "m [b]"),
+    each("b w", "[b] w", "b [w]"),
+    each("m b w", "m [bw]", "mb [w]"),
+  ]
 
   // This is about columns with several sounds to split.
   if Set.of(column.filter(cluster => cluster.sound() != "b")).size < 2 { return }
-  expect after_rules(text, column.map(cluster => cluster.sound()))
+  expect after(splits, column.map(cluster => cluster.sound()))
     == without_empty_columns(column.map(cluster => cluster.cells()))
 }
