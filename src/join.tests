@@ -154,12 +154,6 @@ fn spreads(sounds: Str, width: Int = 5) -> List<Text> {
     + spreads(sounds, width - 1).map(row => "- {row}")
 }
 
-// Returns the columns that the letters of the word's sound in `column` had before.
-fn sources(before: Word, after: Word, column: Int) -> List<Int> {
-  start = after.cells[..column].sum(cell => cell.size)
-  samples.places(before)[start..start + after.cells[column].size].map(place => place.0)
-}
-
 fn lie_between(inner: [Int], parts: [Int]) -> Bool {
   not inner.is_empty() and inner.all(column => {
     not parts.has(column) and parts.any(part => part < column) and parts.any(part => part > column)
@@ -171,7 +165,10 @@ fn takes_in_from_between(rows: [Str], joins: Finder) -> Bool {
   var aligned = copy before
   apply(edit aligned, joins)
   for column in 0..aligned.width {
-    found = List.filled_by(rows.size, at => sources(before.words[at], aligned.words[at], column))
+    found = List.filled_by(rows.size, at => {
+      samples.columns_of_sound(aligned.words[at], column, before.words[at])
+    })
+
     if found.any(parts => found.any(other => lie_between(other, parts))) { return true }
   }
 

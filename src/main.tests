@@ -22,11 +22,23 @@ const ben = """
     Swahili: m b w a
   """
 
+// Ada's list and Ben's, and how many conflicts his has by itself.
+data Lists { ada: Text, ben: Text, bens_conflicts: Text? = none }
+
+const usual_lists = Lists { ada, ben }
+
 // Runs a test's commands on a machine that has Ada's and Ben's lists, as text and as binary files.
-fn with_lists(scene: fn()) {
-  scenarios.run(main, autostart: false, files: [("ada.txt", ada), ("ben.txt", ben)], () => {
+fn with_lists(lists: Lists, scene: fn()) {
+  files = [("ada.txt", lists.ada.bytes), ("ben.txt", lists.ben.bytes)]
+  scenarios.run(main, autostart: false, files: files, () => {
     expect run_command("build ada.txt -o ada.awl") == CommandResult {}
-    expect run_command("build ben.txt -o ben.awl") == CommandResult {}
+    expect run_command("build ben.txt -o ben.awl")
+      == if lists.bens_conflicts is some(count) {
+        flagged(count, "ben.awl")
+      } else {
+        CommandResult {}
+      }
+
     scene()
   })
 }
@@ -35,12 +47,13 @@ fn refused(message: Str) -> CommandResult {
   CommandResult { exit_code: 2, stderr: "awl: {message}\n" }
 }
 
-fn flagged(count: Str) -> CommandResult {
-  CommandResult { exit_code: 1, stderr: "awl: wrote out with {count}; see \"awl conflicts out\"\n" }
+fn flagged(count: Str, out: Str = "out") -> CommandResult {
+  stderr = "awl: wrote {out} with {count}; see \"awl conflicts {out}\"\n"
+  CommandResult { exit_code: 1, stderr }
 }
 
 test "what show prints builds the same file again" with scenarios {
-  with_lists(() => {
+  with_lists(usual_lists, () => {
     shown = """
       sounds: a b m w
 
@@ -58,7 +71,7 @@ test "what show prints builds the same file again" with scenarios {
 }
 
 test "apply makes the declared splits" with scenarios {
-  with_lists(() => {
+  with_lists(usual_lists, () => {
     write_file("rules", "split mb = m b\nsplit nj = n j")
     expect run_command("apply rules ada.awl -o out") == CommandResult {}
     expect run_command("show out").stdout == """
@@ -77,7 +90,7 @@ test "apply makes the declared splits" with scenarios {
 }
 
 test "sounds that are split in one column are lined up by likeness and brackets" with scenarios {
-  with_lists(() => {
+  with_lists(usual_lists, () => {
     write_file(
       "rules",
       """
@@ -157,7 +170,7 @@ test "sounds that are split in one column are lined up by likeness and brackets"
 }
 
 test "apply makes a join, or flags it" with scenarios {
-  with_lists(() => {
+  with_lists(usual_lists, () => {
     write_file("rules", "join m b = mb\njoin w a = wa\njoin mb w = mbw\njoin a x = ax")
     write_file("list", "researcher: Ben\nset: dog\nKongo: m b w a\nYao: m b u a")
     expect run_command("build list -o in") == CommandResult {}
@@ -175,7 +188,7 @@ test "apply makes a join, or flags it" with scenarios {
 }
 
 test "a join that's left undone is saved with its conflict, and listed" with scenarios {
-  with_lists(() => {
+  with_lists(usual_lists, () => {
     write_file("rules", "join m b = mb\njoin n d = nd")
     write_file("list", "researcher: Ada\nset: x\nA: m b a\nB: nd - a\nC: - t a")
     expect run_command("build list -o in") == CommandResult {}
@@ -189,7 +202,7 @@ test "a join that's left undone is saved with its conflict, and listed" with sce
 }
 
 test "a join is flagged if it would take in another word's joined sounds" with scenarios {
-  with_lists(() => {
+  with_lists(usual_lists, () => {
     write_file("rules", "join m b = mb\njoin u u = uu\njoin n d = nd\njoin a a = aa")
     write_file(
       "list",
@@ -217,7 +230,7 @@ test "a join is flagged if it would take in another word's joined sounds" with s
 }
 
 test "a join is judged word by word, and a common part outranks brackets" with scenarios {
-  with_lists(() => {
+  with_lists(usual_lists, () => {
     write_file("rules", "join n d = nd\nsplit mb = m [b]\nsplit mw = [m] w\nsplit ŋg = ŋ [g]")
     write_file(
       "list",
@@ -254,7 +267,7 @@ test "a join is judged word by word, and a common part outranks brackets" with s
 }
 
 test "merge reconciles two researchers' divisions" with scenarios {
-  with_lists(() => {
+  with_lists(usual_lists, () => {
     write_file("rules", "join m b = mb")
     expect run_command("merge ada.awl ben.awl --rules rules -o out") == CommandResult {}
     expect run_command("show out").stdout == """
@@ -274,7 +287,7 @@ test "merge reconciles two researchers' divisions" with scenarios {
 }
 
 test "a merge's conflicts are saved, until a rule settles them" with scenarios {
-  with_lists(() => {
+  with_lists(usual_lists, () => {
     expect run_command("merge ada.awl ben.awl -o out") == flagged("2 conflicts")
     listed = """
       division: dog: Kongo has "mb - w a" (Ada) and "m b w a" (Ben)
@@ -292,7 +305,7 @@ test "a merge's conflicts are saved, until a rule settles them" with scenarios {
 }
 
 test "one list's readings can conflict in each way, and the table has them all" with scenarios {
-  with_lists(() => {
+  with_lists(usual_lists, () => {
     write_file(
       "list",
       """
@@ -367,7 +380,7 @@ const goat_lists = [
 
 test "three files merge in any order, and only a real difference is flagged" with scenarios {
   files = each("0 1 2", "1 0 2", "1 2 0", "0 2 1", "2 0 1", "2 1 0")
-  with_lists(() => {
+  with_lists(usual_lists, () => {
     for at, text in goat_lists {
       write_file("list", text)
       expect run_command("build list -o {at}") == CommandResult {}
@@ -455,7 +468,7 @@ const chained_lists = [
 
 test "a cluster that's pieced together from files that share no word is a guess" with scenarios {
   files = each("0 1 2", "1 0 2", "1 2 0", "0 2 1", "2 0 1", "2 1 0")
-  with_lists(() => {
+  with_lists(usual_lists, () => {
     for at, text in chained_lists {
       write_file("list", text)
       expect run_command("build list -o {at}") == CommandResult {}
@@ -480,7 +493,7 @@ test "a cluster that's pieced together from files that share no word is a guess"
 }
 
 test "a merged file has a table of correspondences" with scenarios {
-  with_lists(() => {
+  with_lists(usual_lists, () => {
     write_file("rules", "join m b = mb")
     expect run_command("merge ada.awl ben.awl -r rules -o out") == CommandResult {}
     expect run_command("table out").stdout.starts_with("Kongo  Swahili  Zulu  count  sets\n")
@@ -497,8 +510,8 @@ test "a merged file has a table of correspondences" with scenarios {
   })
 }
 
-const differently_named = [
-  """
+const differently_named = Lists {
+  ada: """
     researcher: Ada
     set: dog
       Swahili:  -     mb  w  a
@@ -507,7 +520,7 @@ const differently_named = [
       Swahili:  -  mb  u     z  i
       Ganda:    e  mb  u[H]  z  i
     """,
-  """
+  ben: """
     researcher: Ben
     set: Goat
       Swahili:  m  b  u     z  i
@@ -520,20 +533,11 @@ const differently_named = [
       Shona:    m  v  u[H]  r  a
       columns: guessed
     """,
-]
-
-// Runs a test's commands on a machine where ada.awl and ben.awl name their sets differently.
-fn with_different_names(scene: fn()) {
-  files = [("ada.txt", differently_named[0]), ("ben.txt", differently_named[1])]
-  scenarios.run(main, autostart: false, files: files.map(x => (x.0, x.1.bytes)), () => {
-    expect run_command("build ada.txt -o ada.awl") == CommandResult {}
-    expect run_command("build ben.txt -o ben.awl").exit_code == 1
-    scene()
-  })
+  bens_conflicts: "1 conflict",
 }
 
 test "a merge renames each file's sets first" with scenarios {
-  with_different_names(() => {
+  with_lists(differently_named, () => {
     write_file(
       "rules",
       """
@@ -568,7 +572,7 @@ test "a merge renames each file's sets first" with scenarios {
 }
 
 test "apply renames each set once, in its place" with scenarios {
-  with_different_names(() => {
+  with_lists(differently_named, () => {
     write_file(
       "rules",
       """
@@ -602,7 +606,7 @@ test "apply renames each set once, in its place" with scenarios {
 
 test "a bad rename is refused with its line, and nothing is written" with scenarios {
   command = each("apply rules ben.awl -o out", "merge ada.awl ben.awl --rules rules -o out")
-  with_different_names(() => {
+  with_lists(differently_named, () => {
     write_file("rules", "rename Goat = goat\nrename pluie = rain\nrename Goat = kid\n")
     expect run_command(command) == refused(`rules:3: line 1 already renames "Goat"`)
 
@@ -705,7 +709,7 @@ const accented_lists = [
 
 test "lists that write tones differently merge with no conflict, and print either way"
     with scenarios {
-  with_lists(() => {
+  with_lists(usual_lists, () => {
     for at, text in accented_lists {
       write_file("list", text)
       expect run_command("build list -o {at}") == CommandResult {}
@@ -755,7 +759,7 @@ test "lists that write tones differently merge with no conflict, and print eithe
 }
 
 test "an older file's accents aren't shown as tones until it's converted" with scenarios {
-  with_lists(() => {
+  with_lists(usual_lists, () => {
     write_file("list", "researcher: Ada\nset: dog\nZulu: n j a[H]\nset: goat\nYao: mb ú s i")
     expect run_command("build list -o old") == CommandResult {}
     expect run_command("show old --accents á=H") == refused(
@@ -770,7 +774,7 @@ test "an older file's accents aren't shown as tones until it's converted" with s
 }
 
 test "bad accents are refused, in a list or as an option" with scenarios {
-  with_lists(() => {
+  with_lists(usual_lists, () => {
     write_file("bad.txt", "researcher: Ada\naccents: á=H\nset: goat\nYao: mb ú[L] s i")
     expect run_command("build bad.txt -o out") == refused(
       `bad.txt:4: can't read "ú[L]": a letter has a declared accent and another tone too`
@@ -783,7 +787,7 @@ test "bad accents are refused, in a list or as an option" with scenarios {
 }
 
 test "bad input is named, and nothing is written" with scenarios {
-  with_lists(() => {
+  with_lists(usual_lists, () => {
     write_file("bad.txt", "\nset: x")
     write_file("cut.awl", "AWL\u{1}....")
     expect run_command("build bad.txt -o out") == refused(`bad.txt:2: the set "x" has no words`)
@@ -799,7 +803,7 @@ test "bad input is named, and nothing is written" with scenarios {
 }
 
 test "an input is never overwritten" with scenarios {
-  with_lists(() => {
+  with_lists(usual_lists, () => {
     expect run_command("build ada.txt -o ./ada.txt")
       == refused("./ada.txt: the output would overwrite an input")
     expect read_file("ada.txt") == ada
@@ -826,15 +830,17 @@ test "two commands at once act as if one ran after the other" (
   first: Concurrent,
   second: Concurrent,
 ) with scenarios {
-  with_lists(() => check_concurrent(first.arguments, second.arguments))
+  with_lists(usual_lists, () => check_concurrent(first.arguments, second.arguments))
 }
 
 test "whatever fails, the output is the old file or the new one" with scenarios {
-  with_lists(() => check_all_or_nothing("build ben.txt -o ada.awl", reads: ["show ada.awl"]))
+  with_lists(usual_lists, () => check_all_or_nothing("build ben.txt -o ada.awl", reads: [
+    "show ada.awl",
+  ]))
 }
 
 test "a reader that goes away ends the tool with 141" with scenarios {
-  with_lists(() => {
+  with_lists(usual_lists, () => {
     process = start_command("show ada.awl")
     process.close_output()
     expect process.wait_for_exit(1m) == 141

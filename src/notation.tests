@@ -1,4 +1,4 @@
-import ./lines { Mistake }
+import ./samples { mistake_in }
 
 const sample = """
   # Field notes
@@ -52,38 +52,35 @@ test "letters are kept as they were typed, whether or not they're composed" {
   expect parse("set: x\nA [Ada]: \u{e3} a\u{303}").inventory == ["a\u{303}", "\u{e3}"]
 }
 
-fn mistake_in(text: Str) -> Text {
-  _ = parse(text) catch Mistake(mistake) { return "{mistake.line_number}: {mistake.message}" }
-  "no mistake"
-}
-
 test "a mistake in the list's outline is reported with its line" {
-  expect mistake_in("\nrain") == `2: expected a colon, as in "set: rain" or "Swahili: m v u a"`
-  expect mistake_in("A [Ada]: a") == `1: a "set:" line must come first`
-  expect mistake_in("set: x\nA: a") == `2: a "researcher:" line must come first`
-  expect mistake_in("set:") == `1: "" can't be the name of a set`
-  expect mistake_in("set: x\nset: y") == `1: the set "x" has no words`
-  expect mistake_in("set: x\nA [Ada]: a\nset: x") == `3: the set "x" is already on line 1`
-  expect mistake_in("set: x\nsounds: a") == "2: the sounds must come before the first set"
-  expect mistake_in("set: x\ncolumns: 3") == `2: expected "columns: guessed"`
-  expect mistake_in("sounds: a[H]") == `1: "a[H]" can't be a sound`
-  expect mistake_in("researcher: Ada, Ben") == `1: "Ada, Ben" can't be a name`
+  expect mistake_in(parse, "\nrain")
+    == `2: expected a colon, as in "set: rain" or "Swahili: m v u a"`
+  expect mistake_in(parse, "A [Ada]: a") == `1: a "set:" line must come first`
+  expect mistake_in(parse, "set: x\nA: a") == `2: a "researcher:" line must come first`
+  expect mistake_in(parse, "set:") == `1: "" can't be the name of a set`
+  expect mistake_in(parse, "set: x\nset: y") == `1: the set "x" has no words`
+  expect mistake_in(parse, "set: x\nA [Ada]: a\nset: x") == `3: the set "x" is already on line 1`
+  expect mistake_in(parse, "set: x\nsounds: a") == "2: the sounds must come before the first set"
+  expect mistake_in(parse, "set: x\ncolumns: 3") == `2: expected "columns: guessed"`
+  expect mistake_in(parse, "sounds: a[H]") == `1: "a[H]" can't be a sound`
+  expect mistake_in(parse, "researcher: Ada, Ben") == `1: "Ada, Ben" can't be a name`
 }
 
 test "a list whose lines end in a carriage return alone isn't taken for one comment" {
-  expect mistake_in("# Notes\rresearcher: Ada\rset: dog\rA: mb w a\r")
+  expect mistake_in(parse, "# Notes\rresearcher: Ada\rset: dog\rA: mb w a\r")
     == "1: a line must end with LF or CR LF, and not with another kind of line break"
 }
 
 test "a mistake in a word is reported with its line" {
-  expect mistake_in("set: x\nA [Ada]: a b\nB [Ada]: a") == "3: B has 1 column, but A has 2"
-  expect mistake_in("set: x\nA [Ada]: - -") == "2: the word has no sounds"
-  expect mistake_in("set: x\nA [Ada: a") == "2: expected ] after the researchers' names"
-  expect mistake_in("sounds: a\nset: x\nA [Ada]: e") == `3: "e" isn't among the declared sounds`
-  expect mistake_in("set: x\nA [Ada]: -[H]") == `2: "-" can't be a sound`
-  expect mistake_in("set: x\nA [Ada]: a \u{303}") == "2: \"\u{303}\" can't be a sound"
-  expect mistake_in("set: x\nA [Ada]: a\u{1b}") == "2: \"a\u{1b}\" can't be a sound"
-  expect mistake_in("set: x\nA [Ada]: a[H")
+  expect mistake_in(parse, "set: x\nA [Ada]: a b\nB [Ada]: a") == "3: B has 1 column, but A has 2"
+  expect mistake_in(parse, "set: x\nA [Ada]: - -") == "2: the word has no sounds"
+  expect mistake_in(parse, "set: x\nA [Ada: a") == "2: expected ] after the researchers' names"
+  expect mistake_in(parse, "sounds: a\nset: x\nA [Ada]: e")
+    == `3: "e" isn't among the declared sounds`
+  expect mistake_in(parse, "set: x\nA [Ada]: -[H]") == `2: "-" can't be a sound`
+  expect mistake_in(parse, "set: x\nA [Ada]: a \u{303}") == "2: \"\u{303}\" can't be a sound"
+  expect mistake_in(parse, "set: x\nA [Ada]: a\u{1b}") == "2: \"a\u{1b}\" can't be a sound"
+  expect mistake_in(parse, "set: x\nA [Ada]: a[H")
     == `2: can't read "a[H": a letter may have one tone after it, as in a[H]`
 }
 
@@ -110,16 +107,19 @@ test "names keep their accents, and so does a list that declares none" {
 }
 
 test "a mistake with accents is reported with its line" {
-  expect mistake_in("\naccents:") == `2: expected accents such as "á=H a=L"`
-  expect mistake_in("accents: á=H e=L")
+  expect mistake_in(parse, "\naccents:") == `2: expected accents such as "á=H a=L"`
+  expect mistake_in(parse, "accents: á=H e=L")
     == `1: can't read "e=L": expected an a with one accent or none, then = and a tone`
-  expect mistake_in("accents: á=H\naccents: à=L") == `2: a list may have only one "accents:" line`
-  expect mistake_in("set: x\naccents: á=H") == "2: the accents must come before the first set"
-  expect mistake_in("accents: á=H\nset: x\nA [Ada]: mb ú[L]")
+  expect mistake_in(parse, "accents: á=H\naccents: à=L")
+    == `2: a list may have only one "accents:" line`
+  expect mistake_in(parse, "set: x\naccents: á=H")
+    == "2: the accents must come before the first set"
+  expect mistake_in(parse, "accents: á=H\nset: x\nA [Ada]: mb ú[L]")
     == `3: can't read "ú[L]": a letter has a declared accent and another tone too`
-  expect mistake_in("accents: á=H\nsounds: á\nset: x\nA [Ada]: é")
+  expect mistake_in(parse, "accents: á=H\nsounds: á\nset: x\nA [Ada]: é")
     == `4: "e" isn't among the declared sounds`
-  expect mistake_in("accents: á=H\nset: x\nA [Ada]: a \u{301}") == "3: \"\u{301}\" can't be a sound"
+  expect mistake_in(parse, "accents: á=H\nset: x\nA [Ada]: a \u{301}")
+    == "3: \"\u{301}\" can't be a sound"
 }
 
 fn with_accents(items: Str, text: Str) -> Text {

@@ -1,5 +1,6 @@
-// Word lists for tests, written by hand or generated.
+// Word lists for tests, written by hand or generated, and ways to look at them.
 import ./alignment { Alignment }
+import ./lines { Mistake }
 import ./notation
 import ./word { Cell, Letter, Word }
 import ./word_list { WordList }
@@ -74,10 +75,17 @@ pub fn rows_and_flags(aligned: Alignment) -> List<Text> {
 }
 
 // Returns the column of each of a word's letters, and the size of the sound that it's in.
-pub fn places(row: Word) -> List<(Int, Int)> {
+fn places(row: Word) -> List<(Int, Int)> {
   var found = List<(Int, Int)>()
   for column, cell in row.cells { found.grow_by(cell.size, (column, cell.size)) }
   found
+}
+
+// Takes a word's sound in `column`, and returns its letters' columns in another division of the
+// word.
+pub fn columns_of_sound(row: Word, column: Int, other: Word) -> List<Int> {
+  start = row.cells[..column].sum(cell => cell.size)
+  places(other)[start..start + row.cells[column].size].map(place => place.0)
 }
 
 // Returns two words' sounds that aren't lined up as they were. It leaves out any sound that has
@@ -109,4 +117,10 @@ pub fn words_of(aligned: Alignment) -> List<Text> {
     text = row.cells.map(cell => word.written(cell)).join("").replace("-", "")
     "{row.language} {text}"
   })
+}
+
+// Returns the mistake that `parse` finds in the text, after its line number.
+pub fn mistake_in<T: Owned>(parse: fn(Str) -> T fails Mistake, text: Str) -> Text {
+  _ = parse(text) catch mistake { return "{mistake.line_number}: {mistake.message}" }
+  "no mistake"
 }

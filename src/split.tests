@@ -257,12 +257,6 @@ fn CrowdedRules.splits(self) -> Splits {
   splits_of(List.filled_by(parts.size, at => with_head(parts[at], @heads[at])))
 }
 
-// Returns the columns that the letters of the word's sound in `column` have afterwards.
-fn destinations(before: Word, after: Word, column: Int) -> List<Int> {
-  start = before.cells[..column].sum(cell => cell.size)
-  samples.places(after)[start..start + before.cells[column].size].map(place => place.0)
-}
-
 test "whatever the rules, words with one sound in one column get its parts in the same columns" (
   drawn: [CrowdedRow; 4],
   declared: CrowdedRules,
@@ -292,7 +286,7 @@ test "whatever the rules, words with one sound in one column get its parts in th
       sound = word.spelling(cell)
       if not splits.has(sound) { continue }
 
-      found = destinations(row, aligned.words[at], place)
+      found = samples.columns_of_sound(row, place, aligned.words[at])
       expect seen.get_or_insert((place, sound), found) == found
     }
   }
