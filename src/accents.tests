@@ -15,15 +15,16 @@ fn read_row(items: Str, row: Str) -> Text {
   samples.rows_of(list.alignments[0])[0]
 }
 
+// The vowels in README.md, and some of their capitals.
+const listed_vowels = "aeiouɑɐɒæɔəǝɘɚɛɜɝɞɤıɨɪᵻɩɯɵøœɶʉʊᵿɷʌʏAEIOUƆƐƏƎ"
+
 test "a declared accent is the tone of a vowel, a nasal or a liquid" {
-  letter = each("aeiouɑɐɒæɔəɘɛɜɞɤɨɪɩɯɵøœɶʉʊɷʌʏmnɲŋlrAEIOUƆƐƏMNƝŊLR".char_list())
+  letter = each("{listed_vowels}mnɲŋlrMNƝŊLR".char_list())
   typed = "{letter}\u{301}"
   expect read_row("á=H", each(typed, unicode.nfc(typed))) == "{letter}[H]"
 }
 
-test "turned e, dotless i and the rhotic and barred vowels take tones like any other" {
-  letter = each("ǝƎıɚɝᵻᵿ".char_list())
-  expect read_row("á=H a=L", "b {letter}\u{301} t {letter}") == "b {letter}[H] t {letter}[L]"
+test "the two schwas are different letters" {
   expect list_with("á=H", "ǝ\u{301} ə\u{301}").inventory == ["ǝ", "ə"]
 }
 
@@ -51,6 +52,8 @@ test "a mark is the same in each of its Unicode forms" {
 }
 
 test "a bare a gives its tone to each vowel that has none" {
+  vowel = each(listed_vowels.char_list())
+  expect read_row("á=H a=L", "b {vowel}\u{301} t {vowel}") == "b {vowel}[H] t {vowel}[L]"
   expect read_row("á=H a=L", "áa mb y wa a[HL] à") == "a[H]a[L] mb y wa[L] a[HL] à[L]"
   expect read_row("a=L", "u\u{303} u[H]\u{303}") == "u\u{303}[L] u[H]\u{303}"
 }
@@ -193,7 +196,7 @@ fn OddLetter.in_brackets(self) -> Text {
   word.written(@parts().map(((char, tone)) => Letter { char, tone: tone.map(it => "{it.label}") }))
 }
 
-// The ticket's two reasons: a declared accent that's part of a letter, or a vowel with no tone.
+// Whether it has a declared accent as one of its own marks, or is a vowel with no tone under a=L.
 fn OddLetter.is_unprintable(self, items: [Text]) -> Bool {
   if odd_bases[@base] is 'b' | 'č' { return false }
 
