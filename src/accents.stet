@@ -1,7 +1,7 @@
 // A list's convention for writing tones as accents. It turns letters as they're typed into the
 // letters and tones that are stored, and back.
 import unicode
-import ./column_match
+import ./alphabet { is_combining, is_vowel, takes_accents }
 import ./word { Cell, Letter }
 
 pub type Accents {
@@ -12,9 +12,6 @@ pub type Accents {
 }
 
 pub data BadItems { message: Text }
-
-// The consonants that can carry a tone as an accent.
-const sonorants = "mnɲŋlr"
 
 // Reads items such as "á=H a=L".
 pub fn parse(text: Str) -> Accents {
@@ -45,7 +42,7 @@ fn parse_item(item: Str) -> (Char?, Text)? {
 
   match unicode.nfd(letter).char_list() {
     ['a'] => (none, tone)
-    ['a', mark] if word.is_combining(mark) => (mark, tone)
+    ['a', mark] if is_combining(mark) => (mark, tone)
     else => none
   }
 }
@@ -137,7 +134,7 @@ fn Accents.take_accents(self, typed: [Letter]) -> (Cell, List<Text>) {
 fn marked_letters(cell: [Letter]) -> List<[Letter]> {
   var letters = List<[Letter]>(), start = 0
   for end in 1..=cell.size {
-    if end == cell.size or not word.is_combining(cell[end].char) {
+    if end == cell.size or not is_combining(cell[end].char) {
       letters.push(cell[start..end])
       start = end
     }
@@ -145,10 +142,3 @@ fn marked_letters(cell: [Letter]) -> List<[Letter]> {
 
   letters
 }
-
-fn takes_accents(char: Char) -> Bool {
-  plain = unicode.nfd(unicode.lower("{char}")).chars.first()
-  is_vowel(char) or sonorants.chars.any(sonorant => plain == sonorant)
-}
-
-fn is_vowel(char: Char) -> Bool { column_match.is_vowel("{char}") }

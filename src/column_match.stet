@@ -2,8 +2,8 @@
 //
 // A word that both have recorded is the evidence: columns correspond if they hold the same letters
 // of it, however each researcher divides it. Columns with no such evidence are paired by a guess.
-import unicode
 import ./alignment { Alignment }
+import ./alphabet
 import ./word { Word }
 
 // Where a column of the merged alignment comes from.
@@ -54,9 +54,9 @@ data Evidence {
 
 fn gather_evidence(left: Alignment, right: Alignment, loose: [LooseColumn]) -> Evidence {
   var evidence = Evidence { left: columns_of(left), right: columns_of(right) }
-  readings = left.words.group_by(row => identity(row))
+  readings = left.words.group_by(row => row.identity())
   for row in right.words {
-    candidates = readings.get(identity(row)) else continue
+    candidates = readings.get(row.identity()) else continue
     partner = candidates.max_by(candidate => closeness(candidate, row)) else continue
     right_columns = column_of_each_letter(row)
     for at, i in column_of_each_letter(partner) {
@@ -99,9 +99,6 @@ fn Evidence.loose_pairs(self, loose: LooseColumn, j: Int) -> List<(Int, Int)> {
   pairs
 }
 
-// Researchers who only disagree about a word's tones still share the word.
-pub fn identity(row: Word) -> (Text, Text) { (row.language, row.spelling()) }
-
 // An earlier merge may have kept several readings of a word, and the closest is the best evidence.
 fn closeness(a: Word, b: Word) -> (Bool, Bool, Bool) {
   (a.sounds() == b.sounds(), a.researchers.any(name => b.researchers.has(name)), a.cells == b.cells)
@@ -125,15 +122,9 @@ fn columns_of(aligned: Alignment) -> List<Column> {
   })
 }
 
-// README.md lists these. Bantu spellings use y for a consonant.
-const vowels = "aeiouɑɐɒæɔəǝɘɚɛɜɝɞɤıɨɪᵻɩɯɵøœɶʉʊᵿɷʌʏ"
-
 fn kind_of(sound: Str) -> Kind {
-  plain = unicode.nfd(unicode.lower(sound))
-  if vowels.chars.any(vowel => plain.chars.first() == vowel) { :vowel } else { :consonant }
+  if alphabet.is_vowel_sound(sound) { :vowel } else { :consonant }
 }
-
-pub fn is_vowel(sound: Str) -> Bool { kind_of(sound) is :vowel }
 
 // Two columns that are all gaps claim nothing.
 fn Evidence.is_guess(self, i: Int, j: Int) -> Bool {

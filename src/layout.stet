@@ -10,6 +10,7 @@
 part layout_order, layout_loose, layout_joins, layout_clusters
 
 import ./alignment { Alignment }
+import ./alphabet { is_vowel_sound }
 import ./column_match { LooseColumn, Matching, Origin, Reading }
 import ./column_order { Chain, Move }
 import ./runs { Finder, Run }

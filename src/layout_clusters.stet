@@ -20,7 +20,7 @@ fn Layout.holds_each(self, found: [Set<Size>], divisions: Set<Division>) -> Bool
 
 // Whether each set shares a word with each of the others.
 fn all_share_words(layers: [Layer]) -> Bool {
-  words = layers.map(layer => Set.of(layer.aligned.words.map(column_match.identity)))
+  words = layers.map(layer => Set.of(layer.aligned.words.map(row => row.identity())))
   words.all(one => words.all(other => one.has_any(other)))
 }
 
@@ -36,7 +36,7 @@ fn clusters(layers: [Layer]) -> List<Set<Size>> {
   }
 
   places = sounds_at.keys().sorted()
-  places.split_where(place => sounds_at[place].any(column_match.is_vowel)).map(run => Set.of(run))
+  places.split_where(place => sounds_at[place].any(is_vowel_sound)).map(run => Set.of(run))
 }
 
 fn Layout.divisions(self) -> Set<Division> {

@@ -47,7 +47,7 @@ fn linked_columns(layers: [Layer]) -> Set<(Member, Member)> {
   var readings = Map<(Text, Text), List<(Size, Size)>>()
   for at, layer in layers {
     for row, reading in layer.aligned.words {
-      readings.get_or_insert(column_match.identity(reading), []).push((at, row))
+      readings.get_or_insert(reading.identity(), []).push((at, row))
     }
   }
 

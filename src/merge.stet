@@ -1,7 +1,7 @@
 // Merges researchers' alignments. No word is changed or chosen over another: each row only gains
 // gaps, and rows that then agree become one.
 import ./alignment { Alignment, Wanted, has_word }
-import ./column_match { Matching, Origin, identity }
+import ./column_match { Matching, Origin }
 import ./layout { Layout }
 import ./lineup
 import ./rules { Rules }
@@ -187,8 +187,8 @@ fn in_linked_order(sets: [Alignment]) -> List<Alignment> {
       (ordered.has(aligned) or waiting.has(aligned)) == sets.has(aligned)
     }
 
-    next = waiting.find_where(aligned => aligned.words.any(row => known.has(identity(row)))) else 0
-    known.extend(waiting[next].words.map(identity))
+    next = waiting.find_where(aligned => aligned.words.any(row => known.has(row.identity()))) else 0
+    known.extend(waiting[next].words.map(row => row.identity()))
     ordered.push(waiting.remove(next))
   }
 

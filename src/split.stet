@@ -14,8 +14,8 @@
 part split_batch, split_frame, split_columns, split_holders, split_sounds, split_redivision
 part split_likeness
 
-import unicode
 import ./alignment { Alignment, keeps_rows }
+import ./alphabet { bare_letters }
 import ./runs { spells }
 import ./word { Cell, Word }
 

@@ -1,3 +1,4 @@
+import unicode
 import ./rules
 import ./samples { DrawnSet, Position }
 

@@ -40,15 +40,3 @@ fn Split.find_part(self, is_wanted: fn(Size) -> Bool) -> Int? {
 
   none
 }
-
-// Leaves out combining marks and modifier letters, and takes a doubled letter as one.
-fn bare_letters(sound: Str) -> Text {
-  var bare = "", previous: Char? = none
-  for char in unicode.nfd(sound).chars {
-    if word.is_combining(char) or unicode.category(char) is :modifier_letter { continue }
-    if previous != char { bare.push_char(char) }
-    previous = char
-  }
-
-  bare
-}

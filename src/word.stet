@@ -1,5 +1,6 @@
 // One row of an alignment: a word, divided into sounds, with gaps between them.
 import unicode
+import ./alphabet
 
 // A tone belongs to a letter and not to a position, so dividing a word differently can't move it.
 pub data Letter { char: Char, tone: Text? = none }
@@ -68,6 +69,9 @@ pub fn Word.sounds(self) -> List<Cell> { @cells.filter(cell => not cell.is_empty
 
 pub fn Word.spelling(self) -> Text { spelling(letters_in(@cells)) }
 
+// Two researchers share a word if this is the same, whatever its tones and its division.
+pub fn Word.identity(self) -> (Text, Text) { (@language, @spelling()) }
+
 pub fn Word.add_researchers(edit self, names: [Text]) {
   claim @language == old @language and @cells == old @cells
   claim every name: Text {
@@ -132,7 +136,7 @@ pub fn written(letters: [Letter]) -> Text {
 // A combining mark is part of the letter before it, so no sound starts with one.
 pub fn is_sound(text: Str) -> Bool {
   first = text.chars.first() else return false
-  is_tone(text) and text != gap_mark and not is_combining(first)
+  is_tone(text) and text != gap_mark and not alphabet.is_combining(first)
 }
 
 pub fn is_tone(text: Str) -> Bool {
@@ -151,8 +155,4 @@ pub fn is_label(text: Str) -> Bool {
   not text.is_empty()
     and unicode.trim(text) == text
     and not text.chars.any(char => char.is_unsafe_to_print())
-}
-
-pub fn is_combining(char: Char) -> Bool {
-  unicode.category(char) is :nonspacing_mark | :spacing_mark | :enclosing_mark
 }
