@@ -1,6 +1,7 @@
 // Where a merge puts the column of a sound that one file has whole and another divides.
 import ./merge { merge_lists }
 import ./merge_samples { applied_later, lists_of, merged, orders_of, rows_after }
+import ./rule_notation
 import ./rules { Rules }
 import ./samples
 
@@ -14,12 +15,12 @@ test "a merged file keeps its line-up, so merging in steps without the rule may 
   expect rows_after("join m b = mb", texts) == ["mb a", "v a"]
 
   lists = lists_of(texts)
-  join = rules.parse("join m b = mb")
+  join = rule_notation.parse("join m b = mb")
   list = merge_lists([merge_lists(lists[..2], Rules.empty()), lists[2]], join)
   expect samples.rows_of(list.alignments[0]) == ["mb - a", "m b a", "- v a"]
   expect list.alignments[0].undone_joins == ["mb"]
 
-  settled = join.apply(rules.parse("split mb = m b").apply(list)).alignments[0]
+  settled = join.apply(rule_notation.parse("split mb = m b").apply(list)).alignments[0]
   expect samples.rows_of(settled) == ["mb a", "v a"]
   expect settled.undone_joins.is_empty()
 }

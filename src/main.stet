@@ -11,6 +11,7 @@ import ./lines { Mistake }
 import ./merge
 import ./notation
 import ./rename
+import ./rule_notation
 import ./rules { Rules }
 import ./runs
 import ./word_list { WordList }
@@ -210,7 +211,7 @@ fn table_for(file: cli.File, languages: [Text]) -> Table {
   }
 }
 
-fn load_rules(file: cli.File) -> Rules { parse_file(file, text => rules.parse(text)) }
+fn load_rules(file: cli.File) -> Rules { parse_file(file, text => rule_notation.parse(text)) }
 
 fn load_renamed(file: cli.File, declared: Rules, rules_file: cli.File) -> WordList {
   list = load(file).list

@@ -3,6 +3,7 @@ import ./contents { Contents }
 import ./merge_samples { lists_of, merged, rows_after }
 import ./notation
 import ./samples { DrawnSet, Position }
+import ./rule_notation
 
 // These two let guessed_clusters.tests reach the merge's private steps.
 pub fn merge_sets(sets: [Alignment], joins: Finder) -> Alignment { merge_all("x", sets, joins) }
@@ -95,7 +96,7 @@ test "a declared split or join reconciles two divisions" {
 
 test "a rule reconciles them after the merge too" {
   lists = lists_of(["S [Ada]: mb a, Z [Ada]: b a", "S [Ben]: m b a"])
-  declared = rules.parse(each("split mb = m b", "join m b = mb"))
+  declared = rule_notation.parse(each("split mb = m b", "join m b = mb"))
   expect declared.apply(merge_lists(lists, Rules.empty())) == merge_lists(lists, declared)
 }
 
@@ -148,7 +149,7 @@ test "whatever the rules, everyone has exactly the words that they had" (
   ada = samples.list_of(drawn[..1], "Ada")
   ben = samples.list_of(drawn[1..3], "Ben")
   cy = samples.list_of(drawn[3..], "Cy")
-  list = merge_lists([ada, ben, cy], rules.parse(texts[rule]))
+  list = merge_lists([ada, ben, cy], rule_notation.parse(texts[rule]))
 
   expect credited_words(list)
     == credited_words(ada).union(credited_words(ben)).union(credited_words(cy))

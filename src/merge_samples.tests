@@ -3,6 +3,7 @@
 import ./alignment { Alignment }
 import ./merge { merge_lists }
 import ./notation
+import ./rule_notation
 import ./rules { Rules }
 import ./samples
 import ./word_list { WordList }
@@ -12,12 +13,12 @@ pub fn lists_of(files: [Text]) -> List<WordList> {
 }
 
 pub fn merged(rules_text: Str, files: [Text]) -> Alignment {
-  merge_lists(lists_of(files), rules.parse(rules_text)).alignments[0]
+  merge_lists(lists_of(files), rule_notation.parse(rules_text)).alignments[0]
 }
 
 // Merges the files with no rules, and applies the rules afterwards.
 pub fn applied_later(rules_text: Str, files: [Text]) -> Alignment {
-  rules.parse(rules_text).apply(merge_lists(lists_of(files), Rules.empty())).alignments[0]
+  rule_notation.parse(rules_text).apply(merge_lists(lists_of(files), Rules.empty())).alignments[0]
 }
 
 pub fn rows_after(rules_text: Str, files: [Text]) -> List<Text> {

@@ -1,91 +1,15 @@
-// A file of declared renames, splits and joins, and what it does to a word list.
-import unicode
+// The declared renames, splits and joins, and what the splits and joins do to a word list.
 import ./alignment { Alignment, has_word, Wanted }
 import ./join
-import ./lines { Line }
 import ./lineup
-import ./rename { Rename, Renames }
+import ./rename { Renames }
 import ./runs { Finder }
-import ./split { Split, Splits }
+import ./split { Splits }
 import ./word_list { WordList, holds_lineup, is_flagged, same_words }
 
-pub type Rules {
-  pub readonly renames: Renames = Map(),
-  pub readonly splits: Splits = Map(),
-  pub readonly joins: List<Text> = [],
-}
+pub data Rules { renames: Renames = Map(), splits: Splits = Map(), joins: List<Text> = [] }
 
 pub fn Rules.empty() -> Rules { Rules {} }
-
-pub fn parse(text: Str) -> Rules {
-  var rules = Rules {}, line_of_sound = Map<Text, Int>()
-  for line in lines.meaningful(text) {
-    if unicode.words(line.text) is ["rename", ..] {
-      rules.add_rename(line)
-      continue
-    }
-
-    sound = rules.add(line)
-    if line_of_sound.get(sound) is some(earlier) {
-      fail line.mistake("line {earlier} already has a rule for \"{sound}\"")
-    }
-
-    line_of_sound[sound] = line.number
-  }
-
-  rules
-}
-
-fn Rules.add_rename(edit self, line: Line) {
-  [left, right] = line.text.trim_prefix("rename").split('=').list()
-    else fail line.mistake("a rename needs exactly one \"=\", as in \"rename Goat = goat\"")
-
-  old_name = line.set_name(unicode.trim(left))
-  new_name = line.set_name(unicode.trim(right))
-  if @renames.get(old_name) is some(earlier) {
-    fail line.mistake("line {earlier.line_number} already renames \"{old_name}\"")
-  }
-
-  @renames[old_name] = Rename { new_name, line_number: line.number }
-}
-
-// Returns the sound that the split or join is about.
-fn Rules.add(edit self, line: Line) -> Text {
-  tokens = unicode.words(line.text)
-  match tokens {
-    ["split", sound, "=", _, _, ..] => {
-      @splits[sound] = parse_split(line, sound, tokens[3..])
-      sound
-    }
-    ["join", _, _, .., "=", sound] => {
-      check_spelling(line, sound, tokens[1..tokens.size - 2].map(token => line.sound(token)))
-      @joins.push(sound)
-      sound
-    }
-    else => fail line.mistake("expected a rule such as \"split mb = m b\" or \"join m b = mb\"")
-  }
-}
-
-fn parse_split(line: Line, sound: Str, tokens: [Str]) -> Split {
-  if tokens.count(token => in_brackets(token) is not none) > 1 {
-    fail line.mistake("only one part may be in brackets")
-  }
-
-  parts = tokens.map(token => line.sound(in_brackets(token) else token))
-  check_spelling(line, sound, parts)
-  head = tokens.find_where(token => in_brackets(token) is not none)
-  Split { parts, head: head else 0, has_brackets: head is not none }
-}
-
-fn in_brackets(token: Str) -> Str? { (try token.strip_prefix("[")).strip_suffix("]") }
-
-fn check_spelling(line: Line, sound: Str, parts: [Text]) {
-  if parts.join("") != sound {
-    fail line.mistake(
-      "\"{parts.join(" ")}\" doesn't spell \"{sound}\", and a rule can't change a transcription"
-    )
-  }
-}
 
 // Whether each declared join is either made, or else would swallow a correspondence and is flagged.
 pub spec fn Rules.are_joins_made_or_flagged(self, sets: [Alignment]) -> Bool {

@@ -1,5 +1,5 @@
 import unicode
-import ./rules
+import ./rule_notation
 import ./samples { DrawnSet, Position }
 
 // Each split is written as the right side of its rule, such as "m [b]".
@@ -8,7 +8,7 @@ fn splits_of(declared: [Text]) -> Splits {
     "split {parts.replace(" ", "").replace("[", "").replace("]", "")} = {parts}"
   })
 
-  rules.parse(lines.join("\n")).splits
+  rule_notation.parse(lines.join("\n")).splits
 }
 
 // Puts one of the parts in brackets, if there's a head. One that's past the end wraps around.

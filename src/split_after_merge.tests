@@ -1,6 +1,6 @@
 // Splits that are applied to a merged set, in which researchers have divided a sound differently.
 import ./merge_samples { applied_later, lists_of, rows_after, rows_after_later }
-import ./rules
+import ./rule_notation
 import ./samples
 
 test "a split after the merge puts a sound under the part in brackets" {
@@ -53,7 +53,8 @@ test "a sound doesn't follow a split that's left for a later step" {
   splits = "split mb = m [b]\nsplit bw = b w\nsplit pw = p w"
   list =
     lists_of(["S [Ada]: m bw -, Z [Ada]: - pw -, S [Ben]: m b w, S [Cy]: - mb w, Z [Cy]: - p w"])[0]
-  expect samples.rows_of(rules.parse(splits).apply(list).alignments[0]) == ["m b w", "- p w"]
+  expect samples.rows_of(rule_notation.parse(splits).apply(list).alignments[0])
+    == ["m b w", "- p w"]
 }
 
 // Everyone has Swahili's mb, whole or divided. Each other language has one sound there, which those
