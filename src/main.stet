@@ -177,11 +177,7 @@ fn merge_files(files: [cli.File], options: MergeOptions) -> u8 {
       is_loaded_and_renamed(lists[earlier], files[earlier], declared)
     }
 
-    if options.rules is some(rules_file) {
-      lists.push(load_renamed(file, declared, rules_file))
-    } else {
-      lists.push(load(file).list)
-    }
+    lists.push(load_renamed(file, declared, options.rules))
   }
 
   save(merge.merge_lists(lists, declared), options.out, inputs)
@@ -213,10 +209,12 @@ fn table_for(file: cli.File, languages: [Text]) -> Table {
 
 fn load_rules(file: cli.File) -> Rules { parse_file(file, text => rule_notation.parse(text)) }
 
-fn load_renamed(file: cli.File, declared: Rules, rules_file: cli.File) -> WordList {
+// `rules_file` is where the rules came from, if there are any.
+fn load_renamed(file: cli.File, declared: Rules, rules_file: cli.File?) -> WordList {
   list = load(file).list
   rename.apply(list, declared.renames) catch clash {
-    place = "{rules_file.text()}:{clash.line_number}"
+    source = rules_file else panic("a file's sets have different names unless a rule renames one")
+    place = "{source.text()}:{clash.line_number}"
     fail Refusal { message: "{place}: in {file.text()}, {clash.message}" }
   }
 }
