@@ -1,12 +1,11 @@
 // The harm that joins and merges must never do to the way that a researcher lined words up. It's
 // stated letter by letter, and doesn't use the rule in swallow.stet, so it would catch a fault
-// there.
+// there. proofs/lineup.stet shows that a join which follows that rule does no such harm.
 part proofs/lineup
 
-import ./alignment { Alignment, is_kept_as }
-import ./runs { Run, is_run_of, spells, spells_one_of }
-import ./swallow { has_other_sound, is_being_joined, lies_between, swallows_nothing }
-import ./word { Cell, Letter, Word, joined, transcription }
+import ./alignment { is_kept_as }
+import ./runs { spells_one_of }
+import ./word { Cell, Letter, Word, transcription }
 
 // The column that holds a word's letter. Letters are numbered from 0, however the word is divided.
 spec fn column_of(cells: [Cell], letter: Int) -> Int {

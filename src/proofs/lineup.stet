@@ -1,5 +1,11 @@
-// Why each step of a join or a merge keeps the line-up, and why a series of them does.
+// Why each step of a join or a merge keeps the line-up, and why a series of them does. A join is
+// only made if it swallows nothing, so the proofs about joins start from the rule in swallow.stet.
 part of lineup
+
+import /src/alignment { Alignment }
+import /src/runs { Run, is_run_of, spells }
+import /src/swallow { has_other_sound, is_being_joined, lies_between, swallows_nothing }
+import /src/word { joined }
 
 proof fn letter_is_in_a_sound(cells: [Cell], letter: Int) {
   require 0 <= letter < transcription(cells).size
