@@ -2,8 +2,8 @@ import ./binary
 import ./contents { Contents }
 import ./merge_samples { lists_of, merged, rows_after }
 import ./notation
-import ./samples { DrawnSet, Position }
 import ./rule_notation
+import ./samples { DrawnSet, Position }
 
 // These two let guessed_clusters.tests reach the merge's private steps.
 pub fn merge_sets(sets: [Alignment], joins: Finder) -> Alignment { merge_all("x", sets, joins) }

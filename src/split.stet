@@ -85,16 +85,11 @@ fn splits_in(aligned: Alignment, column: Size, splits: Splits) -> List<Split> {
   claim (result.size > 0) == has_split_at(aligned.words, column, splits)
 
   var found = List<Split>()
-  for at, row in aligned.words {
-    invariant (found.size > 0) == has_split_at(aligned.words[..at], column, splits)
-
+  for row in aligned.words {
     if split_for(row.cells[column], splits) is some(split) { found.push(split) }
   }
 
-  distinct = Set.of(found).keys()
-  prove if found.size > 0 { distinct.has(found[0]) }
-  prove if distinct.size > 0 { found.has(distinct[0]) }
-  distinct.sorted_by(split => split.rank())
+  Set.of(found).keys().sorted_by(split => split.rank())
 }
 
 fn split_for(cell: Cell, splits: Splits) -> Split? {

@@ -271,6 +271,7 @@ proof fn word_is_not_between(
   if is_wholly_between(inner.cells, outer.cells, start, end) {
     (first, last) = trimmed(outer.cells, start, end)
     if not is_being_joined(outer.cells[start..end], joins) {
+      // It would be one of the other words, with sounds in two columns, which the rule forbids.
       prove has_other_sound(rows, first, start, end, joins)
       prove has_other_sound(rows, last - 1, start, end, joins)
     }
