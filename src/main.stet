@@ -212,8 +212,10 @@ fn load_rules(file: cli.File) -> Rules { parse_file(file, text => rule_notation.
 // `rules_file` is where the rules came from, if there are any.
 fn load_renamed(file: cli.File, declared: Rules, rules_file: cli.File?) -> WordList {
   list = load(file).list
+  if declared.renames.is_empty() { return list }
+
   rename.apply(list, declared.renames) catch clash {
-    source = rules_file else panic("a file's sets have different names unless a rule renames one")
+    source = rules_file else panic("renames only come from a rules file")
     place = "{source.text()}:{clash.line_number}"
     fail Refusal { message: "{place}: in {file.text()}, {clash.message}" }
   }
